@@ -1,0 +1,113 @@
+// Each function here reads one kind of answer as a person might type it, and returns the single
+// spelling that the documents use, or none if it isn't that kind of answer.
+import email { Email }
+import time { Date }
+import unicode
+
+type Dollars = Decimal(2)
+
+const month_names: List<Text> = [
+  "January", "February", "March", "April", "May", "June",
+  "July", "August", "September", "October", "November", "December",
+]
+
+// A page doesn't show extra spaces, so they mustn't count as a change of wording.
+pub fn single_spaced(typed: Str) -> Text { unicode.words(typed).join(" ") }
+
+pub fn words(typed: Str) -> Text? {
+  for c in typed.chars {
+    if unicode.is_letter(c) { return single_spaced(typed) }
+  }
+
+  none
+}
+
+pub fn email_address(typed: Str) -> Text? { "{try Email.read(unicode.trim(typed))}" }
+
+// Returns the digits of a number that may be written with spaces, dashes, dots or parentheses.
+fn digits_of(typed: Str) -> Text? {
+  var digits = ""
+  for c in single_spaced(typed).chars {
+    match c {
+      '0'..='9' => digits.push_char(c)
+      ' ' | '-' | '.' | '(' | ')' => {}
+      else => return none
+    }
+  }
+
+  digits
+}
+
+pub fn phone(typed: Str) -> Text? {
+  number = unicode.trim(typed)
+  digits = try digits_of(number.strip_prefix("+") else number)
+  if number.starts_with("+") and not digits.starts_with("1") {
+    return if 8 <= digits.size <= 15 { "+{digits}" } else { none }
+  }
+
+  local = digits.strip_prefix("1") else digits[..]
+  if local.size != 10 { return none }
+  "({local[..3]}) {local[3..6]}-{local[6..]}"
+}
+
+pub fn social_security_number(typed: Str) -> Text? {
+  digits = try digits_of(typed)
+  if digits.size != 9 { return none }
+  "{digits[..3]}-{digits[3..5]}-{digits[5..]}"
+}
+
+// A routing number's check digit catches any one digit that's mistyped.
+pub fn routing_number(typed: Str) -> Text? {
+  digits = try digits_of(typed)
+  if digits.size != 9 { return none }
+  weights = [3, 7, 1]
+  var total = 0
+  for at, digit in digits.bytes { total += (Int(digit) - Int('0')) * weights[at % 3] }
+
+  if total > 0 and total % 10 == 0 { digits } else { none }
+}
+
+pub fn account_number(typed: Str) -> Text? {
+  digits = try digits_of(typed)
+  if 4 <= digits.size <= 17 { digits } else { none }
+}
+
+pub fn count(typed: Str) -> Text? { "{try unicode.trim(typed).parse_digits(10)}" }
+
+pub fn money(typed: Str) -> Text? {
+  trimmed = unicode.trim(typed)
+  (dollars, cents) = (trimmed.strip_prefix("$") else trimmed).cut('.')
+  amount = try Dollars.read("{dollars.replace(",", "")}.{cents else "00"}")
+  if dollars.is_empty() or amount.units < 0 { return none }
+  whole = (amount.units / 100).with_commas()
+
+  // Someone who types 12,50 doesn't mean $1,250, so a comma has to be between thousands.
+  if dollars.has(',') and dollars != whole { return none }
+  "${whole}.{(amount.units % 100).zero_pad(2)}"
+}
+
+pub fn date(typed: Str) -> Text? { long_date(try parse_date(typed)) }
+
+// This doesn't follow the browser's language, or changing that would reword a signed document.
+pub fn long_date(day: Date) -> Text { "{month_names[day.month - 1]} {day.day}, {day.year}" }
+
+// Reads 1/8/2027 with the month first, 2027-01-08, Jan 8, 2027 or 8 January 2027.
+pub fn parse_date(typed: Str) -> Date? {
+  parts = unicode.split_where(typed, c => c.is_space() or c is '/' | '-' | ',' | '.')
+  [first, second, third] = parts.filter(part => not part.is_empty()) else return none
+  if first.size == 4 and first[0].is_digit() { return date_from(first, second, third) }
+  if month_named(second) is not none { return date_from(third, second, first) }
+  date_from(third, first, second)
+}
+
+fn date_from(year: Str, month: Str, day: Str) -> Date? {
+  year_number = try year.parse_digits(10)
+  if year_number < 1900 { return none }
+  month_number = month_named(month) else try month.parse_digits(10)
+  Date.of(year_number, month_number, try day.parse_digits(10))
+}
+
+fn month_named(word: Str) -> Int? {
+  if word.size < 3 { return none }
+  1 + try month_names.find_where(name => name.lower_ascii().starts_with(word.lower_ascii()))
+}

@@ -1,0 +1,55 @@
+test "words lose their extra spaces, and need a letter" {
+  expect words("  Maya \u{a0}\tOkafor\n") == "Maya Okafor"
+  expect words("李明") == "李明"
+  expect words(each("", "  ", "--", "________", "12")) is none
+}
+
+test "an email address is kept in lower case" {
+  expect email_address(" Maya@Example.com ") == "maya@example.com"
+  expect email_address(each("", "maya", "maya@", "ma ya@example.com")) is none
+}
+
+test "a phone number has one spelling" {
+  typed = each("5035550142", "503.555.0142", "1 503 555 0142", "+1 (503) 555-0142")
+  expect phone(typed) == "(503) 555-0142"
+}
+
+expect phone("+44 20 7946 0958") == "+442079460958"
+expect phone(each("", "555-0142", "50355501422", "+44 20", "503555014x", "+")) is none
+
+expect social_security_number(each("000123456", "000 12-3456")) == "000-12-3456"
+expect social_security_number(each("00012345", "0001234567")) is none
+
+test "a routing number with any one digit wrong is refused" {
+  right = "123456780"
+  at = each(0..9)
+  typed = "{right[..at]}{each(0..10)}{right[at + 1..]}"
+  expect (routing_number(typed) is not none) == (typed == right)
+}
+
+expect routing_number(each("000000000", "12345678", "1234567800")) is none
+expect account_number("0012-3456") == "00123456"
+expect account_number(each("123", "123456789012345678", "12ab34")) is none
+expect count(" 02 ") == "2"
+expect count(each("", "-1", "1.5", "two")) is none
+
+test "money is in dollars and cents" {
+  expect money("0") == "$0.00"
+  expect money("12.5") == "$12.50"
+  expect money(each("1250.05", "$1,250.05")) == "$1,250.05"
+}
+
+expect money(each("", "$", "-5", "1.234", "12,50", "1.2,5", "99999999999999999999")) is none
+
+test "a date has one spelling" {
+  typed = each("6/8/2027", "06-08-2027", "2027-06-08", "jun. 8 2027", "June 8, 2027", "8 JUNE 2027")
+  expect date(typed) == "June 8, 2027"
+}
+
+expect date("2/29/2028") == "February 29, 2028"
+expect date(each("", "2/29/2027", "13/1/2027", "1/8/27", "1/8", "Ju 8 2027", "1/8/20277")) is none
+
+test "a date reads back from its own spelling" (days: u16) {
+  day = Date { year: 1900, month: 1, day: 1 }.plus_days(days) else panic("it's before 2100")
+  expect parse_date(long_date(day)) == day
+}
