@@ -22,6 +22,11 @@ pub fn words(typed: Str) -> Text? {
   none
 }
 
+// A code, such as a license number or a shoe size, may be all digits.
+pub fn code(typed: Str) -> Text? {
+  if typed.bytes.any(byte => byte.is_digit()) { single_spaced(typed) } else { words(typed) }
+}
+
 pub fn email_address(typed: Str) -> Text? { "{try Email.read(unicode.trim(typed))}" }
 
 // Returns the digits of a number that may be written with spaces, dashes, dots or parentheses.

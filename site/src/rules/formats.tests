@@ -4,6 +4,9 @@ test "words lose their extra spaces, and need a letter" {
   expect words(each("", "  ", "--", "________", "12")) is none
 }
 
+expect code(" 8.5 ") == "8.5"
+expect code(each("", "--")) is none
+
 test "an email address is kept in lower case" {
   expect email_address(" Maya@Example.com ") == "maya@example.com"
   expect email_address(each("", "maya", "maya@", "ma ya@example.com")) is none
