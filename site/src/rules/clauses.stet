@@ -1,0 +1,70 @@
+// A clause is a paragraph with blanks in it, which the answers fill.
+import json { Json }
+import ./answers { Answers, Condition }
+import ./facts { Fact }
+import ./figures { Figure }
+
+pub type Piece = words(Text) | blank(Fact) | figure(Figure)
+
+pub data Clause { key heading: Text, pieces: List<Piece>, only_if: Condition? }
+
+// A clause with its blanks filled.
+pub data Section { key heading: Text, body: Text }
+pub Section is Json
+
+// In `text`, the name of a fact or a figure goes in square brackets. Clauses are constants, so a
+// misspelled name stops the build.
+pub fn clause(heading: Str, text: Str, only_if: Condition? = none) -> Clause {
+  var pieces = List<Piece>()
+  line = text.replace("\n", " ")
+  for part in line.split(']') {
+    (words, name) = part.cut('[')
+    if not words.is_empty() { pieces.push(:words(words)) }
+    if name is some(found) { pieces.push(piece_named(found)) }
+  }
+
+  Clause { heading, pieces, only_if }
+}
+
+fn piece_named(name: Str) -> Piece {
+  if Fact.from_name(name) is some(fact) { return :blank(fact) }
+  :figure(
+    Figure.from_name(name) else panic("a clause names something that isn't a fact or a figure")
+  )
+}
+
+pub fn Piece.reading(self, answers: Answers) -> Text {
+  // A shared fact reads the same wherever it stands.
+  claim if self is :blank(fact) { result == answers.reading(fact) }
+
+  match self {
+    :words(text) => text
+    :blank(fact) => answers.reading(fact)
+    :figure(figure) => figure.reading(answers.typed(figure.source))
+  }
+}
+
+pub fn Piece.depends_on(self, fact: Fact) -> Bool {
+  match self {
+    :words(_) => false
+    :blank(asked) => asked == fact
+    :figure(figure) => figure.source == fact
+  }
+}
+
+pub fn Clause.is_included(self, answers: Answers) -> Bool {
+  condition = @only_if else return true
+  answers.meets(condition) == true
+}
+
+pub fn Clause.fill(self, answers: Answers) -> Section {
+  Section { heading: @heading, body: @pieces.map(piece => piece.reading(answers)).join("") }
+}
+
+pub fn Clause.blanks(self) -> List<Fact> {
+  @pieces.filter_map(piece => if piece is :blank(fact) { some(fact) } else { none })
+}
+
+pub fn Clause.depends_on(self, fact: Fact) -> Bool {
+  @only_if?.fact == fact or @pieces.any(piece => piece.depends_on(fact))
+}
