@@ -1,0 +1,81 @@
+// The eight documents: which of them apply, and exactly what each one says.
+import json { Json }
+import ./answers { Answers, Condition }
+import ./clauses { Clause, Section }
+import ./facts { Fact }
+import ./texts
+
+pub table Document | title: Str                  | only_if: Condition? {
+  offer            | "Offer Acceptance"          | none
+  emergency        | "Emergency Contact Form"    | none
+  tax              | "Tax Withholding"           | none
+  payroll          | "Pay Authorization"         | none
+  secrets          | "Confidentiality Agreement" | :sees_secrets
+  safety           | "Roastery Safety Rules"     | :works_on_site
+  vehicle          | "Vehicle Use Agreement"     | :drives
+  remote           | "Remote Work Agreement"     | :works_at_home
+}
+
+pub Document is Json
+
+// The whole text of a document, which is what a signature is given for.
+pub data Wording { title: Text, sections: List<Section> }
+pub Wording is Json
+
+fn Document.all_clauses(self) -> [Clause] {
+  match self {
+    :offer => texts.offer
+    :emergency => texts.emergency
+    :tax => texts.tax
+    :payroll => texts.payroll
+    :secrets => texts.secrets
+    :safety => texts.safety
+    :vehicle => texts.vehicle
+    :remote => texts.remote
+  }
+}
+
+// A document applies until an answer rules it out, so none is skipped by leaving a blank empty.
+pub fn Document.applies(self, answers: Answers) -> Bool {
+  condition = @only_if else return true
+  answers.meets(condition) != false
+}
+
+pub fn Document.clauses(self, answers: Answers) -> List<Clause> {
+  @all_clauses().filter(clause => clause.is_included(answers))
+}
+
+pub fn Document.wording(self, answers: Answers) -> Wording {
+  Wording { title: @title, sections: @clauses(answers).map(clause => clause.fill(answers)) }
+}
+
+// Returns the facts that the document asks for, in the order of its blanks.
+pub fn Document.blanks(self, answers: Answers) -> List<Fact> {
+  @clauses(answers).flat_map(clause => clause.blanks())
+}
+
+// Returns the blanks that are empty, or whose answers can't be read.
+pub fn Document.gaps(self, answers: Answers) -> List<Fact> {
+  claim result.is_empty() == every fact in @blanks(answers) { answers.has(fact) }
+
+  @blanks(answers).filter(fact => not answers.has(fact))
+}
+
+pub fn Document.depends_on(self, fact: Fact) -> Bool {
+  @all_clauses().any(clause => clause.depends_on(fact))
+}
+
+pub fn that_apply(answers: Answers) -> List<Document> {
+  Document.all.filter(document => document.applies(answers))
+}
+
+// Returns the documents in this employee's pack that have a blank for the fact.
+pub fn that_ask(fact: Fact, answers: Answers) -> List<Document> {
+  that_apply(answers).filter(document => document.blanks(answers).has(fact))
+}
+
+pub proof fn role_and_workplace_decide(document: Document, one: Answers, other: Answers) {
+  require one.typed(:role) == other.typed(:role)
+  require one.typed(:workplace) == other.typed(:workplace)
+  claim document.applies(one) == document.applies(other)
+}
