@@ -16,9 +16,13 @@ pub fn Answers.typed(self, fact: Fact) -> Text { @entries.get(fact) else "" }
 // Anything may be typed, so that half an answer isn't lost. It only counts once it can be spelled.
 pub fn Answers.set(edit self, fact: Fact, text: Str) {
   claim @typed(fact) == text
-  claim every other: Fact { other == fact or @typed(other) == (old self).typed(other) }
+  claim @agrees_except(old self, fact)
 
   @entries[fact] = text
+}
+
+pub spec fn Answers.agrees_except(self, other: Answers, changed: Fact) -> Bool {
+  every fact: Fact { fact == changed or @typed(fact) == other.typed(fact) }
 }
 
 pub fn Answers.has(self, fact: Fact) -> Bool { fact.spell(@typed(fact)) is not none }

@@ -58,6 +58,9 @@ pub fn Clause.is_included(self, answers: Answers) -> Bool {
 }
 
 pub fn Clause.fill(self, answers: Answers) -> Section {
+  // Whatever is typed gets saved, so a panic here would come back at every visit.
+  claim never panics
+
   Section { heading: @heading, body: @pieces.map(piece => piece.reading(answers)).join("") }
 }
 
@@ -67,4 +70,12 @@ pub fn Clause.blanks(self) -> List<Fact> {
 
 pub fn Clause.depends_on(self, fact: Fact) -> Bool {
   @only_if?.fact == fact or @pieces.any(piece => piece.depends_on(fact))
+}
+
+pub proof fn ignores_other_facts(clause: Clause, fact: Fact, one: Answers, other: Answers) {
+  require one.agrees_except(other, fact) and not clause.depends_on(fact)
+  claim clause.is_included(one) == clause.is_included(other)
+  claim clause.fill(one) == clause.fill(other)
+
+  map_same(clause.pieces, piece => piece.reading(one), piece => piece.reading(other))
 }

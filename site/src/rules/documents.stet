@@ -79,3 +79,16 @@ pub proof fn role_and_workplace_decide(document: Document, one: Answers, other: 
   require one.typed(:workplace) == other.typed(:workplace)
   claim document.applies(one) == document.applies(other)
 }
+
+pub proof fn ignores_other_facts(document: Document, fact: Fact, one: Answers, other: Answers) {
+  require one.agrees_except(other, fact) and not document.depends_on(fact)
+  claim document.wording(one) == document.wording(other)
+
+  prove every clause in document.all_clauses() {
+    clause.is_included(one) == clause.is_included(other) and clause.fill(one) == clause.fill(other)
+  } by {
+    clauses.ignores_other_facts(clause, fact, one, other)
+  }
+
+  prove document.clauses(one) == document.clauses(other)
+}

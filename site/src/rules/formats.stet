@@ -43,6 +43,21 @@ fn digits_of(typed: Str) -> Text? {
   digits
 }
 
+// Puts a digit in place of each #, or returns none if there are too many or too few.
+fn in_pattern(pattern: Str, digits: Str) -> Text? {
+  var spelled = "", used = 0
+  for c in pattern.chars {
+    if c == '#' {
+      spelled.push_char(Char(try digits.bytes.get(used)))
+      used += 1
+    } else {
+      spelled.push_char(c)
+    }
+  }
+
+  if used == digits.size { spelled } else { none }
+}
+
 pub fn phone(typed: Str) -> Text? {
   number = unicode.trim(typed)
   digits = try digits_of(number.strip_prefix("+") else number)
@@ -50,15 +65,11 @@ pub fn phone(typed: Str) -> Text? {
     return if 8 <= digits.size <= 15 { "+{digits}" } else { none }
   }
 
-  local = digits.strip_prefix("1") else digits[..]
-  if local.size != 10 { return none }
-  "({local[..3]}) {local[3..6]}-{local[6..]}"
+  in_pattern("(###) ###-####", digits.strip_prefix("1") else digits[..])
 }
 
 pub fn social_security_number(typed: Str) -> Text? {
-  digits = try digits_of(typed)
-  if digits.size != 9 { return none }
-  "{digits[..3]}-{digits[3..5]}-{digits[5..]}"
+  in_pattern("###-##-####", try digits_of(typed))
 }
 
 // A routing number's check digit catches any one digit that's mistyped.

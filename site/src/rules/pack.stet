@@ -1,0 +1,110 @@
+// The answers and the signatures. Nothing here ever marks a signature as withdrawn. Each one keeps
+// the wording that it was given for, and that's compared with the document whenever someone asks.
+import json { Json }
+import unicode
+import ./answers { Answers }
+import ./documents { Document, Wording }
+import ./facts { Fact }
+import ./formats
+
+pub data Signature { name: Text, signed_at: Moment, wording: Wording }
+
+pub type Pack {
+  pub readonly answers: Answers = Answers(),
+  pub readonly signatures: Map<Document, Signature> = Map(),
+}
+  // Only signing adds, changes or removes a signature.
+  claim every method except [sign] { identical(@signatures, old @signatures) }
+
+pub Pack is Json
+
+pub type Refusal = not_needed | has_gaps | reworded | already_signed | wrong_name
+
+pub type Status = not_needed | unfinished | ready | signed | withdrawn
+
+pub fn Pack.new() -> Pack { Pack {} }
+
+pub fn Pack.answer(edit self, fact: Fact, text: Str) {
+  claim @answers.typed(fact) == text
+  claim every other: Fact {
+    other == fact or @answers.typed(other) == (old @answers).typed(other)
+  }
+
+  // A correction leaves alone every document that doesn't use the fact.
+  claim every document: Document {
+    document.depends_on(fact) or @is_signed(document) == (old self).is_signed(document)
+  }
+
+  // Of the signatures that stood, it withdraws just those whose wording it changes.
+  claim every document: Document {
+    if (old self).is_signed(document) {
+      @is_signed(document) == (document.wording(@answers) == document.wording(old @answers))
+    }
+  }
+
+  @answers.set(fact, text)
+  prove every document: Document {
+    document.depends_on(fact) or document.wording(@answers) == document.wording(old @answers)
+  } by {
+    if not document.depends_on(fact) {
+      documents.ignores_other_facts(document, fact, @answers, old @answers)
+    }
+  }
+}
+
+// Whether the document carries a signature that stands.
+pub fn Pack.is_signed(self, document: Document) -> Bool {
+  claim result == (@signatures.get(document)?.wording == document.wording(@answers))
+
+  signature = @signatures.get(document) else return false
+  signature.wording == document.wording(@answers)
+}
+
+pub fn Pack.status(self, document: Document) -> Status {
+  claim (result == :not_needed) == not document.applies(@answers)
+  claim (result == :signed) == (document.applies(@answers) and @is_signed(document))
+  claim (result == :withdrawn)
+    == (document.applies(@answers) and @signatures.has(document) and not @is_signed(document))
+
+  if not document.applies(@answers) { return :not_needed }
+  if @is_signed(document) { return :signed }
+  if @signatures.has(document) { return :withdrawn }
+  if document.gaps(@answers).is_empty() { :ready } else { :unfinished }
+}
+
+pub fn Pack.is_legal_name(self, typed: Str) -> Bool {
+  name_key(typed) == name_key(@answers.typed(:legal_name))
+}
+
+// Capitals and spacing don't matter in a name, and nor does a keyboard's choice of apostrophe.
+fn name_key(name: Str) -> Text {
+  unicode.name_key(formats.single_spaced(name).replace("’", "'"))
+}
+
+// The signature's wording is what the signer had in front of her, which another tab may have
+// changed since.
+pub fn Pack.sign(edit self, document: Document, take signature: Signature) {
+  spec before = old self
+  claim succeeds
+    == (document.applies(before.answers)
+      and (every fact in document.blanks(before.answers) { before.answers.has(fact) })
+      and signature.wording == document.wording(before.answers)
+      and not before.is_signed(document)
+      and before.is_legal_name(signature.name))
+  claim if succeeds {
+    @is_signed(document) and @signatures.get(document) == signature
+  }
+
+  claim if fails { identical(self, before) }
+  claim identical(@answers, before.answers)
+  claim every other: Document {
+    other == document or @signatures.get(other) == before.signatures.get(other)
+  }
+
+  if not document.applies(@answers) { fail Refusal.not_needed }
+  if not document.gaps(@answers).is_empty() { fail Refusal.has_gaps }
+  if signature.wording != document.wording(@answers) { fail Refusal.reworded }
+  if @is_signed(document) { fail Refusal.already_signed }
+  if not @is_legal_name(signature.name) { fail Refusal.wrong_name }
+  @signatures[document] = signature
+}

@@ -1,0 +1,74 @@
+import ./sample
+
+pub fn filled_pack() -> Pack { Pack { answers: sample.all_answers() } }
+
+pub fn sign_as(edit pack: Pack, document: Document, name: Str) {
+  wording = document.wording(pack.answers)
+  pack.sign(document, Signature { name, signed_at: Moment.epoch(), wording })
+}
+
+pub fn signed_pack() -> Pack {
+  var pack = filled_pack()
+  for document in Document.all { sign_as(edit pack, document, "Maya Okafor") }
+
+  pack
+}
+
+fn withdrawn_by(fact: Fact, text: Str) -> List<Document> {
+  var pack = signed_pack()
+  pack.answer(fact, text)
+  Document.all.filter(document => pack.status(document) == :withdrawn)
+}
+
+test "a correction withdraws only the signatures whose wording it changes" {
+  expect withdrawn_by(:address, "9 Elm Street") == [:offer, :emergency, :tax, :remote]
+  expect withdrawn_by(:contact_phone, "9715550178") == [:emergency, :safety]
+  expect withdrawn_by(:shoe_size, "") == [:safety]
+  expect withdrawn_by(:legal_name, "Maya okafor") == Document.all
+}
+
+test "a new start date spares the pay authorization unless it moves the first payday" {
+  expect withdrawn_by(:start_date, "1/15/2027") == [:offer, :secrets, :remote]
+  expect withdrawn_by(:start_date, "1/16/2027") == [:offer, :payroll, :secrets, :remote]
+}
+
+test "another way of typing the same answer withdraws nothing" {
+  expect withdrawn_by(:phone, "503.555.0142") == []
+  expect withdrawn_by(:legal_name, " Maya  Okafor ") == []
+}
+
+test "a signature stands again when its wording comes back, unless it has been replaced" {
+  var pack = signed_pack()
+  pack.answer(:contact_name, "Obi Okafor")
+  sign_as(edit pack, :safety, "Maya Okafor")
+  pack.answer(:contact_name, "Ada Okafor")
+  expect pack.status(:emergency) == :signed and pack.status(:safety) == :withdrawn
+}
+
+test "only the legal name signs, however it's spaced or capitalized" {
+  var pack = filled_pack()
+  pack.answer(:legal_name, "Zoë O'Neil")
+  expect sign_as(edit pack, :tax, each("", "Zoë", "Zoe O'Neil")) fails Refusal.wrong_name
+  sign_as(edit pack, :tax, " zoe\u{308}  o’neil")
+  expect pack.status(:tax) == :signed and pack.status(:offer) == :ready
+  expect sign_as(edit pack, :tax, "Zoë O'Neil") fails Refusal.already_signed
+}
+
+test "a document can't be signed with a gap, or if it isn't needed" {
+  var pack = filled_pack()
+  pack.answer(:tax_number, each("", "123"))
+  expect pack.status(:tax) == :unfinished
+  expect sign_as(edit pack, :tax, "Maya Okafor") fails Refusal.has_gaps
+  pack.answer(:role, "packer")
+  expect sign_as(edit pack, :vehicle, "Maya Okafor") fails Refusal.not_needed
+}
+
+test "wording that changed after it was read can't be signed" {
+  var pack = filled_pack()
+  wording = Document.tax.wording(pack.answers)
+  pack.answer(:dependents, "3")
+  late = Signature { name: "Maya Okafor", signed_at: Moment.epoch(), wording }
+  expect pack.sign(:tax, late) fails Refusal.reworded
+}
+
+expect json.try_decode<Pack>(json.encode(signed_pack())) == signed_pack()
