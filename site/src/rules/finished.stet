@@ -1,0 +1,46 @@
+// The finished pack. Only `finish` can make one, so nothing can show, print or save it early.
+import ./documents { Document }
+import ./pack { Pack, Signature }
+
+pub data SignedCopy { key document: Document, signature: Signature }
+
+pub type FinishedPack { pub readonly employee: Text, pub readonly copies: List<SignedCopy> }
+
+// Returns the documents that apply and have no standing signature.
+pub fn outstanding(pack: Pack) -> List<Document> {
+  claim every document: Document {
+    result.has(document) == (document.applies(pack.answers) and not pack.is_signed(document))
+  }
+
+  Document.all.filter(document => document.applies(pack.answers) and not pack.is_signed(document))
+}
+
+pub fn finish(pack: Pack) -> FinishedPack? {
+  // The pack is complete just when every document that applies carries a standing signature.
+  claim (result is not none) == every document: Document {
+    if document.applies(pack.answers) { pack.is_signed(document) }
+  }
+
+  // It has every document that applies, and no other.
+  claim if result is some(finished) {
+    every document: Document {
+      document.applies(pack.answers) == finished.copies.any(signed => signed.document == document)
+    }
+  }
+
+  // Her name is never put to words that she didn't sign, or to words that are out of date.
+  claim if result is some(finished) {
+    every signed in finished.copies {
+      pack.signatures.get(signed.document) == signed.signature
+        and signed.signature.wording == signed.document.wording(pack.answers)
+    }
+  }
+
+  if not outstanding(pack).is_empty() { return none }
+  copies = documents.that_apply(pack.answers).map(document => {
+    signature = pack.signatures.get(document) else panic("nothing is outstanding")
+    SignedCopy { document, signature }
+  })
+
+  FinishedPack { employee: pack.answers.reading(:legal_name), copies }
+}
