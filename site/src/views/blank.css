@@ -1,0 +1,53 @@
+.blank {
+  display: inline-block;
+  field-sizing: content;
+  appearance: none;
+  width: auto;
+  min-width: 1.5em;
+  max-width: 100%;
+  height: 1.55em;
+  min-height: 0;
+  padding: 0 0.25em;
+  border: 0;
+  border-bottom: 1.5px solid color-mix(in srgb, var(--ink) 55%, transparent);
+  border-radius: 3px 3px 0 0;
+  background: var(--ink-wash);
+  box-shadow: none;
+  color: var(--ink);
+  font: inherit;
+  line-height: 1.5;
+  text-overflow: ellipsis;
+  vertical-align: baseline;
+  scroll-margin-block: 8rem;
+}
+
+.blank:focus-visible { outline: 2px solid var(--ink); outline-offset: 0 }
+
+select.blank {
+  padding-right: 1.2em;
+  background-image: conic-gradient(from -45deg at bottom, currentColor 90deg, transparent 0);
+  background-position: right 0.35em center;
+  background-repeat: no-repeat;
+  background-size: 0.5em 0.25em;
+  cursor: pointer;
+}
+
+.blank.unanswered { background-color: var(--highlighter); border-color: #a8871a }
+
+.blank::placeholder, select.unanswered { color: light-dark(#6f5a12, #e4d391); font-style: italic }
+
+option { background: var(--paper); color: var(--foreground); font-style: normal }
+
+.blank[aria-invalid="true"] {
+  background: var(--withdrawn-wash);
+  border-color: var(--withdrawn);
+  color: var(--withdrawn);
+}
+
+/* A float as wide as the paragraph goes under the blank's line, without breaking its sentence. */
+.advice {
+  float: left;
+  width: 100%;
+  color: var(--withdrawn);
+  font: 0.8125rem / 1.5 var(--font-sans);
+}

@@ -1,0 +1,56 @@
+// The field for a fact, which sits inside a sentence.
+import ../rules/facts { Fact }
+import ../state
+
+pub view Blank(fact: Fact) {
+  if fact.kind == :choice { <ChoiceBlank fact={fact}/> } else { <TypedBlank fact={fact}/> }
+}
+
+// No screen has two blanks for one fact.
+pub fn id_of(fact: Fact) -> HtmlName { "blank-{fact.name}" }
+
+view ChoiceBlank(fact: Fact) {
+  <select
+    id={id_of(fact)}
+    class="blank"
+    class.unanswered={not state.answers.has(fact)}
+    aria-label={fact.label}
+    value={state.answers.typed(fact)}
+    on.change={state.answer(fact, value)}
+  >
+    <option value="" disabled>{fact.label}</option>
+    for choice in fact.choices() { <option value={choice.name}>{choice.phrase}</option> }
+  </select>
+}
+
+// It shows just what's typed until she leaves it, and then the documents' spelling of that.
+view TypedBlank(fact: Fact) {
+  var is_typing = false
+
+  live typed = state.answers.typed(fact)
+  live shown = if @is_typing { @typed } else { fact.spell(@typed) else @typed }
+  live shows_advice = state.answers.is_mistaken(fact) and not @is_typing
+  live advice_id: HtmlName = "advice-{fact.name}"
+
+  <input
+    id={id_of(fact)}
+    class="blank"
+    class.unanswered={@typed.is_blank()}
+    aria-label={fact.label}
+    aria-invalid={@shows_advice}
+    aria-describedby={if @shows_advice { @advice_id }}
+    placeholder={fact.label}
+    size={max(@shown.char_count(), fact.label.size)}
+    autocomplete="off"
+    spellcheck="false"
+    value={@shown}
+    on.input={
+      @is_typing = true
+      state.answer(fact, value)
+    }
+    on.blur={@is_typing = false}
+  />
+  if @shows_advice {
+    <small id={@advice_id} class="advice" role="alert">"{fact.label}: {fact.kind.advice}"</small>
+  }
+}

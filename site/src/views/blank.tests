@@ -1,0 +1,39 @@
+import test_tabs { css, open_tab, role }
+
+with test_tabs
+
+test "an answer stays as it's typed, and is spelled out once she moves on" {
+  tab = open_tab("/?open=offer")
+  tab.type("Start date", "1/11/2027")
+  expect tab.value("Start date") == "1/11/2027"
+  tab.type("Role", "Delivery Driver")
+  expect tab.value("Start date") == "January 11, 2027"
+  expect tab.texts(css(".figure")) == ["$25.00 an hour", "April 11, 2027"]
+}
+
+test "advice waits until she leaves a mistake, and goes when she mends it" {
+  tab = open_tab("/?open=offer")
+  tab.type("Start date", "2/30/2027")
+  expect tab.count(css(".advice")) == 0
+  tab.focus("Manager")
+  expect tab.texts(css(".advice"))
+    == ["Start date: Type the month, the day and a four-digit year, as in 3/14/2027."]
+  tab.type("Start date", "2/3/2027")
+  tab.focus("Manager")
+  expect tab.count(css(".advice")) == 0
+}
+
+test "answers outlast a reload, even half typed" {
+  tab = open_tab("/?open=offer")
+  tab.type("Workplace", "from home")
+  tab.type("Start date", "1/1")
+  tab.reload()
+  expect tab.value("Workplace") == "home" and tab.value("Start date") == "1/1"
+}
+
+test "two tabs add to the same answers" {
+  (one, other) = (open_tab("/?open=offer"), open_tab("/?open=offer"))
+  one.type("Legal name", "Maya Okafor")
+  other.type("Manager", "Tomas")
+  expect one.value("Manager") == "Tomas" and other.value("Legal name") == "Maya Okafor"
+}
