@@ -6,6 +6,7 @@
   --radius: 0.5rem;
   --font-heading: "Iowan Old Style", Charter, "Palatino Linotype", Georgia, "Liberation Serif", serif;
 
+  --gutter: clamp(0.75rem, 2vw, 1.5rem);
   --desk: light-dark(#f1ece2, #17161a);
   --paper: light-dark(#fffefa, #242329);
   --rule: light-dark(#e2dbcd, #3b3941);
@@ -18,7 +19,7 @@
   --paper-shadow: 0 1px 2px #2b1d0a1f, 0 10px 28px -12px #2b1d0a47;
 }
 
-body { background: var(--desk) }
+html, body { background: var(--desk) }
 
 h1, h2 { font-family: var(--font-heading); font-weight: 600 }
 

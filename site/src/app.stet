@@ -1,3 +1,13 @@
+import site
+import ./screens
 import ./views/document_screen { DocumentScreen }
+import ./views/top_bar { TopBar }
 
-view Page() { <DocumentScreen document={:offer}/> }
+const config = site.Config { base: "./" }
+
+view Page() {
+  <TopBar/>
+  match screens.showing {
+    :document(document) => <DocumentScreen document={document}/>
+  }
+}

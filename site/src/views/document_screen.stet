@@ -4,14 +4,19 @@ import ../rules/documents { Document }
 import ../state
 import ./blank { Blank }
 import ./paper { Paper, Paragraph }
+import ./rail { Rail }
 
 pub view DocumentScreen(document: Document) {
-  <main>
-    <Paper>
-      <h1>{document.title}</h1>
-      for clause in document.clauses(state.answers) { <OpenClause clause={clause}/> }
-    </Paper>
-  </main>
+  <title>{document.title}</title>
+  <div class="workbench">
+    <div class="beside"><Rail open={document}/></div>
+    <main key={document}>
+      <Paper>
+        <h1 tabindex="-1" autofocus>{document.title}</h1>
+        for clause in document.clauses(state.answers) { <OpenClause clause={clause}/> }
+      </Paper>
+    </main>
+  </div>
 }
 
 view OpenClause(clause: Clause) {

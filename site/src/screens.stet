@@ -1,0 +1,15 @@
+// The screen is named in the query string, so that any host of plain files can serve the page.
+import router
+import ./rules/documents { Document }
+
+pub type Screen = document(Document)
+
+pub live showing = named(router.query("open") else "")
+
+fn named(name: Str) -> Screen { :document(Document.from_name(name) else :offer) }
+
+pub fn link(screen: Screen) -> Href {
+  match screen {
+    :document(document) => "?open={document.name}"
+  }
+}

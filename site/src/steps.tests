@@ -1,0 +1,21 @@
+// Steps and questions that the page tests share.
+import json
+import test_tabs { BrowserTab, css, open_tab }
+import ./rules/documents { Document }
+import ./rules/pack { Pack }
+
+// Opens a screen in a browser that has this pack saved.
+pub fn open_with(saved: Pack, screen: Str) -> BrowserTab {
+  tab = open_tab("/?open={screen}")
+  tab.store(:unsent, "pack", json.encode(saved))
+  tab.reload()
+  tab
+}
+
+pub fn turn_to(tab: BrowserTab, document: Document) {
+  tab.click(css("a[data-document={document.name}]"))
+}
+
+pub fn statuses(tab: BrowserTab) -> List<Text> { tab.texts(css("a[data-document] .standing")) }
+
+pub fn progress(tab: BrowserTab) -> Text { tab.texts(css("#progress")).join("") }

@@ -1,0 +1,17 @@
+.workbench {
+  display: grid;
+  grid-template-columns: 14.5rem minmax(0, 50rem);
+  justify-content: center;
+  align-items: start;
+  gap: 1.5rem;
+  padding: 1.75rem var(--gutter) 4rem;
+}
+
+.beside { position: sticky; top: 5.25rem; max-height: calc(100dvh - 6rem); overflow-y: auto; padding: 3px }
+
+.figure { font-weight: 600 }
+
+@media (width <= 52rem) {
+  .workbench { grid-template-columns: minmax(0, 1fr); gap: 0.75rem; padding-top: 0.75rem }
+  .beside { position: static; max-height: none; padding: 0 }
+}
