@@ -25,3 +25,8 @@ h1, h2 { font-family: var(--font-heading); font-weight: 600 }
 
 /* A heading only takes the focus so that a screen reader starts from it. */
 [tabindex="-1"]:is(h1, h2):focus { outline: none }
+
+.handwriting {
+  color: var(--ink);
+  font: italic 2rem / 1.3 "Snell Roundhand", "Segoe Script", "Dancing Script", Z003, var(--font-heading);
+}

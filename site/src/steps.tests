@@ -19,3 +19,9 @@ pub fn turn_to(tab: BrowserTab, document: Document) {
 pub fn statuses(tab: BrowserTab) -> List<Text> { tab.texts(css("a[data-document] .standing")) }
 
 pub fn progress(tab: BrowserTab) -> Text { tab.texts(css("#progress")).join("") }
+
+pub fn sign_open_document(tab: BrowserTab, name: Str = "Maya Okafor") {
+  tab.click("Review and sign")
+  tab.type("Type your name to sign", name)
+  tab.press("enter")
+}

@@ -15,6 +15,12 @@ pub fn outstanding(pack: Pack) -> List<Document> {
   Document.all.filter(document => document.applies(pack.answers) and not pack.is_signed(document))
 }
 
+// Returns the next outstanding document after this one, going round to the first if need be.
+pub fn next_after(document: Document, pack: Pack) -> Document? {
+  others = outstanding(pack).filter(other => other != document)
+  others.first_where(other => Int(other) > Int(document)) else others.first()
+}
+
 pub fn finish(pack: Pack) -> FinishedPack? {
   // The pack is complete just when every document that applies carries a standing signature.
   claim (result is not none) == every document: Document {

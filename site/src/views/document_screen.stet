@@ -5,6 +5,7 @@ import ../state
 import ./blank { Blank }
 import ./paper { Paper, Paragraph }
 import ./rail { Rail }
+import ./signature_block { SignatureBlock }
 
 pub view DocumentScreen(document: Document) {
   <title>{document.title}</title>
@@ -14,6 +15,7 @@ pub view DocumentScreen(document: Document) {
       <Paper>
         <h1 tabindex="-1" autofocus>{document.title}</h1>
         for clause in document.clauses(state.answers) { <OpenClause clause={clause}/> }
+        <SignatureBlock document={document}/>
       </Paper>
     </main>
   </div>

@@ -32,3 +32,29 @@
 @container (width > 32rem) {
   .clause { grid-template-columns: 6.75rem 1fr }
 }
+
+.signature { position: relative; display: grid; gap: 0.25rem; width: min(100%, 23rem) }
+.signature .handwriting { padding-right: 6.5rem; border-bottom: 1px solid var(--foreground) }
+.signature small { color: var(--muted-foreground) }
+
+.stamp {
+  position: absolute;
+  right: 0;
+  bottom: 2rem;
+  padding: 0.15rem 0.5rem;
+  border: 3px double;
+  border-radius: 4px;
+  color: var(--signed);
+  font: 700 0.6875rem var(--font-sans);
+  letter-spacing: 0.1em;
+  text-transform: uppercase;
+  rotate: -7deg;
+}
+
+@media (prefers-reduced-motion: no-preference) {
+  .stamp { animation: stamp 0.3s ease-in }
+}
+
+@keyframes stamp {
+  from { opacity: 0; scale: 1.6 }
+}

@@ -1,0 +1,38 @@
+.review { width: min(48rem, 100vw - 1rem); max-width: none; padding: 0; gap: 0; background: var(--paper) }
+.review :global(.paper) { padding-block: 1.75rem; box-shadow: none }
+.review :global(.clause > p) { line-height: 1.55 }
+
+/* The field stays in view, so focusing it doesn't scroll past the words that she has to read. */
+form {
+  position: sticky;
+  bottom: 0;
+  display: flex;
+  flex-flow: row wrap;
+  align-items: end;
+  gap: 0.375rem 0.5rem;
+  max-width: none;
+  margin: 0;
+  padding: 1rem clamp(1.25rem, 3.6vw, 3rem);
+  border-top: 1px solid var(--rule);
+  background: var(--desk);
+}
+
+label, small { width: 100% }
+small { color: var(--muted-foreground) }
+.refusal { color: var(--withdrawn); font-weight: 600 }
+
+input {
+  flex: 1 1 16rem;
+  width: auto;
+  min-width: 0;
+  height: 3.25rem;
+  padding: 0 0.75rem;
+  background: var(--paper);
+}
+
+button { height: 3.25rem; padding-inline: 1.25rem }
+
+@media (width <= 34rem) {
+  input { flex-basis: 100% }
+  button { flex: 1; height: 2.75rem }
+}

@@ -1,0 +1,79 @@
+import test_tabs { css, open_tab }
+import ../rules/pack { filled_pack }
+import ../steps { open_with, progress, sign_open_document, statuses }
+
+with test_tabs
+
+test "she reads the exact wording, signs it and is led to the next document" {
+  tab = open_with(filled_pack(), "tax")
+  tab.type("Extra withholding", "40")
+  tab.click("Review and sign")
+  expect tab.texts(css("dialog .clause p"))[1..3] == [
+    "My filing status is single. The number of dependents that I claim is 0.",
+    "Beyond what the law requires, withhold $40.00 from each paycheck.",
+  ]
+  expect tab.is_disabled("Sign")
+  tab.type("Type your name to sign", "maya  okafor")
+  tab.click("Sign")
+  expect tab.is_focused("Next: Pay Authorization")
+
+  tab.reload()
+  expect tab.texts(css(".signature .handwriting")) == ["maya okafor"]
+  expect statuses(tab)[1..4] == ["Ready to sign", "Signed", "Ready to sign"]
+  expect progress(tab) == "1 of 8 signed" and not tab.is_visible("Review and sign")
+}
+
+test "another name is refused, and a canceled review leaves nothing behind" {
+  tab = open_with(filled_pack(), "remote")
+  sign_open_document(tab, name: "Maya")
+  expect tab.is_visible("Type your whole legal name, Maya Okafor.")
+  tab.type("Type your name to sign", "Maya Okafor")
+  tab.press("escape")
+  expect progress(tab) == "0 of 8 signed" and tab.is_visible("Next: Offer Acceptance")
+  tab.click("Review and sign")
+  expect tab.value("Type your name to sign") == ""
+}
+
+test "a document with gaps points to them in place of a signature" {
+  tab = open_with(filled_pack(), "payroll")
+  tab.type("Bank", "")
+  tab.type("Routing number", "123456789")
+  expect tab.texts(css(".gaps button")) == ["Bank", "Routing number"]
+  expect not tab.is_visible("Review and sign")
+  tab.click("Fill in Bank")
+  expect tab.is_focused(css("#blank-bank"))
+  tab.type("Pay method", "paper check")
+  expect tab.is_visible("Review and sign")
+}
+
+test "a document that isn't needed says why" {
+  tab = open_with(filled_pack(), "vehicle")
+  tab.type("Role", "Web Developer")
+  expect tab.is_visible("Your role doesn't call for this document, so there's nothing to sign.")
+  expect not tab.is_visible("Review and sign")
+}
+
+test "wording that another tab changes during a review has to be read again" {
+  tab = open_with(filled_pack(), "tax")
+  tab.click("Review and sign")
+  tab.type("Type your name to sign", "Maya Okafor")
+  open_tab("/?open=offer").type("Home address", "9 Elm Street")
+  tab.click("Sign")
+  expect tab.is_visible("Another tab changed this wording. Please read it again before you sign.")
+  expect tab.has_text(css("dialog"), "9 Elm Street") and progress(tab) == "0 of 8 signed"
+  expect tab.is_disabled("Sign")
+  tab.type("Type your name to sign", "Maya Okafor")
+  tab.click("Sign")
+  expect progress(tab) == "1 of 8 signed"
+}
+
+test "when two tabs sign one document, the first signature is kept" {
+  tab = open_with(filled_pack(), "tax")
+  tab.click("Review and sign")
+  tab.type("Type your name to sign", "MAYA OKAFOR")
+  sign_open_document(open_tab("/?open=tax"))
+  tab.click("Sign")
+  expect tab.is_visible("You've already signed this in another tab.")
+  tab.click("Cancel")
+  expect tab.texts(css(".signature .handwriting")) == ["Maya Okafor"]
+}
