@@ -3,6 +3,7 @@ import widgets/dialog
 import ../rules/documents { Document, Wording }
 import ../rules/pack { Refusal }
 import ../state
+import ./changes { Withdrawal }
 import ./paper { CleanCopy, Paper }
 
 // The wording is held still while she reads, even if another tab changes an answer.
@@ -30,6 +31,7 @@ pub view Review(document: Document, on.cancel, on.sign) {
 
   <dialog.AlertDialog class="review" aria-label="Review {document.title}" on.close={on.cancel()}>
     <Paper>
+      <Withdrawal document={document} wording={@wording}/>
       <CleanCopy wording={@wording}/>
     </Paper>
     <form on.submit={sign()}>

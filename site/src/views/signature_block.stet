@@ -6,6 +6,7 @@ import ../rules/finished
 import ../screens
 import ../state
 import ./blank
+import ./changes { Withdrawal }
 import ./paper { SignatureLine }
 import ./review { Review }
 
@@ -20,6 +21,9 @@ pub view SignatureBlock(document: Document) {
     Window.focus("next")
   }
 
+  if @status == :withdrawn {
+    <Withdrawal document={document} wording={document.wording(state.answers)}/>
+  }
   <footer class="signature-block">
     if @status == :not_needed {
       <NotNeeded document={document}/>
