@@ -30,3 +30,20 @@ h1, h2 { font-family: var(--font-heading); font-weight: 600 }
   color: var(--ink);
   font: italic 2rem / 1.3 "Snell Roundhand", "Segoe Script", "Dancing Script", Z003, var(--font-heading);
 }
+
+/* A screen that's read from top to bottom. */
+.column {
+  display: grid;
+  grid-template-columns: minmax(0, 1fr);
+  gap: 1.5rem;
+  max-width: 54rem;
+  margin-inline: auto;
+  padding: clamp(1.25rem, 3vw, 2.5rem) var(--gutter) 4rem;
+}
+
+.column h1 { font-size: clamp(1.75rem, 4vw, 2.25rem); line-height: 1.15 }
+
+@media print {
+  :root { --desk: white; --paper: white; --paper-shadow: none }
+  .screen-only { display: none !important }
+}

@@ -1,6 +1,7 @@
 import site
 import ./screens
 import ./views/document_screen { DocumentScreen }
+import ./views/finished_screen { FinishedScreen }
 import ./views/top_bar { TopBar }
 
 const config = site.Config { base: "./" }
@@ -9,5 +10,6 @@ view Page() {
   <TopBar/>
   match screens.showing {
     :document(document) => <DocumentScreen document={document}/>
+    :finished => <FinishedScreen/>
   }
 }

@@ -2,14 +2,17 @@
 import router
 import ./rules/documents { Document }
 
-pub type Screen = document(Document)
+pub type Screen = document(Document) | finished
 
 pub live showing = named(router.query("open") else "")
 
-fn named(name: Str) -> Screen { :document(Document.from_name(name) else :offer) }
+fn named(name: Str) -> Screen {
+  if name == "finished" { :finished } else { :document(Document.from_name(name) else :offer) }
+}
 
 pub fn link(screen: Screen) -> Href {
   match screen {
     :document(document) => "?open={document.name}"
+    :finished => "?open=finished"
   }
 }

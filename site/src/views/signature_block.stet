@@ -81,5 +81,9 @@ view NextLink(document: Document) {
     >
       "Next: {next.title}"<Icon name={icons.arrow_right}/>
     </a>
+  } else if @is_done {
+    <a id="next" class="button primary" href={screens.link(:finished)}>
+      "See the finished pack"<Icon name={icons.arrow_right}/>
+    </a>
   }
 }

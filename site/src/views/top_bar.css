@@ -15,6 +15,20 @@
 .wordmark { display: flex; align-items: center; gap: 0.5rem; font: 600 1.125rem var(--font-heading) }
 .wordmark :global(svg) { width: 1.375rem; height: 1.375rem; color: var(--ink) }
 
+nav { display: flex; gap: 0.125rem }
+
+a {
+  padding: 0.4rem 0.75rem;
+  border-radius: var(--radius);
+  color: var(--muted-foreground);
+  font-size: 0.875rem;
+  font-weight: 600;
+  text-decoration: none;
+}
+
+a:hover { color: var(--foreground) }
+a[aria-current] { background: var(--ink-wash); color: var(--ink) }
+
 .tally { display: flex; align-items: center; gap: 0.75rem; margin-left: auto; font-size: 0.875rem }
 .tally strong { color: var(--withdrawn); font-weight: 600 }
 

@@ -1,10 +1,22 @@
 import icons { Icon }
 import ../rules/documents
+import ../screens
 import ../state
 
 pub view TopBar() {
-  <header class="top-bar">
+  <header class="top-bar screen-only">
     <span class="wordmark"><Icon name={icons.flower_2}/>"New Hire Paperwork"</span>
+    <nav aria-label="Main">
+      <a
+        href={screens.link(:document(:offer))}
+        aria-current={if screens.showing is :document(_) { "page" }}
+      >
+        "Documents"
+      </a>
+      <a href={screens.link(:finished)} aria-current={if screens.showing == :finished { "page" }}>
+        "Finished pack"
+      </a>
+    </nav>
     <Progress/>
   </header>
 }

@@ -1,0 +1,55 @@
+// The finished pack, which is drawn from the wording that each signature keeps.
+import icons { Icon }
+import locale
+import ../rules/finished { FinishedPack, finish }
+import ../state
+import ./outstanding { Outstanding }
+import ./paper { CleanCopy, Paper, SignatureLine }
+
+pub view FinishedScreen() {
+  <title>"Finished pack"</title>
+  if finish(state.current) is some(pack) { <SignedPack pack={pack}/> } else { <Outstanding/> }
+}
+
+view SignedPack(pack: FinishedPack) {
+  <main class="column finished">
+    <header class="screen-only">
+      <hgroup>
+        <h1 tabindex="-1" autofocus>"All signed. Welcome aboard!"</h1>
+        <p>"This page sends nothing, so keep a copy and give one to your manager."</p>
+      </hgroup>
+      <div class="row">
+        <button class="primary" on.click={Window.print()}>
+          <Icon name={icons.printer}/>"Print"
+        </button>
+      </div>
+    </header>
+    <Cover pack={pack}/>
+    for signed in pack.copies {
+      <Paper class="signed-copy">
+        <CleanCopy wording={signed.signature.wording}/>
+        <footer><SignatureLine signature={signed.signature}/></footer>
+      </Paper>
+    }
+  </main>
+}
+
+view Cover(pack: FinishedPack) {
+  <Paper class="cover">
+    <div class="title">
+      <div>
+        <p>"New hire paperwork for"</p>
+        <h2>{pack.employee}</h2>
+      </div>
+      <span class="seal"><Icon name={icons.check}/>"Complete"</span>
+    </div>
+    <ol>
+      for signed in pack.copies {
+        <li>
+          <span>{signed.signature.wording.title}</span>
+          <small>{locale.date_time(signed.signature.signed_at)}</small>
+        </li>
+      }
+    </ol>
+  </Paper>
+}

@@ -1,0 +1,59 @@
+import test_tabs { BrowserTab, css, open_tab, wait }
+import ../rules/pack { filled_pack, signed_pack }
+import ../steps { open_with, sign_open_document }
+
+with test_tabs
+
+fn sign_from_list(tab: BrowserTab, title: Str) {
+  tab.click("Review and sign {title}")
+  tab.type("Type your name to sign", "Maya Okafor")
+  tab.press("enter")
+}
+
+test "with nothing filled in, it leads back to the documents" {
+  tab = open_tab("/?open=finished")
+  expect tab.texts(css("h1")) == ["8 signatures to go"] and not tab.is_visible("Print")
+  tab.click("Fill in Tax Withholding")
+  expect tab.texts(css("h1")) == ["Tax Withholding"]
+}
+
+test "the last signature produces a pack of just the documents that apply" {
+  tab = open_with(filled_pack(), "offer")
+  tab.type("Role", "Packing Associate")
+  tab.type("Workplace", "at the downtown office")
+  titles: List<Text> = [
+    "Offer Acceptance",
+    "Emergency Contact Form",
+    "Tax Withholding",
+    "Pay Authorization",
+  ]
+  for title in titles[1..] {
+    sign_open_document(tab)
+    wait(1m)
+    tab.click("Next: {title}")
+  }
+
+  expect not tab.is_visible("See the finished pack")
+  sign_open_document(tab)
+  tab.click("See the finished pack")
+  expect tab.is_visible("Print") and tab.texts(css(".cover h2")) == ["Maya Okafor"]
+  expect tab.texts(css(".cover li span")) == titles and tab.texts(css(".signed-copy h2")) == titles
+  times = [0, 1, 2, 3].map(minute => "Mar 1, 2027, 9:0{minute} AM")
+  expect tab.texts(css(".cover li small")) == times
+  expect tab.texts(css(".signature small")) == times.map(time => "Signed {time}")
+}
+
+test "a correction in another tab takes the pack away until she has signed again" {
+  tab = open_with(signed_pack(), "finished")
+  open_tab("/?open=safety").type("Emergency contact", "Obi Okafor")
+  expect tab.texts(css("h1")) == ["2 signatures to go"] and not tab.is_visible("Print")
+  expect tab.texts(css("h2")) == ["Emergency Contact Form", "Roastery Safety Rules"]
+  expect tab.texts(css("del")) == ["Ada", "Ada"] and tab.texts(css("ins")) == ["Obi", "Obi"]
+
+  sign_from_list(tab, "Emergency Contact Form")
+  expect tab.texts(css("h1")) == ["1 signature to go"]
+  expect tab.is_focused("Review and sign Roastery Safety Rules")
+  sign_from_list(tab, "Roastery Safety Rules")
+  expect tab.texts(css(".clause p")).count(text => text.contains("Obi Okafor")) == 2
+  expect not tab.has_text(css("main"), "Ada")
+}
