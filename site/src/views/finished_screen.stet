@@ -1,7 +1,9 @@
 // The finished pack, which is drawn from the wording that each signature keeps.
+import browser
 import icons { Icon }
 import locale
 import ../rules/finished { FinishedPack, finish }
+import ../rules/pack_file
 import ../state
 import ./outstanding { Outstanding }
 import ./paper { CleanCopy, Paper, SignatureLine }
@@ -19,7 +21,10 @@ view SignedPack(pack: FinishedPack) {
         <p>"This page sends nothing, so keep a copy and give one to your manager."</p>
       </hgroup>
       <div class="row">
-        <button class="primary" on.click={Window.print()}>
+        <button class="primary" on.click={download(pack)}>
+          <Icon name={icons.download}/>"Download"
+        </button>
+        <button on.click={Window.print()}>
           <Icon name={icons.printer}/>"Print"
         </button>
       </div>
@@ -32,6 +37,10 @@ view SignedPack(pack: FinishedPack) {
       </Paper>
     }
   </main>
+}
+
+fn download(pack: FinishedPack) {
+  Files.download(File([pack_file.contents(pack).text()], pack_file.name(pack)))
 }
 
 view Cover(pack: FinishedPack) {

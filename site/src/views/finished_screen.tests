@@ -57,3 +57,26 @@ test "a correction in another tab takes the pack away until she has signed again
   expect tab.texts(css(".clause p")).count(text => text.contains("Obi Okafor")) == 2
   expect not tab.has_text(css("main"), "Ada")
 }
+
+test "the download has the same words as the screen, and no markup from an answer" {
+  tab = open_with(signed_pack(), "secrets")
+  tab.type("Earlier work", "<script>beans & co")
+  sign_open_document(tab, name: "MAYA OKAFOR")
+  tab.click("See the finished pack")
+  tab.click("Download")
+  [file] = tab.downloads() else panic("there should be one download")
+  expect file.name == "New hire pack - Maya Okafor.html" and not file.text().contains("<script")
+
+  text = file.text()
+    .replace("&lt;", "<")
+    .replace("&gt;", ">")
+    .replace("&#39;", "'")
+    .replace("&amp;", "&")
+  expect tab.count(css(".clause p")) == 30 and text.split_text("<p>").list().size == 31
+  for body in tab.texts(css(".clause p")) { expect text.contains("<p>{body}</p>") }
+  for title in tab.texts(css(".signed-copy h2")) {
+    expect text.contains("<li>{title}</li>") and text.contains("<h2>{title}</h2>")
+  }
+
+  expect text.contains("MAYA OKAFOR</p>\n<small>Signed March 1, 2027, at 09:00 UTC")
+}
