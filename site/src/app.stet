@@ -1,5 +1,6 @@
 import site
 import ./screens
+import ./views/desk_screen { DeskScreen }
 import ./views/document_screen { DocumentScreen }
 import ./views/finished_screen { FinishedScreen }
 import ./views/top_bar { TopBar }
@@ -9,6 +10,7 @@ const config = site.Config { base: "./" }
 view Page() {
   <TopBar/>
   match screens.showing {
+    :desk => <DeskScreen/>
     :document(document) => <DocumentScreen document={document}/>
     :finished => <FinishedScreen/>
   }

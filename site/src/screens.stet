@@ -2,16 +2,21 @@
 import router
 import ./rules/documents { Document }
 
-pub type Screen = document(Document) | finished
+pub type Screen = desk | document(Document) | finished
 
 pub live showing = named(router.query("open") else "")
 
 fn named(name: Str) -> Screen {
-  if name == "finished" { :finished } else { :document(Document.from_name(name) else :offer) }
+  if Document.from_name(name) is some(document) { return :document(document) }
+  match name {
+    "finished" => :finished
+    else => :desk
+  }
 }
 
 pub fn link(screen: Screen) -> Href {
   match screen {
+    :desk => "?open=desk"
     :document(document) => "?open={document.name}"
     :finished => "?open=finished"
   }

@@ -69,6 +69,11 @@ pub fn that_apply(answers: Answers) -> List<Document> {
   Document.all.filter(document => document.applies(answers))
 }
 
+// Returns every blank in this employee's pack, so a fact comes once for each document that asks it.
+pub fn all_blanks(answers: Answers) -> List<Fact> {
+  that_apply(answers).flat_map(document => document.blanks(answers))
+}
+
 // Returns the documents in this employee's pack that have a blank for the fact.
 pub fn that_ask(fact: Fact, answers: Answers) -> List<Document> {
   that_apply(answers).filter(document => document.blanks(answers).has(fact))

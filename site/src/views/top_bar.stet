@@ -1,24 +1,23 @@
 import icons { Icon }
 import ../rules/documents
-import ../screens
+import ../screens { Screen }
 import ../state
 
 pub view TopBar() {
   <header class="top-bar screen-only">
     <span class="wordmark"><Icon name={icons.flower_2}/>"New Hire Paperwork"</span>
     <nav aria-label="Main">
-      <a
-        href={screens.link(:document(:offer))}
-        aria-current={if screens.showing is :document(_) { "page" }}
-      >
-        "Documents"
-      </a>
-      <a href={screens.link(:finished)} aria-current={if screens.showing == :finished { "page" }}>
-        "Finished pack"
-      </a>
+      <ScreenLink screen={:desk} label="Documents"/>
+      <ScreenLink screen={:finished} label="Finished pack"/>
     </nav>
     <Progress/>
   </header>
+}
+
+view ScreenLink(screen: Screen, label: Str) {
+  <a href={screens.link(screen)} aria-current={if screens.showing == screen { "page" }}>
+    {label}
+  </a>
 }
 
 view Progress() {
