@@ -50,6 +50,36 @@ pub table Fact         | label: Str               | kind: Kind {
 
 pub Fact is Json
 
+pub table hint(fact: Fact) -> Str {
+  :legal_name           => "As it appears on your ID. You'll sign with this name."
+  :role                 => "It sets your pay, and helps decide which documents apply."
+  :workplace            => "It helps decide which documents apply."
+  :start_date           => "Your first day, with the month first, as in 1/11/2027."
+  :manager              => "The name of the person you report to."
+  :address              => "Street, city, state and ZIP code."
+  :phone                => "Ten digits, or + and a country code."
+  :email                => "One that you'll keep if you change jobs."
+  :birth_date           => "With the month first, as in 3/14/1996."
+  :tax_number           => "Nine digits. To try the page, make them up."
+  :filing_status        => "The one that you expect to use on your tax return."
+  :dependents           => "How many people you support, or 0."
+  :extra_withholding    => "An amount in dollars. Most people put 0."
+  :pay_method           => "A deposit needs your bank details. A check is mailed home."
+  :bank                 => "The name of your bank or credit union."
+  :account_type         => "The kind of account that your pay goes into."
+  :routing_number       => "Nine digits from a check. To try the page, use 123456780."
+  :account_number       => "It follows the routing number on a check."
+  :contact_name         => "The name of the person to call if something happens."
+  :contact_relationship => "Who they are to you, such as sister, partner or friend."
+  :contact_phone        => "A number that they answer during the day."
+  :prior_work           => "Anything you made before this job and want to keep, or “none”."
+  :shoe_size            => "For your safety shoes, as in 8.5 or 11 wide."
+  :license_number       => "As it's printed on your driver's license."
+  :license_state        => "The state that issued your license."
+  :license_expiry       => "With the month first, as in 3/14/2032."
+  :workspace            => "Where you'll sit, such as spare room or kitchen table."
+}
+
 // A choice is saved by its `name`, and the documents say its `phrase`.
 pub data Choice { key name: Text, phrase: Text }
 

@@ -1,5 +1,6 @@
 // The field for a fact, which sits inside a sentence.
 import ../rules/facts { Fact }
+import ../spotlight
 import ../state
 
 pub view Blank(fact: Fact) {
@@ -16,6 +17,7 @@ view ChoiceBlank(fact: Fact) {
     class.unanswered={not state.answers.has(fact)}
     aria-label={fact.label}
     value={state.answers.typed(fact)}
+    on.focus={spotlight.move_to(fact)}
     on.change={state.answer(fact, value)}
   >
     <option value="" disabled>{fact.label}</option>
@@ -44,6 +46,7 @@ view TypedBlank(fact: Fact) {
     autocomplete="off"
     spellcheck="false"
     value={@shown}
+    on.focus={spotlight.move_to(fact)}
     on.input={
       @is_typing = true
       state.answer(fact, value)

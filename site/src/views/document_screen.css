@@ -1,17 +1,33 @@
 .workbench {
   display: grid;
-  grid-template-columns: 14.5rem minmax(0, 50rem);
+  grid-template-columns: 14.5rem minmax(0, 50rem) 17.5rem;
   justify-content: center;
   align-items: start;
-  gap: 1.5rem;
-  padding: 1.75rem var(--gutter) 4rem;
+  gap: 1.25rem;
+  padding: 1.75rem var(--gutter) 6rem;
 }
 
 .beside { position: sticky; top: 5.25rem; max-height: calc(100dvh - 6rem); overflow-y: auto; padding: 3px }
 
 .figure { font-weight: 600 }
 
+@media (width <= 74rem) {
+  .workbench { grid-template-columns: 14.5rem minmax(0, 50rem) }
+
+  .beside.note {
+    position: fixed;
+    inset: auto 0 0;
+    padding: 0.5rem 1rem;
+    border-top: 1px solid var(--rule);
+    background: var(--ink-wash);
+  }
+}
+
 @media (width <= 52rem) {
   .workbench { grid-template-columns: minmax(0, 1fr); gap: 0.75rem; padding-top: 0.75rem }
   .beside { position: static; max-height: none; padding: 0 }
+}
+
+@media print {
+  .workbench { display: block; padding: 0 }
 }

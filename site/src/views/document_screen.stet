@@ -1,16 +1,26 @@
 // One document, with its blanks open for typing.
 import ../rules/clauses { Clause }
 import ../rules/documents { Document }
+import ../rules/facts { Fact }
+import ../spotlight
 import ../state
 import ./blank { Blank }
+import ./margin { Margin }
 import ./paper { Paper, Paragraph }
 import ./rail { Rail }
 import ./signature_block { SignatureBlock }
 
 pub view DocumentScreen(document: Document) {
+  // Every document has a blank for her name.
+  live fact = if document.blanks(state.answers).has(spotlight.fact) {
+    spotlight.fact
+  } else {
+    Fact.legal_name
+  }
+
   <title>{document.title}</title>
   <div class="workbench">
-    <div class="beside"><Rail open={document}/></div>
+    <div class="beside screen-only"><Rail open={document} lit={@fact}/></div>
     <main key={document}>
       <Paper>
         <h1 tabindex="-1" autofocus>{document.title}</h1>
@@ -18,6 +28,7 @@ pub view DocumentScreen(document: Document) {
         <SignatureBlock document={document}/>
       </Paper>
     </main>
+    <div class="beside note screen-only"><Margin fact={@fact} open={document}/></div>
   </div>
 }
 

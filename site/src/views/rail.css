@@ -24,10 +24,11 @@ i {
   height: 0.3rem;
   border-radius: 1px;
   background: color-mix(in srgb, var(--foreground) 17%, transparent);
-  transition: background 0.3s;
+  transition: background 0.3s, scale 0.2s;
 }
 
 i.answered { background: var(--ink) }
+i.lit { scale: 1 2.2 }
 
 @media (width <= 52rem) {
   .rail { display: flex; overflow-x: auto; padding: 3px }

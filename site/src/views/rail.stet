@@ -1,10 +1,11 @@
 // The list of documents that stands beside the open one.
 import ../rules/documents { Document }
+import ../rules/facts { Fact }
 import ../screens
 import ../state
 import ./status { StatusLabel }
 
-pub view Rail(open: Document) {
+pub view Rail(open: Document, lit: Fact) {
   <nav class="rail" aria-label="Documents">
     for document in Document.all {
       <a
@@ -15,17 +16,17 @@ pub view Rail(open: Document) {
       >
         <strong>{document.title}</strong>
         <StatusLabel document={document}/>
-        if document.applies(state.answers) { <Ticks document={document}/> }
+        if document.applies(state.answers) { <Ticks document={document} lit={lit}/> }
       </a>
     }
   </nav>
 }
 
 // A mark for each blank, so that one answer can be seen to reach several documents.
-view Ticks(document: Document) {
+view Ticks(document: Document, lit: Fact) {
   <span class="ticks" aria-hidden="true">
     for fact in document.blanks(state.answers) {
-      <i class.answered={state.answers.has(fact)}></i>
+      <i class.answered={state.answers.has(fact)} class.lit={fact == lit}></i>
     }
   </span>
 }
