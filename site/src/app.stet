@@ -1,5 +1,6 @@
 import site
 import ./screens
+import ./views/answers_screen { AnswersScreen }
 import ./views/desk_screen { DeskScreen }
 import ./views/document_screen { DocumentScreen }
 import ./views/finished_screen { FinishedScreen }
@@ -12,6 +13,7 @@ view Page() {
   match screens.showing {
     :desk => <DeskScreen/>
     :document(document) => <DocumentScreen document={document}/>
+    :answers => <AnswersScreen/>
     :finished => <FinishedScreen/>
   }
 }

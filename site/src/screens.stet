@@ -2,13 +2,14 @@
 import router
 import ./rules/documents { Document }
 
-pub type Screen = desk | document(Document) | finished
+pub type Screen = desk | document(Document) | answers | finished
 
 pub live showing = named(router.query("open") else "")
 
 fn named(name: Str) -> Screen {
   if Document.from_name(name) is some(document) { return :document(document) }
   match name {
+    "answers" => :answers
     "finished" => :finished
     else => :desk
   }
@@ -18,6 +19,7 @@ pub fn link(screen: Screen) -> Href {
   match screen {
     :desk => "?open=desk"
     :document(document) => "?open={document.name}"
+    :answers => "?open=answers"
     :finished => "?open=finished"
   }
 }

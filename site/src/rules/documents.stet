@@ -5,15 +5,15 @@ import ./clauses { Clause, Section }
 import ./facts { Fact }
 import ./texts
 
-pub table Document | title: Str                  | only_if: Condition? {
-  offer            | "Offer Acceptance"          | none
-  emergency        | "Emergency Contact Form"    | none
-  tax              | "Tax Withholding"           | none
-  payroll          | "Pay Authorization"         | none
-  secrets          | "Confidentiality Agreement" | :sees_secrets
-  safety           | "Roastery Safety Rules"     | :works_on_site
-  vehicle          | "Vehicle Use Agreement"     | :drives
-  remote           | "Remote Work Agreement"     | :works_at_home
+pub table Document | title: Str                  | short_title: Str  | only_if: Condition? {
+  offer            | "Offer Acceptance"          | "Offer"           | none
+  emergency        | "Emergency Contact Form"    | "Emergency"       | none
+  tax              | "Tax Withholding"           | "Tax"             | none
+  payroll          | "Pay Authorization"         | "Pay"             | none
+  secrets          | "Confidentiality Agreement" | "Confidentiality" | :sees_secrets
+  safety           | "Roastery Safety Rules"     | "Safety"          | :works_on_site
+  vehicle          | "Vehicle Use Agreement"     | "Vehicle"         | :drives
+  remote           | "Remote Work Agreement"     | "Remote"          | :works_at_home
 }
 
 pub Document is Json

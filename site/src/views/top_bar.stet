@@ -8,6 +8,7 @@ pub view TopBar() {
     <span class="wordmark"><Icon name={icons.flower_2}/>"New Hire Paperwork"</span>
     <nav aria-label="Main">
       <ScreenLink screen={:desk} label="Documents"/>
+      <ScreenLink screen={:answers} label="Answers"/>
       <ScreenLink screen={:finished} label="Finished pack"/>
     </nav>
     <Progress/>

@@ -1,0 +1,32 @@
+.answers { max-width: 72rem }
+
+header { display: flex; flex-wrap: wrap; align-items: end; justify-content: space-between; gap: 1rem }
+
+.questions {
+  --row-background: var(--paper);
+  --background: var(--paper);
+  margin-inline: 0;
+  padding: 0.5rem 1rem;
+  border-radius: 3px;
+  background: var(--paper);
+  box-shadow: var(--paper-shadow);
+}
+
+.answer { min-width: 0; font: 1.0625rem var(--font-heading) }
+
+.uses { display: flex; flex-wrap: wrap; gap: 0.25rem }
+
+a {
+  display: inline-flex;
+  align-items: center;
+  gap: 0.25rem;
+  padding: 0.1rem 0.5rem 0.1rem 0.35rem;
+  border: 1px solid var(--rule);
+  border-radius: 1rem;
+  color: inherit;
+  font-size: 0.75rem;
+  text-decoration: none;
+}
+
+a:hover { border-color: var(--ink) }
+a:has(:global(.is-withdrawn)) { background: var(--withdrawn-wash); color: var(--withdrawn) }
