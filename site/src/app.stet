@@ -1,5 +1,9 @@
 import site
+import widgets/dialog
+import widgets/toasts
+import ./demo
 import ./screens
+import ./state
 import ./views/answers_screen { AnswersScreen }
 import ./views/desk_screen { DeskScreen }
 import ./views/document_screen { DocumentScreen }
@@ -8,12 +12,22 @@ import ./views/top_bar { TopBar }
 
 const config = site.Config { base: "./" }
 
+// Her work is only thrown away if she agreed to that, or if there's none.
+claim before state.replace_with(_) { demo.may_erase returned true }
+
 view Page() {
   <TopBar/>
+  if state.is_unreadable {
+    <p class="alert warning" role="alert">
+      "The pack that was saved here couldn't be read, so this is a new one."
+    </p>
+  }
   match screens.showing {
     :desk => <DeskScreen/>
     :document(document) => <DocumentScreen document={document}/>
     :answers => <AnswersScreen/>
     :finished => <FinishedScreen/>
   }
+  <dialog.ConfirmDialog/>
+  <toasts.ToastList/>
 }

@@ -4,12 +4,14 @@ import ./rules/documents { Document, Wording }
 import ./rules/facts { Fact }
 import ./rules/formats
 import ./rules/pack { Pack, Signature }
+import ./rules/sample
 
 // The area :unsent survives a browser that's killed, so a signature isn't lost with it.
 live saved = storage.slot("pack", Pack(), area: :unsent)
 
 pub live current = @saved.value
 pub live answers = @saved.value.answers
+pub live is_unreadable = @saved.is_unreadable
 
 pub fn answer(fact: Fact, text: Str) { @saved.change(it => it.answer(fact, text)) }
 
@@ -17,4 +19,16 @@ pub fn answer(fact: Fact, text: Str) { @saved.change(it => it.answer(fact, text)
 pub fn sign(document: Document, wording: Wording, name: Str) {
   signature = Signature { name: formats.single_spaced(name), signed_at: Clock.now(), wording }
   @saved.change(it => it.sign(document, signature))
+}
+
+pub fn fill_with_sample() -> List<Fact> { @saved.change(it => sample.fill_empty(edit it)) }
+
+pub fn take_back_sample(filled: [Fact]) { @saved.change(it => sample.take_back(edit it, filled)) }
+
+pub fn replace_with(pack: Pack) {
+  // A slot holds on to text that it couldn't fully read, under these keys, and that's private too.
+  for key in ["pack", "pack.unread", "pack.replaced"] { _ = Storage.set(:unsent, key, none) }
+
+  @saved.read_again()
+  @saved.set(pack)
 }

@@ -7,12 +7,7 @@ pub fn sign_as(edit pack: Pack, document: Document, name: Str) {
   pack.sign(document, Signature { name, signed_at: Moment.epoch(), wording })
 }
 
-pub fn signed_pack() -> Pack {
-  var pack = filled_pack()
-  for document in Document.all { sign_as(edit pack, document, "Maya Okafor") }
-
-  pack
-}
+pub fn signed_pack() -> Pack { sample.signed(Moment.epoch()) }
 
 fn withdrawn_by(fact: Fact, text: Str) -> List<Document> {
   var pack = signed_pack()

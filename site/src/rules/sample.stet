@@ -1,6 +1,8 @@
 // A made-up employee, for trying the page without typing anything real.
 import ./answers { Answers }
+import ./documents { Document }
 import ./facts { Fact }
+import ./pack { Pack, Signature }
 
 pub table answer(fact: Fact) -> Str {
   :legal_name           => "Maya Okafor"
@@ -37,4 +39,35 @@ pub fn all_answers() -> Answers {
   for fact in Fact.all { answers.set(fact, answer(fact)) }
 
   answers
+}
+
+// Returns the facts that it filled, which are those with nothing typed.
+pub fn fill_empty(edit pack: Pack) -> List<Fact> {
+  empty = Fact.all.filter(fact => pack.answers.typed(fact).is_blank())
+  for fact in empty { pack.answer(fact, answer(fact)) }
+
+  empty
+}
+
+// Undoes `fill_empty`, but keeps any answer that she has changed since.
+pub fn take_back(edit pack: Pack, filled: [Fact]) {
+  for fact in filled {
+    if pack.answers.typed(fact) == answer(fact) { pack.answer(fact, "") }
+  }
+}
+
+pub fn signed(signed_at: Moment) -> Pack {
+  var pack = Pack()
+  _ = fill_empty(edit pack)
+  for document in Document.all {
+    signature = Signature {
+      name: answer(:legal_name),
+      signed_at,
+      wording: document.wording(pack.answers),
+    }
+
+    pack.sign(document, signature) catch _ { panic("the sample answers every question") }
+  }
+
+  pack
 }

@@ -1,5 +1,6 @@
 // The first screen: an introduction, and all eight documents laid out.
 import icons { Icon }
+import ../demo
 import ../rules/company
 import ../rules/documents { Document }
 import ../rules/finished
@@ -27,6 +28,7 @@ pub view DeskScreen() {
       </p>
       <div class="row"><NextStep/></div>
       <Tally/>
+      <SmallPrint/>
     </div>
     <nav class="spread" aria-label="Documents">
       for document in Document.all { <Miniature document={document}/> }
@@ -60,4 +62,22 @@ view Tally() {
     </div>
     <div><dt>"blanks filled by them"</dt><dd>"{@filled.size} of {@blanks.size}"</dd></div>
   </dl>
+}
+
+view SmallPrint() {
+  live has_empty =
+    documents.all_blanks(state.answers).any(fact => state.answers.typed(fact).is_blank())
+
+  <div class="row">
+    <button class="small" disabled={not @has_empty} on.click={demo.fill_with_sample()}>
+      <Icon name={icons.sparkles}/>"Make up the rest"
+    </button>
+    <button class="small" on.click={demo.open_signed_sample()}>
+      <Icon name={icons.signature}/>"Try a signed sample"
+    </button>
+  </div>
+  <small class="muted">
+    "Larkspur and its forms are made up. What you type stays in this browser, unencrypted, until you "
+    <button class="link" on.click={demo.erase()}>"erase everything"</button> "."
+  </small>
 }

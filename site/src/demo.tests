@@ -1,0 +1,58 @@
+import test_tabs { css, open_tab }
+import ./rules/pack { signed_pack }
+import ./steps { open_with, progress, statuses }
+
+with test_tabs
+
+test "made-up answers only go in empty blanks, and Undo keeps what she typed" {
+  tab = open_tab("/")
+  tab.type("Legal name", "Jo Reyes")
+  tab.click("Make up the rest")
+  expect tab.is_visible("Made up 26 answers.") and tab.is_disabled("Make up the rest")
+  expect tab.value("Legal name") == "Jo Reyes" and statuses(tab) == List.filled(8, "Ready to sign")
+
+  tab.click("Open Offer Acceptance")
+  tab.type("Manager", "Priya")
+  tab.click("Undo")
+  expect tab.value("Legal name") == "Jo Reyes" and tab.value("Manager") == "Priya"
+  expect tab.value("Home address") == "" and tab.value("Role") == ""
+}
+
+test "the signed sample opens at once in an empty pack" {
+  tab = open_tab("/")
+  tab.click("Try a signed sample")
+  expect progress(tab) == "8 of 8 signed"
+}
+
+test "the signed sample asks before it replaces her work" {
+  tab = open_tab("/")
+  tab.type("Legal name", "Jo Reyes")
+  tab.click("Try a signed sample")
+  tab.click("Cancel")
+  expect tab.value("Legal name") == "Jo Reyes"
+  tab.click("Try a signed sample")
+  tab.click("Replace")
+  expect tab.value("Legal name") == "Maya Okafor"
+}
+
+test "erasing asks first, and is kept after a reload" {
+  tab = open_with(signed_pack(), "desk")
+  tab.click("erase everything")
+  tab.press("escape")
+  expect progress(tab) == "8 of 8 signed"
+  tab.click("erase everything")
+  tab.click("Erase")
+  tab.reload()
+  expect progress(tab) == "0 of 8 signed" and tab.count(css("mark.answered")) == 0
+}
+
+test "a damaged pack is reported, and erasing leaves no copy of it" {
+  tab = open_tab("/")
+  tab.store(:unsent, "pack", `{"answers": 000-12-3456`)
+  tab.reload()
+  expect tab.is_visible("The pack that was saved here couldn't be read, so this is a new one.")
+  tab.click("erase everything")
+  for key in tab.stored_keys(:unsent) {
+    expect not (tab.stored(:unsent, key) else "").contains("3456")
+  }
+}
