@@ -51,3 +51,5 @@ option { background: var(--paper); color: var(--foreground); font-style: normal 
   color: var(--withdrawn);
   font: 0.8125rem / 1.5 var(--font-sans);
 }
+
+.doubt { color: light-dark(#7a5c00, #e4d391) }

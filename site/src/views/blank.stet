@@ -1,4 +1,5 @@
 // The field for a fact, which sits inside a sentence.
+import ../rules/doubts
 import ../rules/facts { Fact }
 import ../spotlight
 import ../state
@@ -31,7 +32,8 @@ view TypedBlank(fact: Fact) {
 
   live typed = state.answers.typed(fact)
   live shown = if @is_typing { @typed } else { fact.spell(@typed) else @typed }
-  live shows_advice = state.answers.is_mistaken(fact) and not @is_typing
+  live is_wrong = state.answers.is_mistaken(fact) and not @is_typing
+  live doubt = if @is_typing { none } else { doubts.about(fact, state.answers) }
   live advice_id: HtmlName = "advice-{fact.name}"
 
   <input
@@ -39,8 +41,8 @@ view TypedBlank(fact: Fact) {
     class="blank"
     class.unanswered={@typed.is_blank()}
     aria-label={fact.label}
-    aria-invalid={@shows_advice}
-    aria-describedby={if @shows_advice { @advice_id }}
+    aria-invalid={@is_wrong}
+    aria-describedby={if @is_wrong or @doubt is not none { @advice_id }}
     placeholder={fact.label}
     size={max(@shown.char_count(), fact.label.size)}
     autocomplete="off"
@@ -53,7 +55,9 @@ view TypedBlank(fact: Fact) {
     }
     on.blur={@is_typing = false}
   />
-  if @shows_advice {
+  if @is_wrong {
     <small id={@advice_id} class="advice" role="alert">"{fact.label}: {fact.kind.advice}"</small>
+  } else if @doubt is some(doubt) {
+    <small id={@advice_id} class="advice doubt" role="alert">"{doubt} Is that right?"</small>
   }
 }

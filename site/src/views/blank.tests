@@ -37,3 +37,11 @@ test "two tabs add to the same answers" {
   other.type("Manager", "Tomas")
   expect one.value("Manager") == "Tomas" and other.value("Legal name") == "Maya Okafor"
 }
+
+test "an answer that looks wrong beside another is questioned, but still counts" {
+  tab = open_tab("/?open=emergency")
+  tab.type("Contact's phone", "503-555-0142")
+  tab.type("Mobile phone", "5035550142")
+  expect tab.texts(css(".advice")) == ["That's the same number as your own. Is that right?"]
+  expect tab.count(css(".gaps button")) == 6
+}
