@@ -21,6 +21,18 @@
 
 html, body { background: var(--desk) }
 
+/* Evening out a paragraph's lines would move its blanks about while she types. */
+p { text-wrap: wrap }
+
+:is(button, .button):not(.primary, .danger, .ghost, .link, th *, .toast *) {
+  background: var(--paper);
+  box-shadow: inset 0 0 0 1px color-mix(in srgb, var(--foreground) 22%, transparent);
+}
+
+:is(button, .button):not(.primary, .danger, .ghost, .link, th *, .toast *, :disabled):hover {
+  background: var(--ink-wash);
+}
+
 h1, h2 { font-family: var(--font-heading); font-weight: 600 }
 
 /* A heading only takes the focus so that a screen reader starts from it. */

@@ -32,7 +32,9 @@ fn last_words(text: Str) -> Text {
 
 fn first_words(text: Str) -> Text {
   parts = text.split(' ').list()
-  if parts.size > words_each_side + 1 { "{parts[..words_each_side + 1].join(" ")}…" } else { text }
+  if parts.size <= words_each_side + 1 { return text }
+  kept = parts[..words_each_side + 1].join(" ")
+  if kept.ends_with(".") { kept } else { "{kept.strip_suffix(",") else kept[..]}…" }
 }
 
 expect around(:phone, :vehicle, Answers())

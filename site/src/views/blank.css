@@ -4,7 +4,7 @@
   appearance: none;
   width: auto;
   min-width: 1.5em;
-  max-width: 100%;
+  max-width: calc(100% - 0.5em);
   height: 1.55em;
   min-height: 0;
   padding: 0 0.25em;
@@ -21,7 +21,7 @@
   scroll-margin-block: 8rem;
 }
 
-.blank:focus-visible { outline: 2px solid var(--ink); outline-offset: 0 }
+.blank:focus-visible { outline: 2px solid var(--ink); outline-offset: -1px }
 
 select.blank {
   padding-right: 1.2em;
@@ -50,6 +50,7 @@ option { background: var(--paper); color: var(--foreground); font-style: normal 
   width: 100%;
   color: var(--withdrawn);
   font: 0.8125rem / 1.5 var(--font-sans);
+  white-space: normal;
 }
 
 .doubt { color: light-dark(#7a5c00, #e4d391) }

@@ -9,6 +9,7 @@
 
 .beside { position: sticky; top: 5.25rem; max-height: calc(100dvh - 6rem); overflow-y: auto; padding: 3px }
 
+.unbroken { white-space: nowrap }
 .figure { font-weight: 600 }
 
 @media (width <= 74rem) {

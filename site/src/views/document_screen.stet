@@ -1,5 +1,5 @@
 // One document, with its blanks open for typing.
-import ../rules/clauses { Clause }
+import ../rules/clauses { Clause, Piece }
 import ../rules/documents { Document }
 import ../rules/facts { Fact }
 import ../spotlight
@@ -32,14 +32,22 @@ pub view DocumentScreen(document: Document) {
   </div>
 }
 
+// A line may break just after a field, so the punctuation that follows a blank is drawn with it.
 view OpenClause(clause: Clause) {
   <Paragraph heading={clause.heading}>
     for index, piece in clause.pieces key index {
+      punctuation = clause.pieces.get(index + 1).map(next => leading_punctuation(next)) else ""
       match piece {
-        :words(text) => "{text}"
-        :blank(fact) => <Blank fact={fact}/>
-        :figure(_) => <b class="figure">{piece.reading(state.answers)}</b>
+        :words(text) => "{text[leading_punctuation(piece).size..]}"
+        :blank(fact) => <span class="unbroken"><Blank fact={fact}/>{punctuation}</span>
+        :figure(_) => {
+          <b class="figure">{piece.reading(state.answers)}</b> "{punctuation}"
+        }
       }
     }
   </Paragraph>
+}
+
+fn leading_punctuation(piece: Piece) -> Text {
+  if piece is :words(text) and text.first_bytes(1) is "," | "." { text.first_bytes(1) } else { "" }
 }

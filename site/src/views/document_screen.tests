@@ -1,0 +1,13 @@
+import test_tabs { css }
+import ../rules/pack { filled_pack }
+import ../steps { open_with }
+
+with test_tabs
+
+test "the words round the blanks keep their punctuation" {
+  tab = open_with(filled_pack(), "offer")
+  expect tab.texts(css(".clause p"))[2]
+    == "I will be paid $76,000 a year, before tax, on the 5th and the 20th of each month."
+  tab.click("Next: Emergency Contact Form")
+  expect tab.texts(css(".clause p"))[0] == "I am , born on . I live at , and can be reached at or ."
+}
