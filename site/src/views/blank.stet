@@ -36,6 +36,18 @@ view TypedBlank(fact: Fact) {
   live doubt = if @is_typing { none } else { doubts.about(fact, state.answers) }
   live advice_id: HtmlName = "advice-{fact.name}"
 
+  // Respelling and advice move what follows. If she left by pressing something, they wait for that
+  // press to end, or the thing would slide out from under her pointer.
+  action leave() {
+    restart if running
+
+    if not Window.find(":active", "id").is_empty() {
+      await Window.wait_for(["mouseup", "dragend", "change", "keydown"])
+    }
+
+    @is_typing = false
+  }
+
   <input
     id={id_of(fact)}
     class="blank"
@@ -50,10 +62,11 @@ view TypedBlank(fact: Fact) {
     value={@shown}
     on.focus={spotlight.move_to(fact)}
     on.input={
+      leave.stop()
       @is_typing = true
       state.answer(fact, value)
     }
-    on.blur={@is_typing = false}
+    on.blur={leave()}
   />
   if @is_wrong {
     <small id={@advice_id} class="advice" role="alert">"{fact.label}: {fact.kind.advice}"</small>

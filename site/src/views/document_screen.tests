@@ -11,3 +11,13 @@ test "the words round the blanks keep their punctuation" {
   tab.click("Next: Emergency Contact Form")
   expect tab.texts(css(".clause p"))[0] == "I am , born on . I live at , and can be reached at or ."
 }
+
+test "a click isn't lost when leaving a blank moves the button" {
+  tab = open_with(filled_pack(), "emergency")
+  tab.type("Contact's phone", "5035550142")
+  tab.point_at("Review and sign", 10.0, 4.0)
+  tab.pointer_down()
+  tab.pointer_up()
+  expect tab.is_visible("Type your name to sign")
+  expect tab.count(css(".advice")) == 1
+}
