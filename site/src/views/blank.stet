@@ -1,6 +1,6 @@
 // The field for a fact, which sits inside a sentence.
 import ../rules/doubts
-import ../rules/facts { Fact }
+import ../rules/facts { Fact, Kind }
 import ../spotlight
 import ../state
 
@@ -57,6 +57,7 @@ view TypedBlank(fact: Fact) {
     aria-describedby={if @is_wrong or @doubt is not none { @advice_id }}
     placeholder={fact.label}
     size={max(@shown.char_count(), fact.label.size)}
+    inputmode={keyboard_for(fact.kind)}
     autocomplete="off"
     spellcheck="false"
     value={@shown}
@@ -66,6 +67,7 @@ view TypedBlank(fact: Fact) {
       @is_typing = true
       state.answer(fact, value)
     }
+    on.keydown.enter.prevent={go_on()}
     on.blur={leave()}
   />
   if @is_wrong {
@@ -73,4 +75,19 @@ view TypedBlank(fact: Fact) {
   } else if @doubt is some(doubt) {
     <small id={@advice_id} class="advice doubt" role="alert">"{doubt} Is that right?"</small>
   }
+}
+
+// Skips the blanks that other documents have already filled.
+fn go_on() {
+  stops = ".blank:focus, .blank.unanswered, .blank[aria-invalid=true], main .primary"
+  here = Window.find(stops, "id").find_where(((_, has_focus)) => has_focus) else return
+  Window.focus_match(stops, here + 1)
+}
+
+table keyboard_for(kind: Kind) -> Literal {
+  :phone                              => "tel"
+  :email                              => "email"
+  :money                              => "decimal"
+  :tax_number or :routing_number or :account_number or :count => "numeric"
+  :words or :code or :choice or :date => "text"
 }

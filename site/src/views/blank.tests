@@ -1,4 +1,6 @@
 import test_tabs { css, open_tab, role }
+import ../rules/pack { filled_pack }
+import ../steps { open_with }
 
 with test_tabs
 
@@ -44,4 +46,18 @@ test "an answer that looks wrong beside another is questioned, but still counts"
   tab.type("Mobile phone", "5035550142")
   expect tab.texts(css(".advice")) == ["That's the same number as your own. Is that right?"]
   expect tab.count(css(".gaps button")) == 6
+}
+
+test "Enter skips to the next empty blank, and from the last to the button" {
+  tab = open_with(filled_pack(), "tax")
+  tab.type("Dependents", "")
+  tab.press_in(css("#blank-legal_name"), "enter")
+  expect tab.is_focused(css("#blank-dependents"))
+  tab.type("Dependents", "1")
+  tab.press("enter")
+  expect tab.is_focused("Review and sign") and tab.count(css("dialog")) == 0
+
+  tab.click("Answers")
+  tab.press_in(css("#blank-workspace"), "enter")
+  expect tab.is_focused(css("#blank-workspace"))
 }
