@@ -56,6 +56,6 @@ h1, h2 { font-family: var(--font-heading); font-weight: 600 }
 .column h1 { font-size: clamp(1.75rem, 4vw, 2.25rem); line-height: 1.15 }
 
 @media print {
-  :root { --desk: white; --paper: white; --paper-shadow: none }
+  :root { color-scheme: light; --desk: white; --paper: white; --paper-shadow: none }
   .screen-only { display: none !important }
 }

@@ -14,6 +14,11 @@ header { display: flex; flex-wrap: wrap; align-items: end; justify-content: spac
 
 .answer { min-width: 0; font: 1.0625rem var(--font-heading) }
 
+/* On a phone each row is a card, and this gives the answer a whole line of it. */
+@media (width <= 40rem) {
+  .questions :global(td) { flex-basis: 100%; min-width: 0 }
+}
+
 .uses { display: flex; flex-wrap: wrap; gap: 0.25rem }
 
 a {
@@ -26,6 +31,7 @@ a {
   color: inherit;
   font-size: 0.75rem;
   text-decoration: none;
+  white-space: nowrap;
 }
 
 a:hover { border-color: var(--ink) }

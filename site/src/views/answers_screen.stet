@@ -16,7 +16,7 @@ pub view AnswersScreen() {
   live questions =
     Fact.all.filter(fact => @blanks.has(fact)).map(fact => Question { fact, label: fact.label })
   live columns = [
-    data_table.column("label", "Question", width: 200),
+    data_table.column("label", "Question", sortable: false, width: 200),
     data_table.column("answer", "Your answer", width: 360, cell_class: "wrap", has_data: false),
     data_table.column("documents", "Appears in", cell_class: "wrap", has_data: false),
   ]

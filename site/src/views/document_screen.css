@@ -26,7 +26,9 @@
 
 @media (width <= 52rem) {
   .workbench { grid-template-columns: minmax(0, 1fr); gap: 0.75rem; padding-top: 0.75rem }
-  .beside { position: static; max-height: none; padding: 0 }
+
+  /* On a phone, the desk and each document's Next link take the list's place. */
+  .beside:not(.note) { display: none }
 }
 
 @media print {

@@ -29,7 +29,3 @@ i {
 
 i.answered { background: var(--ink) }
 i.lit { scale: 1 2.2 }
-
-@media (width <= 52rem) {
-  .rail { display: flex; overflow-x: auto; padding: 3px }
-}

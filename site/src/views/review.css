@@ -1,5 +1,5 @@
 .review { width: min(48rem, 100vw - 1rem); max-width: none; padding: 0; gap: 0; background: var(--paper) }
-.review :global(.paper) { padding-block: 1.75rem; box-shadow: none }
+.review :global(.paper) { padding-block: 1.75rem; box-shadow: none; outline: none }
 .review :global(.clause > p) { line-height: 1.55 }
 
 /* The field stays in view, so focusing it doesn't scroll past the words that she has to read. */
@@ -18,7 +18,7 @@ form {
 }
 
 label, small { width: 100% }
-small { color: var(--muted-foreground) }
+small { color: var(--muted-foreground); overflow-wrap: anywhere }
 .refusal { color: var(--withdrawn); font-weight: 600 }
 
 input {

@@ -12,6 +12,9 @@ pub view Review(document: Document, on.cancel, on.sign) {
   var name = ""
   var refusal: Refusal? = none
 
+  // There, focusing the field would raise a keyboard over the words that she has to read.
+  var is_touch_screen = Window.matches_media("(pointer: coarse)")
+
   fn sign() {
     state.sign(document, @wording, @name) catch reason {
       show_refusal(reason)
@@ -30,7 +33,7 @@ pub view Review(document: Document, on.cancel, on.sign) {
   }
 
   <dialog.AlertDialog class="review" aria-label="Review {document.title}" on.close={on.cancel()}>
-    <Paper>
+    <Paper tabindex="-1" autofocus={@is_touch_screen}>
       <Withdrawal document={document} wording={@wording}/>
       <CleanCopy wording={@wording}/>
     </Paper>
@@ -39,7 +42,7 @@ pub view Review(document: Document, on.cancel, on.sign) {
       <input
         id="signed-name"
         class="handwriting"
-        autofocus
+        autofocus={not @is_touch_screen}
         autocomplete="off"
         spellcheck="false"
         aria-describedby="signing-note"
