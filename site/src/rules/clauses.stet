@@ -61,6 +61,11 @@ pub fn Clause.fill(self, answers: Answers) -> Section {
   // Whatever is typed gets saved, so a panic here would come back at every visit.
   claim never panics
 
+  // The text has the shared reading of each fact that it has a blank for.
+  claim every piece in @pieces {
+    if piece is :blank(fact) { result.body.contains(answers.reading(fact)) }
+  }
+
   Section { heading: @heading, body: @pieces.map(piece => piece.reading(answers)).join("") }
 }
 

@@ -37,6 +37,9 @@ fn Document.all_clauses(self) -> [Clause] {
 
 // A document applies until an answer rules it out, so none is skipped by leaving a blank empty.
 pub fn Document.applies(self, answers: Answers) -> Bool {
+  // No answer can leave her with nothing to sign.
+  claim if self is :offer | :emergency | :tax | :payroll { result }
+
   condition = @only_if else return true
   answers.meets(condition) != false
 }

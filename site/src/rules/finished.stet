@@ -42,6 +42,8 @@ pub fn finish(pack: Pack) -> FinishedPack? {
     }
   }
 
+  claim never panics
+
   if not outstanding(pack).is_empty() { return none }
   copies = documents.that_apply(pack.answers).map(document => {
     signature = pack.signatures.get(document) else panic("nothing is outstanding")
