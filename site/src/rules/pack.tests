@@ -66,4 +66,10 @@ test "wording that changed after it was read can't be signed" {
   expect pack.sign(:tax, late) fails Refusal.reworded
 }
 
+test "a signature given for an earlier edition of a text doesn't stand" {
+  earlier = json.encode(signed_pack()).replace("a hot roaster", "a hot Roaster")
+  pack = json.decode<Pack>(earlier)
+  expect Document.all.filter(document => not pack.is_signed(document)) == [:safety]
+}
+
 expect json.try_decode<Pack>(json.encode(signed_pack())) == signed_pack()

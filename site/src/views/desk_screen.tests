@@ -9,6 +9,7 @@ test "her name reaches all eight documents, and the counts follow the ones that 
   expect tab.texts(css(".counts dd")) == ["0 of 23", "0 of 49"]
   tab.type("Legal name", "Jo Reyes")
   expect tab.texts(css("mark.answered")) == List.filled(8, "Jo Reyes")
+  expect tab.texts(css(".signer")) == List.filled(8, "Jo Reyes")
   expect tab.texts(css(".counts dd")) == ["1 of 23", "8 of 49"]
 
   tab.type("Role", "Packing Associate")
@@ -25,6 +26,9 @@ test "a new workplace sets one document aside and withdraws two signatures" {
   tab.type("Workplace", "from home")
   expect statuses(tab)
     == ["Sign again", "Signed", "Signed", "Signed", "Signed", "Not needed", "Signed", "Sign again"]
+  expect tab.texts(css(".miniature .handwriting")) == List.filled(7, "Maya Okafor")
+  expect tab.count(css(".miniature.is-withdrawn .handwriting")) == 2
+  expect tab.count(css(".bars .is-signed")) == 5 and tab.count(css(".bars .is-withdrawn")) == 2
   tab.click("See what changed")
   expect tab.texts(css("h2")) == ["Offer Acceptance", "Remote Work Agreement"]
 }

@@ -13,6 +13,8 @@ test "the margin quotes an answer from the other documents as she types it" {
 
   tab.type("Mobile phone", "2065550100")
   expect tab.texts(css("aside mark")) == ["(206) 555-0100", "(206) 555-0100"]
+  expect tab.texts(css("aside li p"))
+    == ["…reach me at (206) 555-0100, and I will…", "…reach me at (206) 555-0100 from 10 a.m."]
   expect tab.texts(css("aside .standing")) == ["Sign again", "Sign again"]
 }
 
