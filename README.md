@@ -28,7 +28,7 @@ To see a correction at once, press *Try a signed sample* and change the workplac
 ### What's only tested
 
 - Which answers are accepted, how they're spelled, and which typed names count as a match.
-- Which documents each role and workplace call for, which clauses and blanks they have, and the pay and dates that are worked out from the answers.
+- Which documents each role and workplace call for, which blanks they have, how their wording is put together from clauses, and the pay and dates that are worked out from the answers.
 - All that's drawn, including the marked changes and the counts, and that the review signs the wording it shows.
 - The downloaded file, saving, erasing, two tabs at once, and fitting a phone.
 
