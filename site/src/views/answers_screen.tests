@@ -31,3 +31,9 @@ test "a search finds a question" {
   expect test_tabs.becomes_true(1s, () => tab.count(css(".blank")) == 2)
   expect tab.value(css("#blank-contact_phone")) == "(971) 555-0177"
 }
+
+test "a row lists a document once, whether it has a blank for the fact, a figure from it or both" {
+  tab = open_with(signed_pack(), "answers")
+  expect tab.texts(css("[data-fact=start_date] a")) == ["Offer", "Pay", "Confidentiality", "Remote"]
+  expect tab.texts(css("[data-fact=role] a")) == ["Offer", "Confidentiality", "Vehicle"]
+}

@@ -27,3 +27,18 @@ test "it leaves out documents that aren't needed, and facts that the open one do
   turn_to(tab, :tax)
   expect tab.texts(css("aside h2")) == ["Legal name"]
 }
+
+test "it quotes what another document works out from the answer" {
+  tab = open_with(signed_pack(), "offer")
+  tab.focus("Start date")
+  expect tab.texts(css("aside a"))
+    == ["Pay Authorization", "Confidentiality Agreement", "Remote Work Agreement"]
+  expect tab.texts(css("aside mark"))
+    == ["January 20, 2027", "January 11, 2027", "January 11, 2027"]
+  expect tab.is_visible("Also fills 3 other documents") and tab.count(css(".ticks .lit")) == 4
+
+  turn_to(tab, :payroll)
+  tab.focus("Start date")
+  expect tab.texts(css("aside h2")) == ["Start date"]
+  expect tab.texts(css("aside mark")) == List.filled(3, "January 11, 2027")
+}
