@@ -1,6 +1,6 @@
 // The eight documents: which of them apply, and exactly what each one says.
 import json { Json }
-import ./answers { Answers, Condition }
+import ./answers { Answers, Condition, empty_blank }
 import ./clauses { Clause, Section }
 import ./facts { Fact }
 import ./texts
@@ -55,6 +55,19 @@ pub fn Document.wording(self, answers: Answers) -> Wording {
 // Returns the facts that the document asks for, in the order of its blanks.
 pub fn Document.blanks(self, answers: Answers) -> List<Fact> {
   @clauses(answers).flat_map(clause => clause.blanks())
+}
+
+// Whether no part of the wording is still to come, be it typed or worked out.
+pub spec fn Document.is_filled_in(self, answers: Answers) -> Bool {
+  every clause in @clauses(answers) {
+    every piece in clause.pieces {
+      match piece {
+        :words(_) => true
+        :blank(fact) => answers.has(fact)
+        :figure(_) => piece.reading(answers) != empty_blank
+      }
+    }
+  }
 }
 
 // Returns the blanks that are empty, or whose answers can't be read.

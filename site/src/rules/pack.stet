@@ -95,6 +95,9 @@ pub fn Pack.sign(edit self, document: Document, take signature: Signature) {
     @is_signed(document) and @signatures.get(document) == signature
   }
 
+  // She never signs over an empty line.
+  claim if succeeds { document.is_filled_in(@answers) }
+
   claim if fails { identical(self, before) }
   claim identical(@answers, before.answers)
   claim every other: Document {

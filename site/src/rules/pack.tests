@@ -58,6 +58,45 @@ test "a document can't be signed with a gap, or if it isn't needed" {
   expect sign_as(edit pack, :vehicle, "Maya Okafor") fails Refusal.not_needed
 }
 
+// The last two are dates that can be read, but whose review or payday is past the calendar's end.
+const poor_answers: List<Text> = ["", "--", "2/30/2027", "12/1/9999", "12/31/9999"]
+
+// This goes by the finished text alone, and knows nothing of blanks, figures or conditions.
+fn expect_to_sign_only_whole_wording(take pack: Pack) {
+  for document in Document.all {
+    _ = sign_as(edit pack, document, pack.answers.typed(:legal_name)) catch _ {}
+  }
+
+  for fact in Fact.all {
+    if not pack.answers.has(fact) { pack.answer(fact, sample.answer(fact)) }
+  }
+
+  for document, signature in pack.signatures {
+    expect not signature.wording.sections.any(section => section.body.contains("___"))
+    expect pack.is_signed(document)
+  }
+}
+
+test "nothing is signed with an empty line, or withdrawn by giving a missing answer" {
+  var pack = filled_pack()
+  pack.answer(each(Fact.all), each(poor_answers))
+  expect_to_sign_only_whole_wording(pack)
+}
+
+test "nor when several answers are missing" (changes: List<(Fact, u8)>) {
+  var pack = filled_pack()
+  for (fact, pick) in changes {
+    pack.answer(fact, poor_answers[Int(pick) % poor_answers.size])
+  }
+
+  expect_to_sign_only_whole_wording(pack)
+}
+
+test "an answer is listed as used by just the documents whose signatures it can withdraw" {
+  fact = each(Fact.all)
+  expect documents.that_ask(fact, sample.all_answers()) == withdrawn_by(fact, "")
+}
+
 test "wording that changed after it was read can't be signed" {
   var pack = filled_pack()
   wording = Document.tax.wording(pack.answers)
