@@ -22,13 +22,15 @@ To see a correction at once, press *Try a signed sample* and change the workplac
 - **A signature stands only while its text is unchanged, letter for letter.** It keeps the wording that it was given for, and stands exactly when that equals the document's wording now.
 - **A correction withdraws only the signatures that it affects,** which are those whose wording it changes. It never touches a document that doesn't use the fact.
 - **The pack is complete exactly when every document that applies has a standing signature.** It then has those documents and no others, each in wording that's both signed and current.
-- **Signing succeeds exactly when** the document applies, its blanks are answered, the wording being signed is current, no signature already stands, and the name matches. It changes no answer, and no other signature.
+- **No document can be signed until it's filled in.** Each of its blanks has an answer that can be read, and nothing that the page works out, such as the first payday, is still an empty line.
+- **Signing succeeds exactly when** the document applies, it's filled in, the wording being signed is current, no signature already stands, and the name matches. It changes no answer, and no other signature.
 - **Only the role and the workplace decide which documents apply,** and four always do.
 
 ### What's only tested
 
 - Which answers are accepted, how they're spelled, and which typed names count as a match.
 - Which documents each role and workplace call for, which blanks they have, how their wording is put together from clauses, and the pay and dates that are worked out from the answers.
+- That giving a missing answer withdraws no signature, which answers a document lists as missing, and which documents an answer lists.
 - All that's drawn, including the marked changes and the counts, and that the review signs the wording it shows.
 - The downloaded file, saving, erasing, two tabs at once, and fitting a phone.
 
@@ -40,6 +42,9 @@ Printing and dark mode were only looked at. Chromium is the only browser that th
 - Each answer has one spelling. `5035550142` and `(503) 555-0142` give the same text, so swapping them withdraws nothing. Dates are read with the month first.
 - A typed signature has to match the legal name, apart from capitals, extra spaces and the kind of apostrophe.
 - A document applies until an answer rules it out. One that's set aside keeps its answers and signature, in case it's needed again.
+- Pay Authorization asks for the start date on a line under its first payday. That line is no part of the wording, so it isn't signed, printed or counted in the pack's total of blanks.
+- A start date so late in 9999 that a review date or payday can't be worked out is questioned, and counts as still to fill in wherever that leaves an empty line.
+- A saved signature is judged only by its wording, so one over an empty payday stands until the payday is filled in.
 - An answer that looks wrong beside another, such as a license that expires before the start date, is questioned but can still be signed.
 - The pack is saved in this browser, unencrypted, until it's erased from the first screen. Nothing is sent anywhere. A signature isn't cryptographic, and its time is the device's, so whoever can edit the browser's storage or the downloaded file can forge one.
 

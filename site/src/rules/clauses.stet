@@ -1,6 +1,6 @@
 // A clause is a paragraph with blanks in it, which the answers fill.
 import json { Json }
-import ./answers { Answers, Condition }
+import ./answers { Answers, Condition, empty_blank }
 import ./facts { Fact }
 import ./figures { Figure }
 
@@ -49,6 +49,26 @@ pub fn Piece.depends_on(self, fact: Fact) -> Bool {
     :words(_) => false
     :blank(asked) => asked == fact
     :figure(figure) => figure.source == fact
+  }
+}
+
+pub spec fn Piece.is_filled_in(self, answers: Answers) -> Bool {
+  match self {
+    :words(_) => true
+    :blank(fact) => answers.has(fact)
+    :figure(_) => @reading(answers) != empty_blank
+  }
+}
+
+// Returns the fact that's keeping this piece from being filled in.
+pub fn Piece.gap(self, answers: Answers) -> Fact? {
+  claim (result is none) == @is_filled_in(answers)
+  claim if result is some(fact) { @depends_on(fact) }
+
+  match self {
+    :blank(fact) if not answers.has(fact) => fact
+    :figure(figure) if not figure.is_known(answers) => figure.source
+    else => none
   }
 }
 

@@ -1,7 +1,7 @@
 // The eight documents: which of them apply, and exactly what each one says.
 import json { Json }
-import ./answers { Answers, Condition, empty_blank }
-import ./clauses { Clause, Section }
+import ./answers { Answers, Condition }
+import ./clauses { Clause, Piece, Section }
 import ./facts { Fact }
 import ./texts
 
@@ -52,29 +52,50 @@ pub fn Document.wording(self, answers: Answers) -> Wording {
   Wording { title: @title, sections: @clauses(answers).map(clause => clause.fill(answers)) }
 }
 
-// Returns the facts that the document asks for, in the order of its blanks.
+fn Document.pieces(self, answers: Answers) -> List<Piece> {
+  @clauses(answers).flat_map(clause => clause.pieces)
+}
+
+// Returns the facts that the document has blanks for, in their order.
 pub fn Document.blanks(self, answers: Answers) -> List<Fact> {
   @clauses(answers).flat_map(clause => clause.blanks())
+}
+
+// Returns the facts that it has no blank for, but works out a figure from.
+pub fn Document.indirect_facts(self, answers: Answers) -> List<Fact> {
+  (blanks, pieces) = (@blanks(answers), @pieces(answers))
+  Fact.all.filter(fact => not blanks.has(fact) and pieces.any(piece => piece.depends_on(fact)))
+}
+
+// Returns all the facts that the document asks for.
+pub fn Document.questions(self, answers: Answers) -> List<Fact> {
+  claim every fact: Fact {
+    if @pieces(answers).any(piece => piece.depends_on(fact)) { result.has(fact) }
+  }
+
+  @blanks(answers) + @indirect_facts(answers)
 }
 
 // Whether no part of the wording is still to come, be it typed or worked out.
 pub spec fn Document.is_filled_in(self, answers: Answers) -> Bool {
   every clause in @clauses(answers) {
-    every piece in clause.pieces {
-      match piece {
-        :words(_) => true
-        :blank(fact) => answers.has(fact)
-        :figure(_) => piece.reading(answers) != empty_blank
-      }
-    }
+    every piece in clause.pieces { piece.is_filled_in(answers) }
   }
 }
 
-// Returns the blanks that are empty, or whose answers can't be read.
+// Returns the facts that some part of the wording is still waiting for.
 pub fn Document.gaps(self, answers: Answers) -> List<Fact> {
-  claim result.is_empty() == every fact in @blanks(answers) { answers.has(fact) }
+  claim result.is_empty() == @is_filled_in(answers)
 
-  @blanks(answers).filter(fact => not answers.has(fact))
+  asked = @questions(answers)
+  missing = @pieces(answers).filter_map(piece => piece.gap(answers))
+  prove @is_filled_in(answers) == every piece in @pieces(answers) { piece.is_filled_in(answers) }
+  prove missing.is_empty() == every piece in @pieces(answers) { piece.gap(answers) is none }
+  prove missing.is_empty() == every piece in @pieces(answers) { piece.is_filled_in(answers) }
+  prove every fact in missing { @pieces(answers).any(piece => piece.depends_on(fact)) }
+  prove every fact in missing { asked.has(fact) }
+  prove missing.is_empty() or asked.has(missing[0])
+  asked.filter(fact => missing.has(fact))
 }
 
 pub fn Document.depends_on(self, fact: Fact) -> Bool {
@@ -85,14 +106,14 @@ pub fn that_apply(answers: Answers) -> List<Document> {
   Document.all.filter(document => document.applies(answers))
 }
 
-// Returns every blank in this employee's pack, so a fact comes once for each document that asks it.
+// Returns every blank in this employee's pack, so a fact comes once for each blank that it has.
 pub fn all_blanks(answers: Answers) -> List<Fact> {
   that_apply(answers).flat_map(document => document.blanks(answers))
 }
 
-// Returns the documents in this employee's pack that have a blank for the fact.
+// Returns the documents in this employee's pack that ask for the fact.
 pub fn that_ask(fact: Fact, answers: Answers) -> List<Document> {
-  that_apply(answers).filter(document => document.blanks(answers).has(fact))
+  that_apply(answers).filter(document => document.questions(answers).has(fact))
 }
 
 pub proof fn role_and_workplace_decide(document: Document, one: Answers, other: Answers) {

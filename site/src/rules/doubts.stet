@@ -1,14 +1,20 @@
-// Answers that can be read, but look wrong beside another. A doubt never stops a signature, since
-// either answer may be the wrong one, and both may be right.
+// Answers that can be read, but look wrong. A doubt by itself never stops a signature, since the
+// answer may be right, or another may be the wrong one.
 import time { Date }
 import ./answers { Answers }
 import ./facts { Fact }
+import ./figures { Figure }
 import ./formats
 
 const youngest_age = 14
 
 pub fn about(fact: Fact, answers: Answers) -> Text? {
   match fact {
+    :start_date if answers.has(fact) => {
+      if Figure.all.any(figure => figure.source == fact and not figure.is_known(answers)) {
+        return "That's too far ahead to work out the dates that follow from it."
+      }
+    }
     :birth_date => {
       old_enough_on = try (try date_of(fact, answers)).plus_months(youngest_age * 12)
       start = try date_of(:start_date, answers)

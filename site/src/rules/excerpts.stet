@@ -1,6 +1,5 @@
 // The few words on each side of a blank, which show how another document uses an answer.
 import ./answers { Answers }
-import ./clauses { Piece }
 import ./documents { Document }
 import ./facts { Fact }
 
@@ -8,10 +7,10 @@ const words_each_side = 3
 
 pub data Excerpt { before: Text, answer: Text, after: Text }
 
-// Returns none if the document has no blank for the fact.
+// Quotes the first blank or figure that comes from the fact, or returns none if there isn't one.
 pub fn around(fact: Fact, document: Document, answers: Answers) -> Excerpt? {
   for clause in document.clauses(answers) {
-    at = clause.pieces.find(Piece.blank(fact)) else continue
+    at = clause.pieces.find_where(piece => piece.depends_on(fact)) else continue
     readings = clause.pieces.map(piece => piece.reading(answers))
     return Excerpt {
       before: last_words(readings[..at].join("")),

@@ -1,6 +1,6 @@
-// A figure is worked out from a fact, so nobody is asked for it.
+// A figure is worked out from a fact, so she is asked for that instead.
 import time { Date }
-import ./answers { empty_blank }
+import ./answers { Answers, empty_blank }
 import ./company { Role }
 import ./facts { Fact }
 import ./formats { long_date, parse_date }
@@ -15,6 +15,13 @@ pub table Figure | source: Fact {
 
 // `typed` is the answer to the figure's source.
 pub fn Figure.reading(self, typed: Str) -> Text { @work_out(typed) else empty_blank }
+
+// An answer that can be read isn't always enough, since the calendar ends with the year 9999.
+pub fn Figure.is_known(self, answers: Answers) -> Bool {
+  claim result == (@reading(answers.typed(@source)) != empty_blank)
+
+  @work_out(answers.typed(@source)) is not none
+}
 
 fn Figure.work_out(self, typed: Str) -> Text? {
   match self {

@@ -87,7 +87,7 @@ pub fn Pack.sign(edit self, document: Document, take signature: Signature) {
   spec before = old self
   claim succeeds
     == (document.applies(before.answers)
-      and (every fact in document.blanks(before.answers) { before.answers.has(fact) })
+      and document.is_filled_in(before.answers)
       and signature.wording == document.wording(before.answers)
       and not before.is_signed(document)
       and before.is_legal_name(signature.name))

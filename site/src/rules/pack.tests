@@ -111,4 +111,12 @@ test "a signature given for an earlier edition of a text doesn't stand" {
   expect Document.all.filter(document => not pack.is_signed(document)) == [:safety]
 }
 
+test "a saved signature over an empty payday stands until the payday is filled in" {
+  var pack = json.decode<Pack>(json.encode(signed_pack()).replace("January 20, 2027", "________"))
+  pack.answer(:start_date, "")
+  expect pack.status(:payroll) == :signed
+  pack.answer(:start_date, "1/11/2027")
+  expect pack.status(:payroll) == :withdrawn
+}
+
 expect json.try_decode<Pack>(json.encode(signed_pack())) == signed_pack()

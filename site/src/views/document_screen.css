@@ -12,6 +12,9 @@
 .unbroken { white-space: nowrap }
 .figure { font-weight: 600 }
 
+.source { display: block; margin-top: 0.25rem; padding-left: 0.75rem; border-left: 2px solid var(--rule) }
+.source small { color: var(--muted-foreground); font: 0.8125rem var(--font-sans) }
+
 @media (width <= 74rem) {
   .workbench { grid-template-columns: 14.5rem minmax(0, 50rem) }
 

@@ -12,11 +12,13 @@ import ./signature_block { SignatureBlock }
 
 pub view DocumentScreen(document: Document) {
   // Every document has a blank for her name.
-  live fact = if document.blanks(state.answers).has(spotlight.fact) {
+  live fact = if document.questions(state.answers).has(spotlight.fact) {
     spotlight.fact
   } else {
     Fact.legal_name
   }
+
+  live indirect_facts = document.indirect_facts(state.answers)
 
   <title>{document.title}</title>
   <div class="workbench">
@@ -24,7 +26,9 @@ pub view DocumentScreen(document: Document) {
     <main key={document}>
       <Paper>
         <h1 tabindex="-1" autofocus>{document.title}</h1>
-        for clause in document.clauses(state.answers) { <OpenClause clause={clause}/> }
+        for clause in document.clauses(state.answers) {
+          <OpenClause clause={clause} indirect_facts={@indirect_facts}/>
+        }
         <SignatureBlock document={document}/>
       </Paper>
     </main>
@@ -33,7 +37,7 @@ pub view DocumentScreen(document: Document) {
 }
 
 // A line may break just after a field, so the punctuation that follows a blank is drawn with it.
-view OpenClause(clause: Clause) {
+view OpenClause(clause: Clause, indirect_facts: [Fact]) {
   <Paragraph heading={clause.heading}>
     for index, piece in clause.pieces key index {
       punctuation = clause.pieces.get(index + 1).map(next => leading_punctuation(next)) else ""
@@ -45,7 +49,17 @@ view OpenClause(clause: Clause) {
         }
       }
     }
+    for fact in indirect_facts {
+      if clause.depends_on(fact) { <Source heading={clause.heading} fact={fact}/> }
+    }
   </Paragraph>
+}
+
+// Asks for what a figure comes from. It's no part of the wording, so it isn't signed or printed.
+view Source(heading: Str, fact: Fact) {
+  <span class="source screen-only">
+    <small>"{heading} follows from your {fact.label.lower_ascii()}: "</small><Blank fact={fact}/>
+  </span>
 }
 
 fn leading_punctuation(piece: Piece) -> Text {

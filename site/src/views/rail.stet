@@ -22,10 +22,10 @@ pub view Rail(open: Document, lit: Fact) {
   </nav>
 }
 
-// A mark for each blank, so that one answer can be seen to reach several documents.
+// A mark for each question, so that one answer can be seen to reach several documents.
 view Ticks(document: Document, lit: Fact) {
   <span class="ticks" aria-hidden="true">
-    for fact in document.blanks(state.answers) {
+    for fact in document.questions(state.answers) {
       <i class.answered={state.answers.has(fact)} class.lit={fact == lit}></i>
     }
   </span>

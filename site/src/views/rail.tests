@@ -22,7 +22,7 @@ test "every blank in every document shows its own fact" {
   tab = open_with(filled_pack(), "offer")
   for document in Document.all {
     turn_to(tab, document)
-    for fact in document.blanks(sample.all_answers()) {
+    for fact in document.questions(sample.all_answers()) {
       expect tab.value(fact.label) == sample.answer(fact)
     }
   }
@@ -35,7 +35,7 @@ test "the role and the workplace set documents aside" {
   tab.type("Workplace", "at the roastery")
   expect progress(tab) == "0 of 6 signed"
   expect statuses(tab) == [
-    "4 to fill in", "8 to fill in", "7 to fill in", "3 to fill in",
+    "4 to fill in", "8 to fill in", "7 to fill in", "4 to fill in",
     "Not needed", "5 to fill in", "7 to fill in", "Not needed",
   ]
 }

@@ -30,6 +30,7 @@ test "no screen offers to sign the pay authorization without a start date" {
   tab.click("Fill in Pay Authorization")
   tab.click("Fill in Start date")
   expect tab.is_focused(css("#blank-start_date"))
+  expect tab.is_visible("First payday follows from your start date:")
 }
 
 test "the pay authorization can be signed first, and stays signed as she fills in the offer" {
@@ -69,4 +70,15 @@ test "with the start date cleared, the pay authorization waits for it to be sign
   tab.type("Type your name to sign", "Maya Okafor")
   tab.click("Sign")
   expect pay_status(tab) == "Signed"
+}
+
+test "a start date that gives no payday is still to fill in, and says why" {
+  tab = open_pay_without_start_date()
+  tab.press("enter")
+  expect tab.is_focused(css("#blank-start_date"))
+  tab.type("Start date", "12/31/9999")
+  tab.focus("Legal name")
+  expect pay_status(tab) == "1 to fill in" and tab.texts(css(".gaps button")) == ["Start date"]
+  expect tab.texts(css(".advice"))
+    == ["That's too far ahead to work out the dates that follow from it. Is that right?"]
 }
