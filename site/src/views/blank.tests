@@ -61,3 +61,15 @@ test "Enter skips to the next empty blank, and from the last to the button" {
   tab.press_in(css("#blank-workspace"), "enter")
   expect tab.is_focused(css("#blank-workspace"))
 }
+
+test "a long address goes on to more lines, in the offer and under Answers" {
+  address = "481 Alder Street, Apartment 12B, Building C, Lake Oswego, OR 97035-1234"
+  tab = open_with(filled_pack(), each("offer", "answers"))
+  tab.resize(each(390, 1280), 800)
+  field = css("#blank-address")
+  tab.type(field, address)
+  tab.focus(css("#blank-manager"))
+  expect tab.value(field) == address
+  expect not tab.overflows_horizontally(field) and not tab.overflows_horizontally(css("html"))
+  expect tab.bounding_box(field).height > 1.9 * tab.bounding_box(css("#blank-manager")).height
+}
