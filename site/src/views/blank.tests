@@ -1,5 +1,7 @@
+import json
 import test_tabs { css, open_tab, role }
-import ../rules/pack { filled_pack }
+import ../rules/documents { Document }
+import ../rules/pack { Pack, filled_pack }
 import ../steps { open_with }
 
 with test_tabs
@@ -72,4 +74,53 @@ test "a long address goes on to more lines, in the offer and under Answers" {
   expect tab.value(field) == address
   expect not tab.overflows_horizontally(field) and not tab.overflows_horizontally(css("html"))
   expect tab.bounding_box(field).height > 1.9 * tab.bounding_box(css("#blank-manager")).height
+}
+
+const screens_with_blanks: List<Text> =
+  Document.all.map(document => "{document.name}") + ["desk", "answers"]
+
+fn pack_with_every_typed_answer(text: Str) -> Pack {
+  var pack = filled_pack()
+  for fact in Fact.all {
+    if fact.kind != :choice { pack.answer(fact, text) }
+  }
+
+  pack
+}
+
+// Fifteen words, with or without spaces, need at least twelve times the room of one and its
+// padding.
+test "every typed blank on every screen grows to hold its whole answer" {
+  set_time_limit(120s)
+  word = "Wolfeschlegel"
+  tab = open_with(pack_with_every_typed_answer(word), each(screens_with_blanks))
+  fields = css(".blank:not(select)")
+  short = tab.bounding_boxes(fields)
+
+  long = pack_with_every_typed_answer("{word} ".repeat(8) + word.repeat(7))
+  tab.store(:unsent, "pack", json.encode(long))
+  for width in [360, 768, 1280] {
+    tab.resize(width, 800)
+    expect not tab.overflows_horizontally(fields) and not tab.overflows_horizontally(css("html"))
+    for index, box in tab.bounding_boxes(fields) {
+      expect box.width * box.height >= 12.0 * short[index].width * short[index].height
+      expect box.x >= 0.0 and box.x + box.width <= F64(width)
+    }
+  }
+}
+
+test "no choice is squeezed on a phone" {
+  set_time_limit(120s)
+  var pack = filled_pack()
+  for fact in Fact.all {
+    longest = fact.choices().max_by(choice => choice.phrase.size) else continue
+    pack.answer(fact, longest.name)
+  }
+
+  tab = open_with(pack, each("desk", "offer", "tax", "answers"))
+  roomy = tab.bounding_boxes(css("select.blank"))
+  tab.resize(360, 740)
+  for index, box in tab.bounding_boxes(css("select.blank")) {
+    expect box.width >= roomy[index].width
+  }
 }
