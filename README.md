@@ -32,14 +32,15 @@ To see a correction at once, press *Try a signed sample* and change the workplac
 - Which documents each role and workplace call for, which blanks they have, how their wording is put together from clauses, and the pay and dates that are worked out from the answers.
 - That giving a missing answer withdraws no signature, which answers a document lists as missing, and which documents an answer lists.
 - All that's drawn, including the marked changes and the counts, and that the review signs the wording it shows.
-- The downloaded file, saving, erasing, two tabs at once, and fitting a phone.
+- The downloaded file, saving, erasing, two tabs at once, fitting a phone, and that a blank shows the whole of a long answer.
 
-Printing and dark mode were only looked at. Chromium is the only browser that the page was tried in.
+Printing and dark mode were only looked at. Chromium is the only browser that the page was tried in. In one without CSS's `field-sizing`, a long answer would scroll inside its blank.
 
 ## Decisions where the brief is silent
 
 - If the signed wording comes back, as when a slip is typed back, the signature stands again. Only a document's latest signature is kept, so an earlier one never returns.
 - Each answer has one spelling. `5035550142` and `(503) 555-0142` give the same text, so swapping them withdraws nothing. Dates are read with the month first.
+- A long answer wraps, but never holds a line break. Enter goes on even with Shift held, and a pasted line break becomes a space.
 - A typed signature has to match the legal name, apart from capitals, extra spaces and the kind of apostrophe.
 - A document applies until an answer rules it out. One that's set aside keeps its answers and signature, in case it's needed again.
 - Pay Authorization asks for the start date on a line under its first payday. That line is no part of the wording, so it isn't signed, printed or counted in the pack's total of blanks.

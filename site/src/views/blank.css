@@ -5,7 +5,7 @@
   width: auto;
   min-width: 1.5em;
   max-width: calc(100% - 0.5em);
-  height: 1.55em;
+  height: auto;
   min-height: 0;
   padding: 0 0.25em;
   border: 0;
@@ -16,20 +16,30 @@
   color: var(--ink);
   font: inherit;
   line-height: 1.5;
-  text-overflow: ellipsis;
   vertical-align: baseline;
   scroll-margin-block: 8rem;
 }
 
 .blank:focus-visible { outline: 2px solid var(--ink); outline-offset: -1px }
 
+textarea.blank {
+  max-height: none;
+  overflow-wrap: anywhere;
+  resize: none;
+  white-space: pre-wrap;
+  /* A textarea stands on its bottom edge, so this lowers its last line to the sentence's. */
+  vertical-align: -0.5em;
+}
+
 select.blank {
+  height: 1.55em;
   padding-right: 1.2em;
   background-image: conic-gradient(from -45deg at bottom, currentColor 90deg, transparent 0);
   background-position: right 0.35em center;
   background-repeat: no-repeat;
   background-size: 0.5em 0.25em;
   cursor: pointer;
+  text-overflow: ellipsis;
 }
 
 .blank.unanswered { background-color: var(--highlighter); border-color: #a8871a }

@@ -48,7 +48,8 @@ view TypedBlank(fact: Fact) {
     @is_typing = false
   }
 
-  <input
+  // A textarea can wrap a long answer, which is still a single line of text.
+  <textarea
     id={id_of(fact)}
     class="blank"
     class.unanswered={@typed.is_blank()}
@@ -56,8 +57,10 @@ view TypedBlank(fact: Fact) {
     aria-invalid={@is_wrong}
     aria-describedby={if @is_wrong or @doubt is not none { @advice_id }}
     placeholder={fact.label}
-    size={max(@shown.char_count(), fact.label.size)}
+    rows="1"
+    cols={max(@shown.char_count(), fact.label.size)}
     inputmode={keyboard_for(fact.kind)}
+    enterkeyhint="next"
     autocomplete="off"
     spellcheck="false"
     value={@shown}
@@ -65,11 +68,18 @@ view TypedBlank(fact: Fact) {
     on.input={
       leave.stop()
       @is_typing = true
-      state.answer(fact, value)
+      state.answer(fact, value.replace("\n", " "))
     }
     on.keydown.enter.prevent={go_on()}
+    // This is Enter with Shift held, or from a phone's keyboard that doesn't name its keys.
+    on.beforeinput={
+      if event.input_type == "insertLineBreak" {
+        event.prevent_default()
+        go_on()
+      }
+    }
     on.blur={leave()}
-  />
+  ></textarea>
   if @is_wrong {
     <small id={@advice_id} class="advice" role="alert">"{fact.label}: {fact.kind.advice}"</small>
   } else if @doubt is some(doubt) {

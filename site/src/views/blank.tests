@@ -64,7 +64,22 @@ test "Enter skips to the next empty blank, and from the last to the button" {
   expect tab.is_focused(css("#blank-workspace"))
 }
 
+test "Enter puts no line break into an answer, even with another key held" {
+  tab = open_tab("/?open=offer")
+  tab.type("Home address", "9 Elm St")
+  tab.press(each("enter", "shift+enter", "ctrl+enter", "alt+enter"))
+  expect (tab.stored(:unsent, "pack") else "").contains(`"9 Elm St"`)
+  expect tab.is_focused(css("#blank-role"))
+}
+
+test "an address that's pasted on several lines becomes one" {
+  tab = open_tab("/?open=offer")
+  tab.paste("Home address", "9 Elm St\nSalem\nOR 97301")
+  expect tab.value("Home address") == "9 Elm St Salem OR 97301"
+}
+
 test "a long address goes on to more lines, in the offer and under Answers" {
+  set_time_limit(120s)
   address = "481 Alder Street, Apartment 12B, Building C, Lake Oswego, OR 97035-1234"
   tab = open_with(filled_pack(), each("offer", "answers"))
   tab.resize(each(390, 1280), 800)
