@@ -12,7 +12,15 @@
 .unbroken { white-space: nowrap }
 .figure { font-weight: 600 }
 
-.source { display: block; margin-top: 0.25rem; padding-left: 0.75rem; border-left: 2px solid var(--rule) }
+/* Advice floats, so this starts below the clause's and holds its own. */
+.source {
+  display: flow-root;
+  clear: both;
+  margin-top: 0.25rem;
+  padding-left: 0.75rem;
+  border-left: 2px solid var(--rule);
+}
+
 .source small { color: var(--muted-foreground); font: 0.8125rem var(--font-sans) }
 
 @media (width <= 74rem) {
