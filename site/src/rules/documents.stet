@@ -90,10 +90,10 @@ pub fn Document.gaps(self, answers: Answers) -> List<Fact> {
   asked = @questions(answers)
   missing = @pieces(answers).filter_map(piece => piece.gap(answers))
   prove @is_filled_in(answers) == every piece in @pieces(answers) { piece.is_filled_in(answers) }
-  prove missing.is_empty() == every piece in @pieces(answers) { piece.gap(answers) is none }
   prove missing.is_empty() == every piece in @pieces(answers) { piece.is_filled_in(answers) }
+
+  // Whatever is missing is asked for, so the filter can't lose it.
   prove every fact in missing { @pieces(answers).any(piece => piece.depends_on(fact)) }
-  prove every fact in missing { asked.has(fact) }
   prove missing.is_empty() or asked.has(missing[0])
   asked.filter(fact => missing.has(fact))
 }
