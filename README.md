@@ -22,7 +22,7 @@ To see a correction at once, press *Try a signed sample* and change the workplac
 - **A signature stands only while its text is unchanged, letter for letter.** It keeps the wording that it was given for, and stands exactly when that equals the document's wording now.
 - **A correction withdraws only the signatures that it affects,** which are those whose wording it changes. It never touches a document that doesn't use the fact.
 - **The pack is complete exactly when every document that applies has a standing signature.** It then has those documents and no others, each in wording that's both signed and current.
-- **No document can be signed until it's filled in.** Each of its blanks has an answer that can be read, and nothing that the page works out, such as the first payday, is still an empty line.
+- **No document can be signed until it's filled in.** Each of its blanks has an answer that can be read, and nothing that the page works out, such as the first payday, is still an empty line. That it also asks for whatever chooses its clauses, such as the pay method, is only tested.
 - **Signing succeeds exactly when** the document applies, it's filled in, the wording being signed is current, no signature already stands, and the name matches. It changes no answer, and no other signature.
 - **Only the role and the workplace decide which documents apply,** and four always do.
 
