@@ -33,7 +33,15 @@ pub fn Answers.is_mistaken(self, fact: Fact) -> Bool {
 }
 
 // Returns the words that stand for a fact in every document.
-pub fn Answers.reading(self, fact: Fact) -> Text { reading_of(fact, @typed(fact)) }
+pub fn Answers.reading(self, fact: Fact) -> Text {
+  claim if @typed(fact).is_blank() {
+    result == empty_blank
+  } else if @has(fact) {
+    fact.spell(@typed(fact)) == result
+  }
+
+  reading_of(fact, @typed(fact))
+}
 
 fn reading_of(fact: Fact, typed: Str) -> Text {
   if typed.is_blank() { return empty_blank }

@@ -36,6 +36,8 @@ fn piece_named(name: Str) -> Piece {
 pub fn Piece.reading(self, answers: Answers) -> Text {
   // A shared fact reads the same wherever it stands.
   claim if self is :blank(fact) { result == answers.reading(fact) }
+  claim if self is :words(text) { result == text }
+  claim if self is :figure(figure) { result == figure.reading(answers.typed(figure.source)) }
 
   match self {
     :words(text) => text
@@ -77,7 +79,15 @@ pub fn Clause.is_included(self, answers: Answers) -> Bool {
   answers.meets(condition) == true
 }
 
+// Whether this is the clause, letter for letter, with the shared reading in each of its blanks.
+pub spec fn Section.says(self, clause: Clause, answers: Answers) -> Bool {
+  @heading == clause.heading
+    and @body == clause.pieces.map(piece => piece.reading(answers)).join("")
+}
+
 pub fn Clause.fill(self, answers: Answers) -> Section {
+  claim result.says(self, answers)
+
   // Whatever is typed gets saved, so a panic here would come back at every visit.
   claim never panics
 

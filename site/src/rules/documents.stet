@@ -45,10 +45,31 @@ pub fn Document.applies(self, answers: Answers) -> Bool {
 }
 
 pub fn Document.clauses(self, answers: Answers) -> List<Clause> {
+  // No clause is left out or moved, unless it has a condition that she doesn't meet.
+  claim result == @all_clauses().filter(clause => match clause.only_if {
+    some(condition) => answers.meets(condition) == true
+    none => true
+  })
+
   @all_clauses().filter(clause => clause.is_included(answers))
 }
 
+pub spec fn Wording.has_each_answer(self, document: Document, answers: Answers) -> Bool {
+  included = document.clauses(answers)
+  @sections.size == included.size and every at in 0..included.size {
+    every piece in included[at].pieces {
+      if piece is :blank(fact) { @sections[at].body.contains(answers.reading(fact)) }
+    }
+  }
+}
+
 pub fn Document.wording(self, answers: Answers) -> Wording {
+  // What she signs is the document's title and its clauses, in order, and nothing else.
+  spec included = @clauses(answers)
+  claim result.title == @title and result.sections.size == included.size
+  claim every at in 0..included.size { result.sections[at].says(included[at], answers) }
+  claim result.has_each_answer(self, answers)
+
   Wording { title: @title, sections: @clauses(answers).map(clause => clause.fill(answers)) }
 }
 

@@ -42,6 +42,14 @@ pub fn finish(pack: Pack) -> FinishedPack? {
     }
   }
 
+  // She never hands in a copy that lacks her latest answer to one of its blanks.
+  claim if result is some(finished) {
+    every signed in finished.copies {
+      signed.signature.wording.has_each_answer(signed.document, pack.answers)
+    }
+  }
+
+  claim if result is some(finished) { finished.employee == pack.answers.reading(:legal_name) }
   claim never panics
 
   if not outstanding(pack).is_empty() { return none }
