@@ -1,8 +1,17 @@
-import test_tabs { css, open_blank_tab }
+import test_tabs { css, open_blank_tab, open_tab }
 import ./rules/pack { signed_pack }
-import ./steps { open_with }
+import ./rules/texts { saved_pack }
+import ./steps { open_with, progress }
 
 with test_tabs
+
+test "a pack that an earlier version saved opens with its signatures standing" {
+  tab = open_tab("/")
+  tab.store(:unsent, "pack", saved_pack)
+  tab.visit("/?open=finished")
+  expect progress(tab) == "8 of 8 signed" and tab.texts(css(".cover h2")) == ["Zoë O'Neil"]
+  expect tab.texts(css(".signature small")).last() == "Signed Jan 8, 2027, 9:07 AM"
+}
 
 test "every screen fits a phone, even with a long answer" {
   set_time_limit(120s)

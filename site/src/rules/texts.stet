@@ -1,4 +1,5 @@
-// What the eight documents say. Editing a text withdraws the signatures that were given for it.
+// What the eight documents say. Editing a text withdraws the signatures that were given for it,
+// so texts.tests holds each one to its letters.
 import ./clauses { Clause, clause }
 import ./company
 
