@@ -34,18 +34,15 @@ pub fn Answers.is_mistaken(self, fact: Fact) -> Bool {
 
 // Returns the words that stand for a fact in every document.
 pub fn Answers.reading(self, fact: Fact) -> Text {
-  claim if @typed(fact).is_blank() {
-    result == empty_blank
-  } else if @has(fact) {
-    fact.spell(@typed(fact)) == result
-  }
+  claim if @has(fact) { fact.spell(@typed(fact)) == result }
+  claim if not @has(fact) and not @is_mistaken(fact) { result == empty_blank }
 
   reading_of(fact, @typed(fact))
 }
 
 fn reading_of(fact: Fact, typed: Str) -> Text {
-  if typed.is_blank() { return empty_blank }
-  fact.spell(typed) else formats.single_spaced(typed)
+  if fact.spell(typed) is some(spelled) { return spelled }
+  if typed.is_blank() { empty_blank } else { formats.single_spaced(typed) }
 }
 
 // What decides whether a document, or a clause of one, is meant for this employee.

@@ -27,6 +27,15 @@ test "nothing answers a question with an empty blank" {
   }
 }
 
+test "spaces of any kind are no answer, and read as an empty blank" {
+  var answers = Answers()
+  spaces = each(" ", "\t\n", "\u{a0}", "\u{3000}", "\u{200b}", "\u{2060}", "\u{feff}")
+  for fact in Fact.all {
+    answers.set(fact, spaces)
+    expect not answers.has(fact) and answers.reading(fact) == "________"
+  }
+}
+
 test "typing an answer just as it's spelled changes nothing" (fact: Fact, typed: Text) {
   spelled = fact.spell(typed) else return
   expect fact.kind == :choice or fact.spell(spelled) == spelled

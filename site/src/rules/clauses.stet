@@ -55,6 +55,7 @@ pub fn Piece.depends_on(self, fact: Fact) -> Bool {
 }
 
 pub spec fn Piece.is_filled_in(self, answers: Answers) -> Bool {
+  opaque
   match self {
     :words(_) => true
     :blank(fact) => answers.has(fact)
@@ -81,6 +82,7 @@ pub fn Clause.is_included(self, answers: Answers) -> Bool {
 
 // Whether this is the clause, letter for letter, with the shared reading in each of its blanks.
 pub spec fn Section.says(self, clause: Clause, answers: Answers) -> Bool {
+  opaque
   @heading == clause.heading
     and @body == clause.pieces.map(piece => piece.reading(answers)).join("")
 }

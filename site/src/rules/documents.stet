@@ -55,6 +55,7 @@ pub fn Document.clauses(self, answers: Answers) -> List<Clause> {
 }
 
 pub spec fn Wording.has_each_answer(self, document: Document, answers: Answers) -> Bool {
+  opaque
   included = document.clauses(answers)
   @sections.size == included.size and every at in 0..included.size {
     every piece in included[at].pieces {
@@ -74,6 +75,8 @@ pub fn Document.wording(self, answers: Answers) -> Wording {
 }
 
 fn Document.pieces(self, answers: Answers) -> List<Piece> {
+  claim @is_filled_in(answers) == every piece in result { piece.is_filled_in(answers) }
+
   @clauses(answers).flat_map(clause => clause.pieces)
 }
 
@@ -110,7 +113,6 @@ pub fn Document.gaps(self, answers: Answers) -> List<Fact> {
 
   asked = @questions(answers)
   missing = @pieces(answers).filter_map(piece => piece.gap(answers))
-  prove @is_filled_in(answers) == every piece in @pieces(answers) { piece.is_filled_in(answers) }
   prove missing.is_empty() == every piece in @pieces(answers) { piece.is_filled_in(answers) }
 
   // Whatever is missing is asked for, so the filter can't lose it.

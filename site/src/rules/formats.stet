@@ -15,6 +15,8 @@ const month_names: List<Text> = [
 pub fn single_spaced(typed: Str) -> Text { unicode.words(typed).join(" ") }
 
 pub fn words(typed: Str) -> Text? {
+  claim if result is some(spelled) { spelled == single_spaced(typed) }
+
   for c in typed.chars {
     if unicode.is_letter(c) { return single_spaced(typed) }
   }

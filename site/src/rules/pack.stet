@@ -72,7 +72,17 @@ pub fn Pack.status(self, document: Document) -> Status {
   if document.gaps(@answers).is_empty() { :ready } else { :unfinished }
 }
 
+// Whether two names differ only in capitals, the kind of apostrophe or how an accent was typed.
+pub spec fn are_alike(one: Str, other: Str) -> Bool {
+  unicode.name_key(one.replace("’", "'")) == unicode.name_key(other.replace("’", "'"))
+}
+
 pub fn Pack.is_legal_name(self, typed: Str) -> Bool {
+  // It has to be the whole name that the documents give, with nothing added.
+  claim if @answers.has(:legal_name) {
+    result == are_alike(formats.single_spaced(typed), @answers.reading(:legal_name))
+  }
+
   name_key(typed) == name_key(@answers.typed(:legal_name))
 }
 

@@ -49,6 +49,54 @@ test "only the legal name signs, however it's spaced or capitalized" {
   expect sign_as(edit pack, :tax, "Zoë O'Neil") fails Refusal.already_signed
 }
 
+test "a name with a word added, dropped, moved or joined is someone else's" {
+  var pack = filled_pack()
+  name = each(
+    "Maya Okafor Smith",
+    "Dr Maya Okafor",
+    "Maya A Okafor",
+    "Maya Okafor Maya Okafor",
+    "Okafor",
+    "M Okafor",
+    "Okafor Maya",
+    "MayaOkafor",
+    "Maya-Okafor",
+    "Ma ya Okafor",
+    "Ada Okafor",
+  )
+  expect sign_as(edit pack, :tax, name) fails Refusal.wrong_name
+}
+
+test "so is a name with any one character added, dropped or changed" {
+  pack = filled_pack()
+  name = "Maya Okafor"
+  expect pack.is_legal_name(name)
+  for at in 0..=name.size {
+    for stray in ["x", "é", "1", ".", "'"] {
+      expect not pack.is_legal_name("{name[..at]}{stray}{name[at..]}")
+    }
+  }
+
+  for at in 0..name.size {
+    for stray in ["", "x", "á"] {
+      expect not pack.is_legal_name("{name[..at]}{stray}{name[at + 1..]}")
+    }
+  }
+}
+
+test "she can sign with her name just as the documents give it" (typed: Text) {
+  var pack = filled_pack()
+  pack.answer(:legal_name, "{typed}a {typed}")
+  expect sign_as(edit pack, :tax, pack.answers.reading(:legal_name)) succeeds
+}
+
+test "once her name is corrected, only the new one signs" {
+  var pack = signed_pack()
+  pack.answer(:legal_name, "Maya Okafor Smith")
+  expect sign_as(edit pack, :tax, "Maya Okafor") fails Refusal.wrong_name
+  expect sign_as(edit pack, :tax, "Maya Okafor Smith") succeeds
+}
+
 test "a document can't be signed with a gap, or if it isn't needed" {
   var pack = filled_pack()
   pack.answer(:tax_number, each("", "123"))
