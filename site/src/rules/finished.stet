@@ -17,6 +17,11 @@ pub fn outstanding(pack: Pack) -> List<Document> {
 
 // Returns the next outstanding document after this one, going round to the first if need be.
 pub fn next_after(document: Document, pack: Pack) -> Document? {
+  claim match result {
+    some(next) => next != document and outstanding(pack).has(next)
+    none => every other in outstanding(pack) { other == document }
+  }
+
   others = outstanding(pack).filter(other => other != document)
   others.first_where(other => Int(other) > Int(document)) else others.first()
 }

@@ -66,6 +66,13 @@ pub fn Pack.status(self, document: Document) -> Status {
   claim (result == :withdrawn)
     == (document.applies(@answers) and @signatures.has(document) and not @is_signed(document))
 
+  spec is_waiting = document.applies(@answers) and not @signatures.has(document)
+  claim (result == :ready) == (is_waiting and document.is_filled_in(@answers))
+  claim (result == :unfinished) == (is_waiting and not document.is_filled_in(@answers))
+
+  // She's never told that a document is unfinished with nothing listed to fill in.
+  claim if result == :unfinished { not document.gaps(@answers).is_empty() }
+
   if not document.applies(@answers) { return :not_needed }
   if @is_signed(document) { return :signed }
   if @signatures.has(document) { return :withdrawn }
@@ -108,6 +115,17 @@ pub fn Pack.sign(edit self, document: Document, take signature: Signature) {
   // She never signs over an empty line.
   claim if succeeds { document.is_filled_in(@answers) }
 
+  // The reason that she's given for a refusal is true.
+  claim if fails reason {
+    match reason {
+      :not_needed => not document.applies(before.answers)
+      :has_gaps => not document.is_filled_in(before.answers)
+      :reworded => signature.wording != document.wording(before.answers)
+      :already_signed => before.is_signed(document)
+      :wrong_name => not before.is_legal_name(signature.name)
+    }
+  }
+
   claim if fails { identical(self, before) }
   claim identical(@answers, before.answers)
   claim every other: Document {
@@ -120,4 +138,15 @@ pub fn Pack.sign(edit self, document: Document, take signature: Signature) {
   if @is_signed(document) { fail Refusal.already_signed }
   if not @is_legal_name(signature.name) { fail Refusal.wrong_name }
   @signatures[document] = signature
+}
+
+// She's never told that a document is ready, and then refused when she signs it with her own name.
+// This is only here for its claim, which can't call `sign` by itself.
+pub fn can_sign_if_ready(take pack: Pack, document: Document, signed_at: Moment) -> Bool {
+  claim result
+
+  if pack.status(document) != :ready { return true }
+  (name, wording) = (pack.answers.typed(:legal_name), document.wording(pack.answers))
+  pack.sign(document, Signature { name, signed_at, wording }) catch _ { return false }
+  pack.status(document) == :signed
 }
