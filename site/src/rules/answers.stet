@@ -57,6 +57,8 @@ pub table Condition  | fact: Fact {
 
 // Returns none until the fact that decides it has been answered.
 pub fn Answers.meets(self, condition: Condition) -> Bool? {
+  claim if @has(condition.fact) { result is not none }
+
   chosen = @typed(condition.fact)
   match condition {
     :sees_secrets => Role.from_name(chosen)?.sees_secrets

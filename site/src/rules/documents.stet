@@ -2,6 +2,7 @@
 import json { Json }
 import ./answers { Answers, Condition }
 import ./clauses { Clause, Piece, Section }
+import ./company { Role, Workplace }
 import ./facts { Fact }
 import ./texts
 
@@ -39,6 +40,16 @@ fn Document.all_clauses(self) -> [Clause] {
 pub fn Document.applies(self, answers: Answers) -> Bool {
   // No answer can leave her with nothing to sign.
   claim if self is :offer | :emergency | :tax | :payroll { result }
+
+  // Only these answers rule a document out.
+  spec role = Role.from_name(answers.typed(:role))
+  spec workplace = Workplace.from_name(answers.typed(:workplace))
+  claim if self == :secrets { result == (role is not some(:packer | :driver | :support)) }
+  claim if self == :safety { result == (workplace is not some(:office | :home)) }
+  claim if self == :remote { result == (workplace is not some(:roastery | :office)) }
+  claim if self == :vehicle {
+    result == (role is not some(:packer | :roaster | :support | :developer))
+  }
 
   condition = @only_if else return true
   answers.meets(condition) != false
@@ -137,6 +148,40 @@ pub fn all_blanks(answers: Answers) -> List<Fact> {
 // Returns the documents in this employee's pack that ask for the fact.
 pub fn that_ask(fact: Fact, answers: Answers) -> List<Document> {
   that_apply(answers).filter(document => document.questions(answers).has(fact))
+}
+
+fn Document.always_asks(self, fact: Fact) -> Bool {
+  @all_clauses().any(clause => clause.only_if is none and clause.pieces.has(:blank(fact)))
+}
+
+fn Document.asks_the_essentials(self) -> Bool {
+  @always_asks(:legal_name)
+    and (@only_if is not some(condition) or @always_asks(condition.fact))
+    and @all_clauses()
+      .all(clause => clause.only_if is not some(chooser) or @always_asks(chooser.fact))
+}
+
+// A proof can't read the texts, so the build works this out for it.
+const asking_the_essentials = Document.all.filter(document => document.asks_the_essentials())
+
+// Whether it's settled who signs, whether the document applies, and which clauses it has.
+pub spec fn Document.is_settled(self, answers: Answers) -> Bool {
+  answers.has(:legal_name)
+    and (if @only_if is some(condition) { answers.meets(condition) is not none })
+    and every clause in @all_clauses() {
+      if clause.only_if is some(chooser) { answers.meets(chooser) is not none }
+    }
+}
+
+pub proof fn filling_in_settles(document: Document, answers: Answers) {
+  require document.is_filled_in(answers)
+  claim document.is_settled(answers)
+
+  prove asking_the_essentials.has(document)
+  prove document.asks_the_essentials()
+  prove every fact: Fact {
+    if document.always_asks(fact) { answers.has(fact) }
+  }
 }
 
 pub proof fn role_and_workplace_decide(document: Document, one: Answers, other: Answers) {

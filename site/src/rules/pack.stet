@@ -115,6 +115,9 @@ pub fn Pack.sign(edit self, document: Document, take signature: Signature) {
   // She never signs over an empty line.
   claim if succeeds { document.is_filled_in(@answers) }
 
+  // Nor does she sign with no name, or while a clause is left out for want of an answer.
+  claim if succeeds { document.is_settled(@answers) }
+
   // The reason that she's given for a refusal is true.
   claim if fails reason {
     match reason {
@@ -137,6 +140,7 @@ pub fn Pack.sign(edit self, document: Document, take signature: Signature) {
   if signature.wording != document.wording(@answers) { fail Refusal.reworded }
   if @is_signed(document) { fail Refusal.already_signed }
   if not @is_legal_name(signature.name) { fail Refusal.wrong_name }
+  proof documents.filling_in_settles(document, @answers)
   @signatures[document] = signature
 }
 
