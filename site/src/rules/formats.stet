@@ -11,8 +11,9 @@ const month_names: List<Text> = [
   "July", "August", "September", "October", "November", "December",
 ]
 
-// A page doesn't show extra spaces, so they mustn't count as a change of wording.
-pub fn single_spaced(typed: Str) -> Text { unicode.words(typed).join(" ") }
+// A page doesn't show extra spaces, so they mustn't count as a change of wording. A pasted NUL
+// counts as a space, since HTML can't hold one, and the download would differ from what she signed.
+pub fn single_spaced(typed: Str) -> Text { unicode.words(typed.replace("\x00", " ")).join(" ") }
 
 pub fn words(typed: Str) -> Text? {
   claim if result is some(spelled) { spelled == single_spaced(typed) }

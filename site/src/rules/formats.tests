@@ -4,6 +4,7 @@ test "words lose their extra spaces, and need a letter" {
   expect words(each("", "  ", "--", "________", "12")) is none
 }
 
+expect words("Maya\x00Okafor\x00") == "Maya Okafor"
 expect code(" 8.5 ") == "8.5"
 expect code(each("", "--")) is none
 
