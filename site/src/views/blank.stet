@@ -26,12 +26,12 @@ view ChoiceBlank(fact: Fact) {
   </select>
 }
 
-// It shows just what's typed until she leaves it, and then the documents' spelling of that.
+// It shows just what's typed until she leaves it, and then the reading that every document has.
 view TypedBlank(fact: Fact) {
   var is_typing = false
 
   live typed = state.answers.typed(fact)
-  live shown = if @is_typing { @typed } else { fact.spell(@typed) else @typed }
+  live shown = if @is_typing or @typed.is_blank() { @typed } else { state.answers.reading(fact) }
   live is_wrong = state.answers.is_mistaken(fact) and not @is_typing
   live doubt = if @is_typing { none } else { doubts.about(fact, state.answers) }
   live advice_id: HtmlName = "advice-{fact.name}"

@@ -1,0 +1,139 @@
+// A document is drawn in several places, each by its own code. They all have to say the same.
+import json
+import test_tabs { BrowserTab, css }
+import ./rules/documents { Document, Wording }
+import ./rules/facts { Fact }
+import ./rules/pack { Pack }
+import ./rules/pack_file { read_sheets }
+import ./rules/texts { saved_pack }
+import ./steps { open_with, turn_to }
+
+with test_tabs
+
+type Filling = whole | paid_by_check | mistaken | empty
+
+// Unlike the sample's, these answers aren't typed the way that the documents spell them.
+fn unsigned_pack(filling: Filling) -> Pack {
+  saved = json.try_decode<Pack>(saved_pack) else panic("the saved pack can be read")
+  var pack = Pack()
+  if filling == :empty { return pack }
+  for fact in Fact.all {
+    pack.answer(fact, saved.answers.typed(fact))
+    if filling == :mistaken and fact.kind != :choice { pack.answer(fact, " ?  ! ") }
+  }
+
+  if filling == :paid_by_check { pack.answer(:pay_method, "paper_check") }
+  pack
+}
+
+fn lines_of(wording: Wording) -> List<Text> {
+  var lines: List<Text> = [wording.title]
+  for section in wording.sections { lines += [section.heading, section.body] }
+
+  lines
+}
+
+fn copy_lines(tab: BrowserTab, inside: Str) -> List<Text> {
+  tab.texts(css("{inside} h2, {inside} .clause > *"))
+}
+
+// What she sees in a fact's field, where an empty one stands for the wording's empty line.
+fn shown_in_blank(tab: BrowserTab, fact: Fact) -> Text {
+  value = tab.value(css("#blank-{fact.name}"))
+  if value.is_empty() { return "________" }
+  if fact.kind == :choice { tab.texts(css("#blank-{fact.name} option:checked"))[0] } else { value }
+}
+
+// Returns an unsigned open document from its title to its foot, with each field's text in place.
+fn open_text(tab: BrowserTab) -> Text {
+  sheets = tab.screen()
+    .lines()
+    .filter(line => line.starts_with("Larkspur Coffee Roasters "))
+    .map(line => "{line["Larkspur Coffee Roasters ".size..]}")
+  var text: Text = sheets[0].cut_text(" [Review and sign]").0.cut_text(" Before you sign").0
+  for advice in tab.texts(css(".advice")) { text = text.replace(" {advice}", "") }
+
+  for fact in Fact.all {
+    if not text.contains("<{fact.label}: ") { continue }
+    field = "<{fact.label}: \"{tab.value(css("#blank-{fact.name}"))}\">"
+    text = text.replace("First payday follows from your start date: {field}", "")
+
+    // `screen` puts a space after every field, even before punctuation.
+    for mark in [",", "."] { text = text.replace("{field} {mark}", "{field}{mark}") }
+
+    text = text.replace(field, shown_in_blank(tab, fact))
+  }
+
+  text
+}
+
+test "an open document says just what its wording does, however far she has got" {
+  set_time_limit(120s)
+  pack = unsigned_pack(each(Filling.all))
+  tab = open_with(pack, "offer")
+  for document in Document.all {
+    turn_to(tab, document)
+    expect open_text(tab) == lines_of(document.wording(pack.answers)).join(" ")
+  }
+}
+
+test "so does its miniature, and the table of answers has the same readings" {
+  pack = unsigned_pack(each(Filling.all))
+  tab = open_with(pack, "desk")
+  for document in Document.all {
+    expect tab.texts(css("[data-document={document.name}] h2")) == [document.title]
+    expect tab.texts(css("[data-document={document.name}] p"))
+      == document.wording(pack.answers).sections.map(section => section.body)
+  }
+
+  tab.click("Answers")
+  for fact in documents.all_blanks(pack.answers) {
+    expect shown_in_blank(tab, fact) == pack.answers.reading(fact)
+  }
+}
+
+test "the words that she fills in are those that she reviews, signs, sees finished and downloads" {
+  set_time_limit(120s)
+  tab = open_with(unsigned_pack(each(Filling.whole, :paid_by_check)), "offer")
+  var reviewed = List<Text>()
+  for document in Document.all {
+    turn_to(tab, document)
+    filled_in = open_text(tab)
+    tab.click("Review and sign")
+    expect copy_lines(tab, "dialog").join(" ") == filled_in
+    reviewed += copy_lines(tab, "dialog")
+    tab.type("Type your name to sign", "Zoë O'Neil")
+    tab.press("enter")
+  }
+
+  stored = json.decode<Pack>(tab.stored(:unsent, "pack") else "")
+  expect stored.signatures.values().flat_map(signature => lines_of(signature.wording)) == reviewed
+
+  tab.click("See the finished pack")
+  expect copy_lines(tab, ".signed-copy") == reviewed
+
+  // After the cover, each sheet has a letterhead above its wording, and a name and a time below.
+  tab.click("Download")
+  sheets = read_sheets(tab.downloads()[0].text())[1..]
+  expect sheets.flat_map(lines => lines[1..lines.size - 2].list()) == reviewed
+}
+
+test "the printed pack has every word that she signed, and none of the page's controls" {
+  set_time_limit(120s)
+  pack = json.decode<Pack>(saved_pack)
+  tab = open_with(pack, "finished")
+  expect tab.is_visible("Download") and tab.is_visible("Answers")
+  tab.set_printing(true)
+  expect not tab.is_visible("Download") and not tab.is_visible("Answers")
+  expect copy_lines(tab, ".signed-copy")
+    == pack.signatures.values().flat_map(signature => lines_of(signature.wording))
+  expect tab.texts(css(".signature .handwriting")) == List.filled(8, "Zoë O'Neil")
+}
+
+test "the line that asks for the start date isn't printed" {
+  set_time_limit(120s)
+  tab = open_with(unsigned_pack(:whole), "payroll")
+  expect tab.is_visible(css("#blank-start_date"))
+  tab.set_printing(true)
+  expect tab.is_visible(css("#blank-email")) and not tab.is_visible(css(".source"))
+}
