@@ -1,6 +1,7 @@
+import json
 import ./facts { Fact }
+import ./model { Model, Reply, nothing, replies }
 import ./pack { filled_pack, sign_as, signed_pack }
-import ./sample
 
 expect finish(Pack()) is none
 expect finish(filled_pack()) is none
@@ -14,59 +15,109 @@ test "a correction takes the finished pack away until its documents are signed a
   expect finish(pack)?.copies.size == 8
 }
 
-// This model knows nothing about wording. It lists by hand which documents mention each topic, and
-// remembers which of a topic's two answers each one was signed with.
-table Topic  | fact: Fact  | other: Str      | mentions: [Document] {
-  role       | :role       | "driver"        | [:offer, :secrets, :vehicle]
-  workplace  | :workplace  | "home"          | [:offer, :safety, :remote]
-  phone      | :phone      | "2065550100"    | [:emergency, :vehicle, :remote]
-  email      | :email      | "m@example.org" | [:emergency, :payroll]
-  birth_date | :birth_date | ""              | [:emergency, :tax, :vehicle]
+// These facts do more than fill their own blanks, so they get steps of their own, and come up
+// often.
+pub table KeyFact | fact: Fact {
+  legal_name      | :legal_name
+  role            | :role
+  workplace       | :workplace
+  start_date      | :start_date
+  pay_method      | :pay_method
 }
 
-type Step = switch(Topic) | sign(Document)
+// A number picks one of the fact's replies.
+pub type Step =
+  | answer(Fact, u8)
+  | answer_key_fact(KeyFact, u8)
+  | fill_in(Document)
+  | sign(Document)
+  | sign_wrong_name(Document)
+  | fill_in_and_sign_all
+  | save_and_load
 
-test "the pack agrees with a model that only tracks answers" (steps: List<Step>) {
-  var pack = signed_pack(), switched = Set<Topic>(), signed_with = Map<Document, List<Topic>>()
-  for step in steps {
-    match step {
-      :switch(topic) => {
-        if not switched.add(topic) { _ = switched.swap_remove(topic) }
-        pack.answer(
-          topic.fact,
-          if switched.has(topic) { topic.other } else { sample.answer(topic.fact) },
-        )
-      }
-      :sign(document) => {
-        _ = sign_as(edit pack, document, "Maya Okafor") catch _ {}
-        topics = switched_in(document, switched)
-        if is_needed(document, switched) and not topics.has(:birth_date) {
-          signed_with[document] = topics
-        }
-      }
-    }
+pub data Both { pack: Pack = Pack(), model: Model = Model {} }
 
-    needed = Document.all.filter(document => is_needed(document, switched))
-    unsigned = needed.filter(
-      document => (signed_with.get(document) else []) != switched_in(document, switched)
-    )
-    expect outstanding(pack) == unsigned
-    match finish(pack) {
-      some(done) =>
-        expect unsigned.is_empty() and done.copies.map(signed => signed.document) == needed
-      none => expect not unsigned.is_empty()
+fn Both.answer(edit self, fact: Fact, reply: Reply) {
+  @pack.answer(fact, reply.typed)
+  @model.given[fact] = reply
+}
+
+pub fn Both.apply(edit self, step: Step) {
+  match step {
+    :answer(fact, pick) => {
+      choices = replies(fact) + [nothing()]
+      @answer(fact, choices[Int(pick) % choices.size])
     }
+    :answer_key_fact(key, pick) => @apply(:answer(key.fact, pick))
+    :fill_in(document) => while @model.gaps(document).first() is some(fact) {
+      @answer(fact, replies(fact)[0])
+    }
+    :sign(document) => {
+      name = @model.reply(:legal_name).reads
+      expect signs(edit @pack, document, name) == @model.sign(document)
+    }
+    :sign_wrong_name(document) => expect not signs(edit @pack, document, "Ana Lim")
+    :fill_in_and_sign_all => {
+      for document in Document.all { @apply(:fill_in(document)) }
+      for document in Document.all { @apply(:sign(document)) }
+    }
+    :save_and_load => @pack = json.try_decode<Pack>(json.encode(@pack)) else panic("it reads back")
   }
 }
 
-fn switched_in(document: Document, switched: Set<Topic>) -> List<Topic> {
-  Topic.all.filter(topic => switched.has(topic) and topic.mentions.has(document))
+fn signs(edit pack: Pack, document: Document, name: Str) -> Bool {
+  sign_as(edit pack, document, name) catch _ { return false }
+  true
 }
 
-fn is_needed(document: Document, switched: Set<Topic>) -> Bool {
-  match document {
-    :secrets => not switched.has(:role)
-    :safety => not switched.has(:workplace)
-    else => true
+fn Both.expect_agreement(self) {
+  for document in Document.all {
+    expect @pack.status(document) == @model.status(document)
+    expect document.gaps(@pack.answers) == @model.gaps(document)
+    text = document.wording(@pack.answers).sections.map(section => section.body).join(" ")
+    for reading in @model.mentions(document) { expect text.contains(reading) }
+  }
+
+  expect outstanding(@pack) == @model.unsigned()
+  match finish(@pack) {
+    some(done) => {
+      expect @model.unsigned().is_empty()
+      expect done.copies.map(signed => signed.document) == @model.needed()
+    }
+    none => expect not @model.unsigned().is_empty()
+  }
+}
+
+fn expect_agreement_after_each(steps: [Step]) {
+  var both = Both {}
+  both.expect_agreement()
+  for step in steps {
+    both.apply(step)
+    both.expect_agreement()
+  }
+}
+
+test "the pack agrees with a model that only tracks answers" (steps: List<Step>) {
+  expect_agreement_after_each(steps)
+}
+
+test "it also agrees when it starts from a signed pack" (steps: List<Step>) {
+  expect_agreement_after_each([Step.fill_in_and_sign_all] + steps)
+}
+
+test "and for every correction of every fact, and typing it back" {
+  fact = each(Fact.all)
+  last = u8(replies(fact).size)
+  for pay_method in u8(0)..2 {
+    for signed in 0..=last {
+      var steps: List<Step> = [
+        :answer(:pay_method, pay_method),
+        :answer(fact, signed),
+        :fill_in_and_sign_all,
+      ]
+      for corrected in 0..=last { steps += [:answer(fact, corrected), :answer(fact, signed)] }
+
+      expect_agreement_after_each(steps)
+    }
   }
 }

@@ -1,0 +1,140 @@
+// A plain model of the pack, which knows nothing about wording and calls none of the rules. It lists
+// by hand how some answers read and which facts each document mentions, and remembers what a
+// document mentioned when it was signed.
+import ./documents { Document }
+import ./facts { Fact, Kind }
+import ./pack { Status }
+
+pub data Reply { typed: Text, reads: Text, is_good: Bool }
+
+fn good(typed: Str, reads: Str) -> Reply { Reply { typed, reads, is_good: true } }
+
+// Two ways to type one answer, and then an answer that's only just different.
+table samples(kind: Kind) -> (Str, Str, Str) {
+  :words or :choice => ("Ana Li", " Ana  Li ", "Ana li")
+  :code => ("9 W", "9  W", "9 w")
+  :date => ("January 11, 2027", "1/11/2027", "January 15, 2027")
+  :phone => ("(503) 555-0142", "5035550142", "(504) 555-0142")
+  :email => ("ana@example.com", "Ana@Example.com", "ana@example.org")
+  :tax_number => ("000-12-3456", "000123456", "000-12-3457")
+  :routing_number => ("123456780", "1234-5678-0", "021000021")
+  :account_number => ("00482913", "0048 2913", "0482913")
+  :count => ("2", "02", "0")
+  :money => ("$25.00", "25", "$25.01")
+}
+
+// The first reply is a good one, and with it all eight documents apply.
+pub fn replies(fact: Fact) -> List<Reply> {
+  (spelled, respelled, other) = samples(fact.kind)
+  typed: List<Reply> = [
+    good(spelled, spelled),
+    good(respelled, spelled),
+    good(other, other),
+    Reply { typed: "?", reads: "?", is_good: false },
+    nothing(),
+  ]
+
+  match fact {
+    :role => [
+      good("account_manager", "Wholesale Account Manager"),
+      good("driver", "Delivery Driver"),
+      good("roaster", "Coffee Roaster"),
+      good("packer", "Packing Associate"),
+    ]
+    :workplace => [
+      good("hybrid", "at the roastery and from home"),
+      good("home", "from home"),
+      good("roastery", "at the roastery"),
+      good("office", "at the downtown office"),
+    ]
+    :pay_method => [good("deposit", "direct deposit"), good("paper_check", "paper check")]
+    :account_type => [good("checking", "checking"), good("savings", "savings")]
+    :filing_status => [good("single", "single"), good("head", "head of household")]
+    :start_date =>
+      typed + ["January 16, 2027", "December 1, 9999", "December 31, 9999"].map(day => good(day, day))
+    else => typed
+  }
+}
+
+pub fn nothing() -> Reply { Reply { typed: "", reads: "________", is_good: false } }
+
+table payday_after(start: Str) -> Str {
+  "January 11, 2027" or "January 15, 2027" => "January 20, 2027"
+  "January 16, 2027" => "February 5, 2027"
+  "December 1, 9999" => "December 20, 9999"
+  else => "________"
+}
+
+pub data Model { given: Map<Fact, Reply> = Map(), signed_with: Map<Document, List<Text>> = Map() }
+
+pub fn Model.reply(self, fact: Fact) -> Reply { @given.get(fact) else nothing() }
+
+// In the order that the document asks them. All but one begin with her name.
+pub fn Model.questions(self, document: Document) -> List<Fact> {
+  others: List<Fact> = match document {
+    :offer => [:address, :role, :start_date, :workplace, :manager]
+    :emergency =>
+      [:birth_date, :address, :phone, :email, :contact_name, :contact_relationship, :contact_phone]
+    :tax => [:address, :birth_date, :tax_number, :filing_status, :dependents, :extra_withholding]
+    :payroll => match @reply(:pay_method).typed {
+      "deposit" =>
+        [:pay_method, :account_type, :bank, :routing_number, :account_number, :email, :start_date]
+      "paper_check" => [:pay_method, :address, :email, :start_date]
+      else => [:pay_method, :email, :start_date]
+    }
+    :secrets => return [:role, :legal_name, :start_date, :prior_work]
+    :safety => [:workplace, :manager, :shoe_size, :contact_name, :contact_phone]
+    :vehicle =>
+      [:birth_date, :role, :license_number, :license_state, :license_expiry, :phone, :manager]
+    :remote => [:workplace, :start_date, :workspace, :address, :manager, :phone]
+  }
+
+  [Fact.legal_name] + others
+}
+
+// Pay Authorization gives the payday in place of the start date.
+pub fn Model.mentions(self, document: Document) -> List<Text> {
+  @questions(document).map(fact => {
+    reads = @reply(fact).reads
+    if document == :payroll and fact == :start_date { "{payday_after(reads)}" } else { reads }
+  })
+}
+
+pub fn Model.gaps(self, document: Document) -> List<Fact> {
+  @questions(document).filter(fact => match (document, fact) {
+    (:offer, :start_date) if @reply(fact).reads.ends_with("9999") => true
+    (:payroll, :start_date) => payday_after(@reply(fact).reads) == "________"
+    else => not @reply(fact).is_good
+  })
+}
+
+fn Model.needs(self, document: Document) -> Bool {
+  match document {
+    :secrets => @reply(:role).typed is not "driver" | "packer"
+    :vehicle => @reply(:role).typed is not "roaster" | "packer"
+    :safety => @reply(:workplace).typed is not "home" | "office"
+    :remote => @reply(:workplace).typed is not "roastery" | "office"
+    else => true
+  }
+}
+
+pub fn Model.status(self, document: Document) -> Status {
+  if not @needs(document) { return :not_needed }
+  match @signed_with.get(document) {
+    some(mentioned) => if mentioned == @mentions(document) { :signed } else { :withdrawn }
+    none => if @gaps(document).is_empty() { :ready } else { :unfinished }
+  }
+}
+
+pub fn Model.needed(self) -> List<Document> { Document.all.filter(document => @needs(document)) }
+
+pub fn Model.unsigned(self) -> List<Document> {
+  @needed().filter(document => @status(document) != :signed)
+}
+
+// Returns whether the document could be signed.
+pub fn Model.sign(edit self, document: Document) -> Bool {
+  if not @unsigned().has(document) or not @gaps(document).is_empty() { return false }
+  @signed_with[document] = @mentions(document)
+  true
+}
