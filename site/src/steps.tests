@@ -2,6 +2,7 @@
 import json
 import test_tabs { BrowserTab, css, open_tab }
 import ./rules/documents { Document }
+import ./rules/facts { Fact }
 import ./rules/pack { Pack }
 
 // Opens a screen in a browser that has this pack saved.
@@ -24,4 +25,11 @@ pub fn sign_open_document(tab: BrowserTab, name: Str = "Maya Okafor") {
   tab.click("Review and sign")
   tab.type("Type your name to sign", name)
   tab.press("enter")
+}
+
+// What she sees in a fact's field, where an empty one stands for the wording's empty line.
+pub fn shown_in_blank(tab: BrowserTab, fact: Fact) -> Text {
+  value = tab.value(css("#blank-{fact.name}"))
+  if value.is_empty() { return "________" }
+  if fact.kind == :choice { tab.texts(css("#blank-{fact.name} option:checked"))[0] } else { value }
 }

@@ -6,7 +6,7 @@ import ./rules/facts { Fact }
 import ./rules/pack { Pack }
 import ./rules/pack_file { read_sheets }
 import ./rules/texts { saved_pack }
-import ./steps { open_with, turn_to }
+import ./steps { open_with, shown_in_blank, turn_to }
 
 with test_tabs
 
@@ -35,13 +35,6 @@ fn lines_of(wording: Wording) -> List<Text> {
 
 fn copy_lines(tab: BrowserTab, inside: Str) -> List<Text> {
   tab.texts(css("{inside} h2, {inside} .clause > *"))
-}
-
-// What she sees in a fact's field, where an empty one stands for the wording's empty line.
-fn shown_in_blank(tab: BrowserTab, fact: Fact) -> Text {
-  value = tab.value(css("#blank-{fact.name}"))
-  if value.is_empty() { return "________" }
-  if fact.kind == :choice { tab.texts(css("#blank-{fact.name} option:checked"))[0] } else { value }
 }
 
 // Returns an unsigned open document from its title to its foot, with each field's text in place.

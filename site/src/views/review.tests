@@ -1,5 +1,6 @@
+import json
 import test_tabs { css, open_tab }
-import ../rules/pack { filled_pack }
+import ../rules/pack { Pack, filled_pack }
 import ../steps { open_with, progress, sign_open_document, statuses }
 
 with test_tabs
@@ -76,4 +77,16 @@ test "when two tabs sign one document, the first signature is kept" {
   expect tab.is_visible("You've already signed this in another tab.")
   tab.click("Cancel")
   expect tab.texts(css(".signature .handwriting")) == ["Maya Okafor"]
+}
+
+test "a tab that missed a correction can't sign the old wording, or undo that correction" {
+  var pack = filled_pack()
+  tab = open_with(pack, "tax")
+  pack.answer(:dependents, "3")
+  tab.store(:unsent, "pack", json.encode(pack), is_heard: false)
+  expect tab.value("Dependents") == "0"
+  sign_open_document(tab)
+  expect tab.is_visible("Another tab changed this wording. Please read it again before you sign.")
+  expect tab.has_text(css("dialog"), "dependents that I claim is 3.")
+  expect json.decode<Pack>(tab.stored(:unsent, "pack") else "") == pack
 }
