@@ -1,7 +1,10 @@
-import test_tabs { css, open_blank_tab, open_tab }
-import ./rules/pack { signed_pack }
+import json
+import test_tabs { BrowserTab, css, open_blank_tab, open_tab }
+import ./rules/documents { Document }
+import ./rules/facts { Fact }
+import ./rules/pack { Pack, signed_pack }
 import ./rules/texts { saved_pack }
-import ./steps { open_with, progress }
+import ./steps { open_with, progress, shown_in_blank, statuses }
 
 with test_tabs
 
@@ -37,7 +40,38 @@ test "on a touch screen, a review starts at the wording and not in the field" {
   expect tab.is_focused(css("dialog .paper"))
 }
 
-test "random use doesn't break the page" {
+// Each field shows the saved answer's reading, unless she's still typing in it.
+fn facts_read_the_same(tab: BrowserTab, pack: Pack) -> Bool {
+  screen = tab.screen()
+  Fact.all
+    .filter(fact => screen.contains("<{fact.label}: "))
+    .all(
+      fact => shown_in_blank(tab, fact) == pack.answers.reading(fact)
+        or tab.is_focused(css("#blank-{fact.name}"))
+    )
+}
+
+fn keeps_the_rules(tab: BrowserTab) -> Bool {
+  pack = match tab.stored(:unsent, "pack") {
+    some(text) => json.try_decode<Pack>(text) else return false
+    none => Pack()
+  }
+
+  needed = documents.that_apply(pack.answers)
+  standing = needed.filter(
+    document => pack.signatures.get(document)?.wording == document.wording(pack.answers)
+  )
+  for at, status in statuses(tab) {
+    if (status == "Signed") != standing.has(Document.all[at]) { return false }
+  }
+
+  facts_read_the_same(tab, pack)
+    and progress(tab).starts_with("{standing.size} of {needed.size} signed")
+    and tab.is_visible(css(".cover")) == (tab.title() == "Finished pack" and standing == needed)
+}
+
+test "random use doesn't break the page, or any of the brief's three rules" {
   set_time_limit(120s)
-  open_with(signed_pack(), each("desk", "payroll", "answers")).run_random_steps(60)
+  tab = open_with(signed_pack(), each("desk", "payroll", "answers", "finished"))
+  always(() => keeps_the_rules(tab), () => tab.run_random_steps(60))
 }

@@ -30,6 +30,6 @@ pub fn sign_open_document(tab: BrowserTab, name: Str = "Maya Okafor") {
 // What she sees in a fact's field, where an empty one stands for the wording's empty line.
 pub fn shown_in_blank(tab: BrowserTab, fact: Fact) -> Text {
   value = tab.value(css("#blank-{fact.name}"))
-  if value.is_empty() { return "________" }
+  if value.is_blank() { return "________" }
   if fact.kind == :choice { tab.texts(css("#blank-{fact.name} option:checked"))[0] } else { value }
 }
