@@ -39,7 +39,7 @@ Printing and dark mode were only looked at. Chromium is the only browser that th
 ## Decisions where the brief is silent
 
 - If the signed wording comes back, as when a slip is typed back, the signature stands again. Only a document's latest signature is kept, so an earlier one never returns.
-- Each answer has one spelling. `5035550142` and `(503) 555-0142` give the same text, so swapping them withdraws nothing. Dates are read with the month first.
+- Each answer has one spelling. `5035550142` and `(503) 555-0142` give the same text, so swapping them withdraws nothing. Dates are read with the month first, and no area code begins with 1.
 - A long answer wraps, but never holds a line break. Enter goes on even with Shift held, and a pasted line break becomes a space. A pasted NUL character reads as a space too, since the downloaded file couldn't hold it.
 - A typed signature has to match the legal name, apart from capitals, extra spaces and the kind of apostrophe.
 - A document applies until an answer rules it out. One that's set aside keeps its answers and signature, in case it's needed again.

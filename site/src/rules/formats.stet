@@ -68,7 +68,10 @@ pub fn phone(typed: Str) -> Text? {
     return if 8 <= digits.size <= 15 { "+{digits}" } else { none }
   }
 
-  in_pattern("(###) ###-####", digits.strip_prefix("1") else digits[..])
+  // No area code begins with 1.
+  national = digits.strip_prefix("1") else digits[..]
+  if national.starts_with("1") { return none }
+  in_pattern("(###) ###-####", national)
 }
 
 pub fn social_security_number(typed: Str) -> Text? {

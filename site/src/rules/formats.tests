@@ -20,6 +20,7 @@ test "a phone number has one spelling" {
 
 expect phone("+44 20 7946 0958") == "+442079460958"
 expect phone(each("", "555-0142", "50355501422", "+44 20", "503555014x", "+")) is none
+expect phone(each("11035550142", "+1 103 555 0142", "(103) 555-0142")) is none
 
 expect social_security_number(each("000123456", "000 12-3456")) == "000-12-3456"
 expect social_security_number(each("00012345", "0001234567")) is none
@@ -56,4 +57,50 @@ expect date(each("", "2/29/2027", "13/1/2027", "1/8/27", "1/8", "Ju 8 2027", "1/
 test "a date reads back from its own spelling" (days: u16) {
   day = Date { year: 1900, month: 1, day: 1 }.plus_days(days) else panic("it's before 2100")
   expect parse_date(long_date(day)) == day
+}
+
+// Random text is hardly ever a number, so these build theirs from digits. A spelling that lost or
+// changed one would have her sign for the wrong number, and would hide a correction.
+type Digit = u8 where it <= 9
+
+fn digits_from(digits: [Digit], size: Int) -> Text {
+  (digits.map(digit => "{digit}").join("") + "73829104658372910465")[..size]
+}
+
+test "a phone number keeps its digits, and reads back from its own spelling" (digits: List<Digit>) {
+  number = digits_from(digits, 10)
+  spelled = "({number[..3]}) {number[3..6]}-{number[6..]}"
+
+  // No area code begins with 1.
+  expected = if number.starts_with("1") { none } else { some(spelled) }
+  for typed in [number, "1{number}", "+1 {number}", spelled] { expect phone(typed) == expected }
+
+  for size in 1..20 {
+    abroad = "+4{digits_from(digits, size - 1)}"
+    expect phone(abroad) == if 8 <= size <= 15 { some(abroad) } else { none }
+  }
+}
+
+test "a tax or account number keeps its digits, and needs the right count" (digits: List<Digit>) {
+  for size in 0..20 {
+    number = digits_from(digits, size)
+    expect account_number(number) == if 4 <= size <= 17 { some(number) } else { none }
+    expect social_security_number(number)
+      == if size == 9 { some("{number[..3]}-{number[3..5]}-{number[5..]}") } else { none }
+  }
+}
+
+test "money and a count keep their value" (whole: u32, dimes: Digit, pennies: Digit) {
+  typed = "{whole}.{dimes}{pennies}"
+  spelled = money(typed) else ""
+  expect spelled.replace(",", "") == "${typed}" and money(spelled) == spelled
+  expect count("0{whole}") == "{whole}"
+}
+
+test "each month is spelled and read by its own name" {
+  names = "January February March April May June July August September October November December"
+  for at, name in names.words().list() {
+    expect date("{at + 1}/2/2027") == "{name} 2, 2027"
+    expect date("2 {name[..3]} 2027") == "{name} 2, 2027"
+  }
 }
