@@ -15,6 +15,9 @@ const config = site.Config { base: "./" }
 // Her work is only thrown away if she agreed to that, or if there's none.
 claim before state.replace_with(_) { demo.may_erase returned true }
 
+// No file is offered except by `download`, which needs a finished pack.
+claim never uses Files.download except [finished_screen.download]
+
 view Page() {
   <TopBar/>
   if state.is_unreadable {

@@ -33,6 +33,9 @@ fn Figure.work_out(self, typed: Str) -> Text? {
 
 // The first half of a month is paid on the 20th, and the second half on the 5th of the next.
 fn first_payday(start: Date) -> Date? {
+  // She's never promised a payday before she starts, or on a day that the offer doesn't name.
+  claim if result is some(payday) { start < payday and payday.day is 5 | 20 }
+
   if start.day <= 15 { start.with_day(20) } else { start.with_day(5).plus_months(1) }
 }
 

@@ -1,5 +1,5 @@
-// A plain model of the pack, which knows nothing about wording and calls none of the rules. It lists
-// by hand how some answers read and which facts each document mentions, and remembers what a
+// A plain model of the pack, which knows nothing about wording and calls none of the rules. It
+// lists by hand how some answers read and which facts each document mentions, and remembers what a
 // document mentioned when it was signed.
 import ./documents { Document }
 import ./facts { Fact, Kind }
@@ -12,15 +12,15 @@ fn good(typed: Str, reads: Str) -> Reply { Reply { typed, reads, is_good: true }
 // Two ways to type one answer, and then an answer that's only just different.
 table samples(kind: Kind) -> (Str, Str, Str) {
   :words or :choice => ("Ana Li", " Ana  Li ", "Ana li")
-  :code => ("9 W", "9  W", "9 w")
-  :date => ("January 11, 2027", "1/11/2027", "January 15, 2027")
-  :phone => ("(503) 555-0142", "5035550142", "(504) 555-0142")
-  :email => ("ana@example.com", "Ana@Example.com", "ana@example.org")
-  :tax_number => ("000-12-3456", "000123456", "000-12-3457")
-  :routing_number => ("123456780", "1234-5678-0", "021000021")
-  :account_number => ("00482913", "0048 2913", "0482913")
-  :count => ("2", "02", "0")
-  :money => ("$25.00", "25", "$25.01")
+  :code             => ("9 W", "9  W", "9 w")
+  :date             => ("January 11, 2027", "1/11/2027", "January 15, 2027")
+  :phone            => ("(503) 555-0142", "5035550142", "(504) 555-0142")
+  :email            => ("ana@example.com", "Ana@Example.com", "ana@example.org")
+  :tax_number       => ("000-12-3456", "000123456", "000-12-3457")
+  :routing_number   => ("123456780", "1234-5678-0", "021000021")
+  :account_number   => ("00482913", "0048 2913", "0482913")
+  :count            => ("2", "02", "0")
+  :money            => ("$25.00", "25", "$25.01")
 }
 
 // The first reply is a good one, and with it all eight documents apply.
@@ -50,8 +50,8 @@ pub fn replies(fact: Fact) -> List<Reply> {
     :pay_method => [good("deposit", "direct deposit"), good("paper_check", "paper check")]
     :account_type => [good("checking", "checking"), good("savings", "savings")]
     :filing_status => [good("single", "single"), good("head", "head of household")]
-    :start_date =>
-      typed + ["January 16, 2027", "December 1, 9999", "December 31, 9999"].map(day => good(day, day))
+    :start_date => typed
+      + ["January 16, 2027", "December 1, 9999", "December 31, 9999"].map(day => good(day, day))
     else => typed
   }
 }
@@ -60,9 +60,9 @@ pub fn nothing() -> Reply { Reply { typed: "", reads: "________", is_good: false
 
 table payday_after(start: Str) -> Str {
   "January 11, 2027" or "January 15, 2027" => "January 20, 2027"
-  "January 16, 2027" => "February 5, 2027"
-  "December 1, 9999" => "December 20, 9999"
-  else => "________"
+  "January 16, 2027"                       => "February 5, 2027"
+  "December 1, 9999"                       => "December 20, 9999"
+  else                                     => "________"
 }
 
 pub data Model { given: Map<Fact, Reply> = Map(), signed_with: Map<Document, List<Text>> = Map() }
@@ -73,19 +73,22 @@ pub fn Model.reply(self, fact: Fact) -> Reply { @given.get(fact) else nothing() 
 pub fn Model.questions(self, document: Document) -> List<Fact> {
   others: List<Fact> = match document {
     :offer => [:address, :role, :start_date, :workplace, :manager]
-    :emergency =>
-      [:birth_date, :address, :phone, :email, :contact_name, :contact_relationship, :contact_phone]
+    :emergency => [
+      :birth_date, :address, :phone, :email, :contact_name, :contact_relationship, :contact_phone,
+    ]
     :tax => [:address, :birth_date, :tax_number, :filing_status, :dependents, :extra_withholding]
     :payroll => match @reply(:pay_method).typed {
-      "deposit" =>
-        [:pay_method, :account_type, :bank, :routing_number, :account_number, :email, :start_date]
+      "deposit" => [
+        :pay_method, :account_type, :bank, :routing_number, :account_number, :email, :start_date,
+      ]
       "paper_check" => [:pay_method, :address, :email, :start_date]
       else => [:pay_method, :email, :start_date]
     }
     :secrets => return [:role, :legal_name, :start_date, :prior_work]
     :safety => [:workplace, :manager, :shoe_size, :contact_name, :contact_phone]
-    :vehicle =>
-      [:birth_date, :role, :license_number, :license_state, :license_expiry, :phone, :manager]
+    :vehicle => [
+      :birth_date, :role, :license_number, :license_state, :license_expiry, :phone, :manager,
+    ]
     :remote => [:workplace, :start_date, :workspace, :address, :manager, :phone]
   }
 

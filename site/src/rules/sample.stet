@@ -43,6 +43,12 @@ pub fn all_answers() -> Answers {
 
 // Returns the facts that it filled, which are those with nothing typed.
 pub fn fill_empty(edit pack: Pack) -> List<Fact> {
+  // It never writes over something that she typed.
+  claim every fact: Fact {
+    (old pack).answers.typed(fact).is_blank()
+      or pack.answers.typed(fact) == (old pack).answers.typed(fact)
+  }
+
   empty = Fact.all.filter(fact => pack.answers.typed(fact).is_blank())
   for fact in empty { pack.answer(fact, answer(fact)) }
 
@@ -51,6 +57,11 @@ pub fn fill_empty(edit pack: Pack) -> List<Fact> {
 
 // Undoes `fill_empty`, but keeps any answer that she has changed since.
 pub fn take_back(edit pack: Pack, filled: [Fact]) {
+  claim every fact: Fact {
+    (filled.has(fact) and (old pack).answers.typed(fact) == answer(fact))
+      or pack.answers.typed(fact) == (old pack).answers.typed(fact)
+  }
+
   for fact in filled {
     if pack.answers.typed(fact) == answer(fact) { pack.answer(fact, "") }
   }

@@ -39,7 +39,7 @@ view SignedPack(pack: FinishedPack) {
   </main>
 }
 
-fn download(pack: FinishedPack) {
+pub fn download(pack: FinishedPack) {
   Files.download(File([pack_file.contents(pack).text()], pack_file.name(pack)))
 }
 
