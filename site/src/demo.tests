@@ -1,5 +1,6 @@
-import test_tabs { css, open_tab }
+import test_tabs { BrowserTab, css, open_tab }
 import ./rules/pack { signed_pack }
+import ./rules/texts { saved_pack }
 import ./steps { open_with, progress, statuses }
 
 with test_tabs
@@ -35,6 +36,15 @@ test "the signed sample asks before it replaces her work" {
   expect tab.value("Legal name") == "Maya Okafor"
 }
 
+test "Undo goes once the pack is replaced, so it can't empty the new one" {
+  tab = open_tab("/")
+  tab.click("Make up the rest")
+  expect tab.is_visible("Undo")
+  tab.click("Try a signed sample")
+  tab.click("Replace")
+  expect not tab.is_visible("Undo") and progress(tab) == "8 of 8 signed"
+}
+
 test "erasing asks first, and is kept after a reload" {
   tab = open_with(signed_pack(), "desk")
   tab.click("erase everything")
@@ -55,4 +65,18 @@ test "a damaged pack is reported, and erasing leaves no copy of it" {
   for key in tab.stored_keys(:unsent) {
     expect not (tab.stored(:unsent, key) else "").contains("3456")
   }
+}
+
+test "nor does it leave a copy of a pack that a later version saved" {
+  tab = open_tab("/")
+  tab.store(:unsent, "pack", saved_pack.replace(`"answers":`, `"added_later": 1, "answers":`))
+  tab.type("Legal name", "Jo")
+  expect copies_of(tab, "000987654") == 2
+  tab.click("erase everything")
+  tab.click("Erase")
+  expect copies_of(tab, "000987654") == 0
+}
+
+fn copies_of(tab: BrowserTab, text: Str) -> Int {
+  tab.stored_keys(:unsent).count(key => (tab.stored(:unsent, key) else "").contains(text))
 }

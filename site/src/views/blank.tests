@@ -1,8 +1,8 @@
 import json
 import test_tabs { css, open_tab, role }
 import ../rules/documents { Document }
-import ../rules/pack { Pack, filled_pack }
-import ../steps { open_with }
+import ../rules/pack { Pack, filled_pack, signed_pack }
+import ../steps { open_with, progress }
 
 with test_tabs
 
@@ -40,6 +40,15 @@ test "two tabs add to the same answers" {
   one.type("Legal name", "Maya Okafor")
   other.type("Manager", "Tomas")
   expect one.value("Manager") == "Tomas" and other.value("Legal name") == "Maya Okafor"
+}
+
+test "typing in a tab that missed some signatures doesn't lose them" {
+  tab = open_with(filled_pack(), "tax")
+  tab.store(:unsent, "pack", json.encode(signed_pack()), is_heard: false)
+  expect progress(tab) == "0 of 8 signed"
+  tab.type("Dependents", "3")
+  tab.reload()
+  expect progress(tab) == "7 of 8 signed, 1 to sign again"
 }
 
 test "an answer that looks wrong beside another is questioned, but still counts" {

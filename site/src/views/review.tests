@@ -90,3 +90,28 @@ test "a tab that missed a correction can't sign the old wording, or undo that co
   expect tab.has_text(css("dialog"), "dependents that I claim is 3.")
   expect json.decode<Pack>(tab.stored(:unsent, "pack") else "") == pack
 }
+
+test "a review says so if another tab empties a blank, or sets the document aside" {
+  (field, answer, reason) = each(
+    ("Manager", "", "Another tab left a blank in this document. Cancel, and fill it in first."),
+    ("Role", "Web Developer", "After a change in another tab, you don't need to sign this."),
+  )
+  tab = open_with(filled_pack(), "vehicle")
+  tab.click("Review and sign")
+  tab.type("Type your name to sign", "Maya Okafor")
+  open_tab("/?open=offer").type(field, answer)
+  tab.click("Sign")
+  expect tab.is_visible(reason) and progress(tab).starts_with("0 of")
+}
+
+test "she's told if a signature can't be saved, and it's saved with her next change" {
+  tab = open_with(filled_pack(), "tax")
+  tab.set_storage_full(true)
+  sign_open_document(tab)
+  expect tab.is_visible("Your changes couldn't be saved on this device.")
+  tab.set_storage_full(false)
+  tab.click("Next: Pay Authorization")
+  sign_open_document(tab)
+  tab.reload()
+  expect progress(tab) == "2 of 8 signed"
+}
