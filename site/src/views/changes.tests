@@ -1,5 +1,7 @@
+import json
 import test_tabs { css }
-import ../rules/pack { signed_pack }
+import ../rules/documents { Document }
+import ../rules/pack { Pack, signed_pack }
 import ../steps { open_with, progress, sign_open_document, statuses, turn_to }
 
 with test_tabs
@@ -38,4 +40,28 @@ test "a clause that has gone is shown, and so is the one that replaced it" {
   tab.type("Pay method", "paper check")
   expect tab.texts(css("del")).any(text => text.contains("Cascade Credit Union"))
   expect tab.texts(css("ins")).any(text => text.contains("Mail each check"))
+}
+
+test "each of the eight shows its change under the document, in its review and in the list" {
+  tab = open_with(signed_pack(), "offer")
+  tab.type("Legal name", "Maya Reyes")
+  for document in Document.all {
+    turn_to(tab, document)
+    expect tab.texts(css("del")) == ["Okafor"] and tab.texts(css("ins")) == ["Reyes"]
+    tab.click("Review and sign")
+    expect tab.texts(css("dialog del")) == ["Okafor"] and tab.texts(css("dialog ins")) == ["Reyes"]
+    tab.click("Cancel")
+  }
+
+  tab.click("Finished pack")
+  expect tab.texts(css("del")) == List.filled(8, "Okafor")
+  expect tab.texts(css("ins")) == List.filled(8, "Reyes")
+}
+
+test "a title or a heading that a new edition changed is shown too" {
+  (earlier, now) = each(("Letter", "Acceptance"), ("Quitting", "Leaving"))
+  pack = json.decode<Pack>(json.encode(signed_pack()).replace(now, earlier))
+  tab = open_with(pack, "finished")
+  expect progress(tab) == "7 of 8 signed, 1 to sign again"
+  expect tab.texts(css("del")) == [earlier] and tab.texts(css("ins")) == [now]
 }
