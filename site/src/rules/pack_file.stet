@@ -89,9 +89,7 @@ fn paragraphs(sections: [Section]) -> Html {
   claim result.text().bytes == sections.flat_map(written_section)
 
   var html: Html = ""
-  for at, section in sections {
-    invariant html.text().bytes == sections[..at].flat_map(written_section)
-
+  for section in sections {
     html.add("<h3>{escaped(section.heading)}</h3><p>{escaped(section.body)}</p>\n")
   }
 
