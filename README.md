@@ -16,25 +16,35 @@ To see a correction at once, press *Try a signed sample* and change the workplac
 
 ## The rules
 
-### What's proved
+### What's proved, and where each proof stops
 
-- **A shared fact reads the same in every document.** A fact has one answer, and every clause with a blank for it contains the same reading of that. Answering one fact changes no other.
-- **A signature stands only while its text is unchanged, letter for letter.** It keeps the wording that it was given for, and stands exactly when that equals the document's wording now.
-- **A correction withdraws only the signatures that it affects,** which are those whose wording it changes. It never touches a document that doesn't use the fact.
-- **The pack is complete exactly when every document that applies has a standing signature.** It then has those documents and no others, each in wording that's both signed and current.
-- **No document can be signed until it's filled in.** Each of its blanks has an answer that can be read, and nothing that the page works out, such as the first payday, is still an empty line. That it also asks for whatever chooses its clauses, such as the pay method, is only tested.
-- **Signing succeeds exactly when** the document applies, it's filled in, the wording being signed is current, no signature already stands, and the name matches. It changes no answer, and no other signature.
-- **Only the role and the workplace decide which documents apply,** and four always do.
+The proofs are about the rules' values, in calls that return. None says what a screen draws.
 
-### What's only tested
+- **A shared fact reads the same in every document.** A fact has one answer, and one reading of it. The wording that gets signed is exactly the document's title and its clauses, in order, with that reading in each blank. A clause is only left out if it has a condition that isn't met. Answering one fact changes no other. *Only tested:* which answers are accepted, how they're spelled, what the clauses say and where their blanks are, and which clause each pay method brings.
+- **A signature stands only while its text is unchanged, letter for letter.** It keeps the wording that it was given for, and stands exactly when that equals the document's wording now. *Only tested:* that the review signs the wording it shows.
+- **A correction withdraws only the signatures that it affects,** which are those whose wording it changes. It never touches a document that doesn't use the fact. *Only tested:* which documents use each fact, and that giving a missing answer withdraws nothing.
+- **The pack is complete exactly when every document that applies has a standing signature.** It then has those documents and no others, each in wording that's both signed and current, and so with her latest answers.
+- **The download has every signed copy whole:** its title, each heading and paragraph in order, and then the name that she signed with. *Only tested:* its cover and times, that it says nothing else, and that its HTML reads back as the same text.
+- **No document can be signed until it's filled in.** Each of its blanks has an answer that can be read, and nothing that the page works out, such as the first payday, is still an empty line. She has also given her name, and whatever decides that it applies or chooses its clauses.
+- **Signing succeeds exactly when** the document applies, it's filled in, the wording being signed is current, no signature already stands, and the name matches. It changes no answer, and no other signature. A refusal gives a true reason.
+- **A name matches exactly when it's the whole legal name that the documents give,** once spacing, capitals, apostrophes and the way that accents were typed are evened out. *Only tested:* that evening them out loses nothing else.
+- **A document that applies and was never signed is ready exactly when it's filled in,** and can then always be signed. Otherwise it's unfinished, and lists something to fill in. *Only tested:* which answers it lists.
+- **Only the role and the workplace decide which documents apply.** Four always do, and for each of the others a claim lists the answers that rule it out.
+- **A first payday is a 5th or a 20th after the start date.** *Only tested:* which one, how it's written, the review date and the pay.
+- **Making up the rest never writes over an answer,** and its Undo leaves any that she has changed. *Only tested:* that they fill and empty the others.
+- **A pack is only erased or replaced after `may_erase` says yes.** *Only tested:* that this asks her, unless the pack is empty.
 
-- Which answers are accepted, how they're spelled, and which typed names count as a match.
-- Which documents each role and workplace call for, which blanks they have, how their wording is put together from clauses, and the pay and dates that are worked out from the answers.
-- That giving a missing answer withdraws no signature, which answers a document lists as missing, and which documents an answer lists.
-- All that's drawn, including the marked changes and the counts, and that the review signs the wording it shows.
-- The downloaded file, saving, erasing, two tabs at once, fitting a phone, and that a blank shows the whole of a long answer.
+The compiler also checks that no code makes a request or loads an address, and that the one function that offers a file takes a finished pack. Where links lead isn't checked. No rule rests on a check at run time.
 
-Printing and dark mode were only looked at. Chromium is the only browser that the page was tried in. In one without CSS's `field-sizing`, a long answer would scroll inside its blank.
+### What else is only tested
+
+- **That the wording hasn't changed under saved signatures.** site/src/rules/golden/saved_pack.json is a signed pack that has to go on standing, and texts.tests holds the phrases that it lacks. Edit those only if people really should sign again.
+- **That a document says the same wherever it's drawn:** open, in miniature, in review, in the finished pack, with print styles and in the download, for all eight.
+- **Whole sessions.** A plain model of all 27 facts is compared with the rules on generated steps, and with the page in three tabs at once. The brief's three rules are also checked after each step of random use.
+- All else that's drawn, including the marked changes, the margin's quotes and the counts.
+- Saving, full storage, a tab that missed another's change, erasing, fitting a phone, and that a blank shows the whole of a long answer.
+
+No test covers the Print button, page breaks, dark mode or the downloaded file's styles. Chromium is the only browser that the page was tried in. In one without CSS's `field-sizing`, a long answer would scroll inside its blank.
 
 ## Decisions where the brief is silent
 
