@@ -148,3 +148,17 @@ test "no choice is squeezed on a phone" {
     expect box.width >= roomy[index].width
   }
 }
+
+test "her number, pasted between direction marks, is the same number" {
+  tab = open_with(signed_pack(), "emergency")
+  tab.type("Mobile phone", "\u{202d}(503) 555-0142\u{202c}")
+  expect progress(tab) == "8 of 8 signed"
+}
+
+// A field only shows its placeholder while it holds nothing at all.
+test "a blank that she leaves with nothing to see in it shows its question again" {
+  tab = open_tab("/?open=offer")
+  tab.type("Manager", each(" ", "\u{200e}"))
+  tab.focus("Legal name")
+  expect tab.value("Manager") == "" and tab.count(css(".advice")) == 0
+}

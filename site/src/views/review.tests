@@ -115,3 +115,27 @@ test "she's told if a signature can't be saved, and it's saved with her next cha
   tab.reload()
   expect progress(tab) == "2 of 8 signed"
 }
+
+test "a name that was pasted with an invisible character is signed by typing what she sees" {
+  tab = open_with(filled_pack(), "tax")
+  tab.type("Legal name", "Jo Li\u{200b}")
+  sign_open_document(tab, name: "Jo Li")
+  expect progress(tab) == "1 of 8 signed"
+}
+
+test "a name that can't be seen is still to fill in" {
+  tab = open_with(filled_pack(), "tax")
+
+  // Unicode counts this filler as a letter.
+  tab.type("Legal name", "\u{3164}")
+  expect tab.texts(css(".gaps button")) == ["Legal name"]
+}
+
+test "a mark that turns text backward gets into neither the wording nor the signature" {
+  tab = open_with(filled_pack(), "tax")
+  tab.type("Home address", "9 Elm St\u{202e}")
+  sign_open_document(tab, name: "Maya \u{202e}Okafor")
+  signature = json.decode<Pack>(tab.stored(:unsent, "pack") else "").signatures.get(:tax)
+  expect signature?.name == "Maya Okafor"
+  expect signature?.wording.sections[0].body.contains("of 9 Elm St. I was born") == true
+}
