@@ -1,3 +1,4 @@
+import ./answers { invisible_characters }
 import ./sample
 
 pub fn filled_pack() -> Pack { Pack { answers: sample.all_answers() } }
@@ -88,6 +89,14 @@ test "she can sign with her name just as the documents give it" (typed: Text) {
   var pack = filled_pack()
   pack.answer(:legal_name, "{typed}a {typed}")
   expect sign_as(edit pack, :tax, pack.answers.reading(:legal_name)) succeeds
+}
+
+test "she never has to type a character that she can't see in order to sign" {
+  var pack = filled_pack()
+  for c in invisible_characters() {
+    pack.answer(:legal_name, "{c}Zoë{c} L{c}i 葛{c}城")
+    expect pack.is_legal_name("Zoë Li 葛城") and not pack.is_legal_name("Zoë{c}Li 葛城")
+  }
 }
 
 test "once her name is corrected, only the new one signs" {
