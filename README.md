@@ -27,7 +27,7 @@ The proofs are about the rules' values, in calls that return. None says what a s
 - **The download has every signed copy whole:** its title, each heading and paragraph in order, and then the name that she signed with. *Only tested:* its cover and times, that it says nothing else, and that its HTML reads back as the same text.
 - **No document can be signed until it's filled in.** Each of its blanks has an answer that can be read, and nothing that the page works out, such as the first payday, is still an empty line. She has also given her name, and whatever decides that it applies or chooses its clauses.
 - **Signing succeeds exactly when** the document applies, it's filled in, the wording being signed is current, no signature already stands, and the name matches. It changes no answer, and no other signature. A refusal gives a true reason.
-- **A name matches exactly when it's the whole legal name that the documents give,** once spacing, capitals, apostrophes and the way that accents were typed are evened out. *Only tested:* that evening them out loses nothing else.
+- **A name matches exactly when it's the whole legal name that the documents give,** once spacing, capitals, apostrophes, invisible characters and the way that accents were typed are evened out. *Only tested:* that evening them out loses nothing else.
 - **A document that applies and was never signed is ready exactly when it's filled in,** and can then always be signed. Otherwise it's unfinished, and lists something to fill in. *Only tested:* which answers it lists.
 - **Only the role and the workplace decide which documents apply.** Four always do, and for each of the others a claim lists the answers that rule it out.
 - **A first payday is a 5th or a 20th after the start date.** *Only tested:* which one, how it's written, the review date and the pay.
@@ -50,8 +50,9 @@ No test covers the Print button, page breaks, dark mode or the downloaded file's
 
 - If the signed wording comes back, as when a slip is typed back, the signature stands again. Only a document's latest signature is kept, so an earlier one never returns.
 - Each answer has one spelling. `5035550142` and `(503) 555-0142` give the same text, so swapping them withdraws nothing. Dates are read with the month first, and no area code begins with 1.
-- A long answer wraps, but never holds a line break. Enter goes on even with Shift held, and a pasted line break becomes a space. A pasted NUL character reads as a space too, since the downloaded file couldn't hold it.
-- A typed signature has to match the legal name, apart from capitals, extra spaces and the kind of apostrophe.
+- A long answer wraps, but never holds a line break. Enter goes on even with Shift held, and a pasted line break becomes a space.
+- Only what can be seen of an answer counts. A control character reads as a space, and invisible ones are dropped, apart from the joiners and selectors that shape letters in scripts such as Persian.
+- A typed signature has to match the legal name, apart from capitals, extra spaces, invisible characters and the kind of apostrophe.
 - A document applies until an answer rules it out. One that's set aside keeps its answers and signature, in case it's needed again.
 - Pay Authorization asks for the start date on a line under its first payday. That line is no part of the wording, so it isn't signed, printed or counted in the pack's total of blanks.
 - A start date so late in 9999 that a review date or payday can't be worked out is questioned, and counts as still to fill in wherever that leaves an empty line.

@@ -17,7 +17,7 @@ pub fn answer(fact: Fact, text: Str) { @saved.change(it => it.answer(fact, text)
 
 // `wording` is what she was shown. It's checked against the newest saved answers, from any tab.
 pub fn sign(document: Document, wording: Wording, name: Str) {
-  signature = Signature { name: formats.single_spaced(name), signed_at: Clock.now(), wording }
+  signature = Signature { name: formats.tidied(name), signed_at: Clock.now(), wording }
   @saved.change(it => it.sign(document, signature))
 }
 

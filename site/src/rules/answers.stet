@@ -27,10 +27,11 @@ pub spec fn Answers.agrees_except(self, other: Answers, changed: Fact) -> Bool {
 
 pub fn Answers.has(self, fact: Fact) -> Bool { fact.spell(@typed(fact)) is not none }
 
+// Whether there's nothing to see in what has been typed.
+pub fn Answers.is_empty(self, fact: Fact) -> Bool { formats.tidied(@typed(fact)).is_empty() }
+
 // Whether something has been typed that doesn't answer the question.
-pub fn Answers.is_mistaken(self, fact: Fact) -> Bool {
-  not @has(fact) and not @typed(fact).is_blank()
-}
+pub fn Answers.is_mistaken(self, fact: Fact) -> Bool { not @has(fact) and not @is_empty(fact) }
 
 // Returns the words that stand for a fact in every document.
 pub fn Answers.reading(self, fact: Fact) -> Text {
@@ -42,7 +43,8 @@ pub fn Answers.reading(self, fact: Fact) -> Text {
 
 fn reading_of(fact: Fact, typed: Str) -> Text {
   if fact.spell(typed) is some(spelled) { return spelled }
-  if typed.is_blank() { empty_blank } else { formats.single_spaced(typed) }
+  text = formats.tidied(typed)
+  if text.is_empty() { empty_blank } else { text }
 }
 
 // What decides whether a document, or a clause of one, is meant for this employee.

@@ -11,15 +11,35 @@ const month_names: List<Text> = [
   "July", "August", "September", "October", "November", "December",
 ]
 
-// A page doesn't show extra spaces, so they mustn't count as a change of wording. A pasted NUL
-// counts as a space, since HTML can't hold one, and the download would differ from what she signed.
-pub fn single_spaced(typed: Str) -> Text { unicode.words(typed.replace("\x00", " ")).join(" ") }
+// Keeps what a page would show of the text, so that nothing else counts as a change of wording.
+// Pasted text often has more, such as a mark of direction that would turn a whole paragraph round.
+pub fn tidied(typed: Str) -> Text {
+  var kept = ""
+  for c in typed.chars {
+    if c.is_space() or unicode.category(c) == :control {
+      kept.push(' ')
+    } else if not unicode.is_default_ignorable(c) or may_shape(c, kept) {
+      kept.push_char(c)
+    }
+  }
+
+  unicode.words(kept).join(" ")
+}
+
+// In scripts such as Persian and Japanese, an invisible joiner or variation selector changes the
+// shape of the letter before it. No ASCII letter needs one.
+fn may_shape(invisible: Char, before: Str) -> Bool {
+  last_byte = before.bytes.last() else return false
+  is_joiner = invisible is '\u{200c}' | '\u{200d}' | '\u{180e}'
+  last_byte >= 128 and (is_joiner or unicode.category(invisible) == :nonspacing_mark)
+}
 
 pub fn words(typed: Str) -> Text? {
-  claim if result is some(spelled) { spelled == single_spaced(typed) }
+  claim if result is some(spelled) { spelled == tidied(typed) }
 
-  for c in typed.chars {
-    if unicode.is_letter(c) { return single_spaced(typed) }
+  text = tidied(typed)
+  for c in text.chars {
+    if unicode.is_letter(c) { return text }
   }
 
   none
@@ -27,15 +47,15 @@ pub fn words(typed: Str) -> Text? {
 
 // A code, such as a license number or a shoe size, may be all digits.
 pub fn code(typed: Str) -> Text? {
-  if typed.bytes.any(byte => byte.is_digit()) { single_spaced(typed) } else { words(typed) }
+  if typed.bytes.any(byte => byte.is_digit()) { tidied(typed) } else { words(typed) }
 }
 
-pub fn email_address(typed: Str) -> Text? { "{try Email.read(unicode.trim(typed))}" }
+pub fn email_address(typed: Str) -> Text? { "{try Email.read(tidied(typed))}" }
 
 // Returns the digits of a number that may be written with spaces, dashes, dots or parentheses.
 fn digits_of(typed: Str) -> Text? {
   var digits = ""
-  for c in single_spaced(typed).chars {
+  for c in tidied(typed).chars {
     match c {
       '0'..='9' => digits.push_char(c)
       ' ' | '-' | '.' | '(' | ')' => {}
@@ -62,7 +82,7 @@ fn in_pattern(pattern: Str, digits: Str) -> Text? {
 }
 
 pub fn phone(typed: Str) -> Text? {
-  number = unicode.trim(typed)
+  number = tidied(typed)
   digits = try digits_of(number.strip_prefix("+") else number)
   if number.starts_with("+") and not digits.starts_with("1") {
     return if 8 <= digits.size <= 15 { "+{digits}" } else { none }
@@ -94,11 +114,11 @@ pub fn account_number(typed: Str) -> Text? {
   if 4 <= digits.size <= 17 { digits } else { none }
 }
 
-pub fn count(typed: Str) -> Text? { "{try unicode.trim(typed).parse_digits(10)}" }
+pub fn count(typed: Str) -> Text? { "{try tidied(typed).parse_digits(10)}" }
 
 pub fn money(typed: Str) -> Text? {
-  trimmed = unicode.trim(typed)
-  (dollars, cents) = (trimmed.strip_prefix("$") else trimmed).cut('.')
+  text = tidied(typed)
+  (dollars, cents) = (text.strip_prefix("$") else text).cut('.')
   amount = try Dollars.read("{dollars.replace(",", "")}.{cents else "00"}")
   if dollars.is_empty() or amount.units < 0 { return none }
   whole = (amount.units / 100).with_commas()
@@ -115,7 +135,8 @@ pub fn long_date(day: Date) -> Text { "{month_names[day.month - 1]} {day.day}, {
 
 // Reads 1/8/2027 with the month first, 2027-01-08, Jan 8, 2027 or 8 January 2027.
 pub fn parse_date(typed: Str) -> Date? {
-  parts = unicode.split_where(typed, c => c.is_space() or c is '/' | '-' | ',' | '.')
+  text = tidied(typed)
+  parts = unicode.split_where(text, c => c is ' ' | '/' | '-' | ',' | '.')
   [first, second, third] = parts.filter(part => not part.is_empty()) else return none
   if first.size == 4 and first[0].is_digit() { return date_from(first, second, third) }
   if month_named(second) is not none { return date_from(third, second, first) }

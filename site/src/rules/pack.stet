@@ -79,23 +79,30 @@ pub fn Pack.status(self, document: Document) -> Status {
   if document.gaps(@answers).is_empty() { :ready } else { :unfinished }
 }
 
-// Whether two names differ only in capitals, the kind of apostrophe or how an accent was typed.
+// Whether two names differ only in capitals, the kind of apostrophe, how an accent was typed, or
+// characters that can't be seen.
 pub spec fn are_alike(one: Str, other: Str) -> Bool {
-  unicode.name_key(one.replace("’", "'")) == unicode.name_key(other.replace("’", "'"))
+  unicode.name_key(visible(one).replace("’", "'"))
+    == unicode.name_key(visible(other).replace("’", "'"))
+}
+
+fn visible(name: Str) -> Text {
+  unicode.split_where(name, unicode.is_default_ignorable).join("")
 }
 
 pub fn Pack.is_legal_name(self, typed: Str) -> Bool {
   // It has to be the whole name that the documents give, with nothing added.
   claim if @answers.has(:legal_name) {
-    result == are_alike(formats.single_spaced(typed), @answers.reading(:legal_name))
+    result == are_alike(formats.tidied(typed), @answers.reading(:legal_name))
   }
 
   name_key(typed) == name_key(@answers.typed(:legal_name))
 }
 
-// Capitals and spacing don't matter in a name, and nor does a keyboard's choice of apostrophe.
+// Capitals and spacing don't matter in a name, and nor does a keyboard's choice of apostrophe, or a
+// joiner that she can't see to retype.
 fn name_key(name: Str) -> Text {
-  unicode.name_key(formats.single_spaced(name).replace("’", "'"))
+  unicode.name_key(visible(formats.tidied(name)).replace("’", "'"))
 }
 
 // The signature's wording is what the signer had in front of her, which another tab may have

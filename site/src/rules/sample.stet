@@ -41,15 +41,14 @@ pub fn all_answers() -> Answers {
   answers
 }
 
-// Returns the facts that it filled, which are those with nothing typed.
+// Returns the facts that it filled, which are those whose blanks were empty.
 pub fn fill_empty(edit pack: Pack) -> List<Fact> {
   // It never writes over something that she typed.
   claim every fact: Fact {
-    (old pack).answers.typed(fact).is_blank()
-      or pack.answers.typed(fact) == (old pack).answers.typed(fact)
+    (old pack).answers.is_empty(fact) or pack.answers.typed(fact) == (old pack).answers.typed(fact)
   }
 
-  empty = Fact.all.filter(fact => pack.answers.typed(fact).is_blank())
+  empty = Fact.all.filter(fact => pack.answers.is_empty(fact))
   for fact in empty { pack.answer(fact, answer(fact)) }
 
   empty

@@ -30,8 +30,9 @@ view ChoiceBlank(fact: Fact) {
 view TypedBlank(fact: Fact) {
   var is_typing = false
 
-  live typed = state.answers.typed(fact)
-  live shown = if @is_typing or @typed.is_blank() { @typed } else { state.answers.reading(fact) }
+  live is_empty = state.answers.is_empty(fact)
+  live reading = if @is_empty { "" } else { state.answers.reading(fact) }
+  live shown = if @is_typing { state.answers.typed(fact) } else { @reading }
   live is_wrong = state.answers.is_mistaken(fact) and not @is_typing
   live doubt = if @is_typing { none } else { doubts.about(fact, state.answers) }
   live advice_id: HtmlName = "advice-{fact.name}"
@@ -52,7 +53,7 @@ view TypedBlank(fact: Fact) {
   <textarea
     id={id_of(fact)}
     class="blank"
-    class.unanswered={@typed.is_blank()}
+    class.unanswered={@is_empty}
     aria-label={fact.label}
     aria-invalid={@is_wrong}
     aria-describedby={if @is_wrong or @doubt is not none { @advice_id }}

@@ -65,8 +65,7 @@ view Tally() {
 }
 
 view SmallPrint() {
-  live has_empty =
-    documents.all_blanks(state.answers).any(fact => state.answers.typed(fact).is_blank())
+  live has_empty = documents.all_blanks(state.answers).any(fact => state.answers.is_empty(fact))
 
   <div class="row">
     <button class="small" disabled={not @has_empty} on.click={demo.fill_with_sample()}>
