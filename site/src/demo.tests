@@ -80,3 +80,11 @@ test "nor does it leave a copy of a pack that a later version saved" {
 fn copies_of(tab: BrowserTab, text: Str) -> Int {
   tab.stored_keys(:unsent).count(key => (tab.stored(:unsent, key) else "").contains(text))
 }
+
+test "the signed sample asks before it replaces a pack that couldn't be read" {
+  tab = open_tab("/")
+  tab.store(:unsent, "pack", saved_pack.replace(`"shoe_size"`, `"fact_added_later"`))
+  tab.reload()
+  tab.click("Try a signed sample")
+  expect copies_of(tab, "000987654") == 1 and tab.is_visible("Replace your pack with the sample?")
+}
