@@ -15,6 +15,11 @@ const config = site.Config { base: "./" }
 // Her work is only thrown away if she agreed to that, or if there's none.
 claim before state.replace_with(_) { demo.may_erase returned true }
 
+// Nothing else writes to storage, so new code can't go round that question.
+claim never uses Storage.set except [
+  state.answer, state.sign, state.fill_with_sample, state.take_back_sample, state.replace_with,
+]
+
 // No file is offered except by `download`, which needs a finished pack.
 claim never uses Files.download except [finished_screen.download]
 

@@ -88,3 +88,46 @@ test "the signed sample asks before it replaces a pack that couldn't be read" {
   tab.click("Try a signed sample")
   expect copies_of(tab, "000987654") == 1 and tab.is_visible("Replace your pack with the sample?")
 }
+
+// The ways in which a browser can have her work.
+type Held = saved | unsaved | unheard_of | damaged | set_aside(key: Text)
+
+fn all_stored(tab: BrowserTab) -> List<(Text, Text?)> {
+  tab.stored_keys(:unsent).map(key => (key, tab.stored(:unsent, key)))
+}
+
+test "however her work is held, she's asked before it goes, and a no leaves all of it" {
+  tab = open_tab("/")
+  held = each(
+    Held.saved,
+    :unsaved,
+    :unheard_of,
+    :damaged,
+    :set_aside("pack.unread"),
+    :set_aside("pack.replaced"),
+  )
+  match held {
+    :saved => tab.type("Legal name", "Jo")
+    :unsaved => {
+      tab.set_storage_full(true)
+      tab.type("Legal name", "Jo")
+    }
+    :unheard_of => tab.store(:unsent, "pack", saved_pack, is_heard: false)
+    :damaged => tab.store(:unsent, "pack", saved_pack.first_bytes(900))
+    :set_aside(key) => tab.store(:unsent, key, saved_pack)
+  }
+
+  (stored, name) = (all_stored(tab), tab.value("Legal name"))
+  tab.click(each("Try a signed sample", "erase everything"))
+  expect tab.is_visible("Every answer and signature in this browser will be lost.")
+  tab.click("Cancel")
+  expect all_stored(tab) == stored and tab.value("Legal name") == name
+}
+
+test "once she has erased everything, the sample has nothing to ask about" {
+  tab = open_with(signed_pack(), "desk")
+  tab.click("erase everything")
+  tab.click("Erase")
+  tab.click("Try a signed sample")
+  expect progress(tab) == "8 of 8 signed"
+}
