@@ -41,7 +41,9 @@ pub action erase() {
 }
 
 pub fn may_erase(question: Str, accept: Str) -> Bool {
-  if state.current == Pack() { return true }
+  claim if result { state.is_empty returned true or dialog.confirm returned true }
+
+  if state.is_empty() { return true }
   detail = "Every answer and signature in this browser will be lost."
   await dialog.confirm(question, detail: detail, accept: accept, is_destructive: true)
 }

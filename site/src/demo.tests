@@ -62,6 +62,7 @@ test "a damaged pack is reported, and erasing leaves no copy of it" {
   tab.reload()
   expect tab.is_visible("The pack that was saved here couldn't be read, so this is a new one.")
   tab.click("erase everything")
+  tab.click("Erase")
   for key in tab.stored_keys(:unsent) {
     expect not (tab.stored(:unsent, key) else "").contains("3456")
   }

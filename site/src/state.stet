@@ -1,10 +1,14 @@
 // The one pack that every view reads. It's saved in the browser, and is the same in every tab.
+import json
 import storage
 import ./rules/documents { Document, Wording }
 import ./rules/facts { Fact }
 import ./rules/formats
 import ./rules/pack { Pack, Signature }
 import ./rules/sample
+
+// A slot holds on to text that it couldn't fully read, under the last two, and that's hers as well.
+const keys: List<Text> = ["pack", "pack.unread", "pack.replaced"]
 
 // The area :unsent survives a browser that's killed, so a signature isn't lost with it.
 live saved = storage.slot("pack", Pack(), area: :unsent)
@@ -25,9 +29,14 @@ pub fn fill_with_sample() -> List<Fact> { @saved.change(it => sample.fill_empty(
 
 pub fn take_back_sample(filled: [Fact]) { @saved.change(it => sample.take_back(edit it, filled)) }
 
+// Whether `replace_with` would lose nothing. Storage may have more than this tab could read.
+pub fn is_empty() -> Bool {
+  @current == Pack()
+    and keys.all(key => Storage.get(:unsent, key) is not some(text) or text == json.encode(Pack()))
+}
+
 pub fn replace_with(pack: Pack) {
-  // A slot holds on to text that it couldn't fully read, under these keys, and that's private too.
-  for key in ["pack", "pack.unread", "pack.replaced"] { _ = Storage.set(:unsent, key, none) }
+  for key in keys { _ = Storage.set(:unsent, key, none) }
 
   @saved.read_again()
   @saved.set(pack)
