@@ -1,7 +1,7 @@
 import test_tabs { BrowserTab, css, open_tab }
 import ./rules/pack { signed_pack }
 import ./rules/texts { saved_pack }
-import ./steps { open_with, progress, statuses }
+import ./steps { open_with, progress, statuses, turn_to }
 
 with test_tabs
 
@@ -43,6 +43,26 @@ test "Undo goes once the pack is replaced, so it can't empty the new one" {
   tab.click("Try a signed sample")
   tab.click("Replace")
   expect not tab.is_visible("Undo") and progress(tab) == "8 of 8 signed"
+}
+
+test "it also goes if another tab replaces the pack" {
+  (tab, other) = (open_tab("/"), open_tab("/"))
+  tab.click("Make up the rest")
+  other.reload()
+  expect tab.is_visible("Undo")
+  other.click("Try a signed sample")
+  other.click("Replace")
+  expect not tab.is_visible("Undo") and progress(tab) == "8 of 8 signed"
+}
+
+test "Undo keeps her own answer, even if it's the one that was made up" {
+  tab = open_tab("/")
+  tab.click("Make up the rest")
+  turn_to(tab, :tax)
+  tab.type("Dependents", "")
+  tab.type("Dependents", "0")
+  tab.click("Undo")
+  expect tab.value("Dependents") == "0" and tab.value("Legal name") == ""
 }
 
 test "erasing asks first, and is kept after a reload" {
