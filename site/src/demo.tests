@@ -1,4 +1,5 @@
 import test_tabs { BrowserTab, css, open_tab }
+import ./rules/facts { Fact, Kind }
 import ./rules/pack { signed_pack }
 import ./rules/texts { saved_pack }
 import ./steps { open_with, progress, statuses, turn_to }
@@ -63,6 +64,25 @@ test "Undo keeps her own answer, even if it's the one that was made up" {
   tab.type("Dependents", "0")
   tab.click("Undo")
   expect tab.value("Dependents") == "0" and tab.value("Legal name") == ""
+}
+
+test "whatever she answers after making up the rest, in either tab, outlasts Undo" {
+  set_time_limit(120s)
+  tab = open_tab("/")
+  tab.click("Make up the rest")
+  typist = if each(false, true) { open_tab("/") } else { tab }
+  typist.click("Answers")
+
+  // One fact stands for each kind of field.
+  kind = each(Kind.all)
+  fact = Fact.all.first_where(asked => asked.kind == kind) else panic("every kind is asked")
+  field = css("#blank-{fact.name}")
+  typist.type(field, fact.choices().first()?.phrase else "")
+  typist.type(field, sample.all_answers().reading(fact))
+
+  expect typist != tab or tab.is_visible("Undo")
+  if tab.is_visible("Undo") { tab.click("Undo") }
+  expect typist.value(field) == sample.answer(fact)
 }
 
 test "erasing asks first, and is kept after a reload" {
