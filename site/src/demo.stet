@@ -8,20 +8,25 @@ import ./state
 pub action fill_with_sample() {
   restart if running
 
-  filled = state.fill_with_sample()
+  state.fill_with_sample()
   if await toasts.show_with_button(
-    "Made up {filled.size.with_noun("answer", "answers")}.",
+    "Made up {state.made_up.size.with_noun("answer", "answers")}.",
     "Undo",
   ) {
-    state.take_back_sample(filled)
+    state.take_back_sample()
   }
+}
+
+task withdraw_undo {
+  run while state.made_up.is_empty()
+
+  fill_with_sample.stop()
 }
 
 pub action open_signed_sample() {
   skip if running
 
   if await may_erase("Replace your pack with the sample?", "Replace") {
-    fill_with_sample.stop()
     state.replace_with(sample.signed(Clock.now()))
     toasts.show(
       "Maya has signed all eight. Now change an answer, such as her workplace.",
@@ -34,7 +39,6 @@ pub action erase() {
   skip if running
 
   if await may_erase("Erase your pack?", "Erase") {
-    fill_with_sample.stop()
     state.replace_with(Pack())
     toasts.show("Your answers and signatures are erased.")
   }

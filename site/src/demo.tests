@@ -1,6 +1,7 @@
+import json
 import test_tabs { BrowserTab, css, open_tab }
 import ./rules/facts { Fact, Kind }
-import ./rules/pack { signed_pack }
+import ./rules/pack { Pack, signed_pack }
 import ./rules/texts { saved_pack }
 import ./steps { open_with, progress, statuses, turn_to }
 
@@ -82,7 +83,8 @@ test "whatever she answers after making up the rest, in either tab, outlasts Und
 
   expect typist != tab or tab.is_visible("Undo")
   if tab.is_visible("Undo") { tab.click("Undo") }
-  expect typist.value(field) == sample.answer(fact)
+  stored = json.decode<Pack>(tab.stored(:unsent, "pack") else "")
+  expect stored.answers.typed(fact) == sample.answer(fact)
 }
 
 test "erasing asks first, and is kept after a reload" {

@@ -10,14 +10,20 @@ import ./rules/sample
 // A slot holds on to text that it couldn't fully read, under the last two, and that's hers as well.
 const keys: List<Text> = ["pack", "pack.unread", "pack.replaced"]
 
+// The answers that Undo may empty. Once another tab has changed the pack, any of them may be hers.
+pub var made_up: List<Fact> = []
+
 // The area :unsent survives a browser that's killed, so a signature isn't lost with it.
-live saved = storage.slot("pack", Pack(), area: :unsent)
+live saved = storage.slot("pack", Pack(), area: :unsent, on.outside_change: @made_up.clear())
 
 pub live current = @saved.value
 pub live answers = @saved.value.answers
 pub live is_unreadable = @saved.is_unreadable
 
-pub fn answer(fact: Fact, text: Str) { @saved.change(it => it.answer(fact, text)) }
+pub fn answer(fact: Fact, text: Str) {
+  @made_up.retain(other => other != fact)
+  @saved.change(it => it.answer(fact, text))
+}
 
 // `wording` is what she was shown. It's checked against the newest saved answers, from any tab.
 pub fn sign(document: Document, wording: Wording, name: Str) {
@@ -25,9 +31,12 @@ pub fn sign(document: Document, wording: Wording, name: Str) {
   @saved.change(it => it.sign(document, signature))
 }
 
-pub fn fill_with_sample() -> List<Fact> { @saved.change(it => sample.fill_empty(edit it)) }
+pub fn fill_with_sample() { @made_up = @saved.change(it => sample.fill_empty(edit it)) }
 
-pub fn take_back_sample(filled: [Fact]) { @saved.change(it => sample.take_back(edit it, filled)) }
+pub fn take_back_sample() {
+  filled = replace(edit @made_up, [])
+  @saved.change(it => sample.take_back(edit it, filled))
+}
 
 // Whether `replace_with` would lose nothing. Storage may have more than this tab could read.
 pub fn is_empty() -> Bool {
@@ -40,4 +49,5 @@ pub fn replace_with(pack: Pack) {
 
   @saved.read_again()
   @saved.set(pack)
+  @made_up.clear()
 }
