@@ -17,7 +17,11 @@ claim before state.replace_with(_) { demo.may_erase returned true }
 
 // Nothing else writes to storage, so new code can't go round that question.
 claim never uses Storage.set except [
-  state.answer, state.sign, state.fill_with_sample, state.take_back_sample, state.replace_with,
+  state.answer,
+  state.sign,
+  state.fill_with_sample,
+  state.take_back_sample,
+  state.replace_with,
 ]
 
 // No file is offered except by `download`, which needs a finished pack.

@@ -75,3 +75,11 @@ test "random use doesn't break the page, or any of the brief's three rules" {
   tab = open_with(signed_pack(), each("desk", "payroll", "answers", "finished"))
   always(() => keeps_the_rules(tab), () => tab.run_random_steps(60))
 }
+
+test "the browser asks before a reload loses answers that couldn't be saved" {
+  tab = open_tab("/")
+  tab.set_storage_full(true)
+  tab.type("Legal name", "Jo Reyes")
+  tab.reload()
+  expect tab.browser_messages() == ["Leave site?"]
+}
