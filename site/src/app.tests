@@ -2,9 +2,9 @@ import json
 import test_tabs { BrowserTab, css, open_blank_tab, open_tab }
 import ./rules/documents { Document }
 import ./rules/facts { Fact }
-import ./rules/pack { Pack, signed_pack }
+import ./rules/pack { Pack, filled_pack, signed_pack }
 import ./rules/texts { saved_pack }
-import ./steps { open_with, progress, shown_in_blank, statuses }
+import ./steps { open_with, progress, shown_in_blank, sign_open_document, statuses }
 
 with test_tabs
 
@@ -82,4 +82,30 @@ test "the browser asks before a reload loses answers that couldn't be saved" {
   tab.type("Legal name", "Jo Reyes")
   tab.reload()
   expect tab.browser_messages() == ["Leave site?"]
+}
+
+type Work = answer | signature | made_up_answers | signed_sample
+
+test "she's warned, on the page and as she leaves, for just as long as any work is unsaved" {
+  warning = "Your latest changes aren't saved, and will be lost if you close or reload this page."
+  work = each(Work.all)
+  tab = if work == :signature { open_with(filled_pack(), "tax") } else { open_tab("/") }
+  expect not tab.is_visible(warning)
+  tab.set_storage_full(true)
+  match work {
+    :answer => tab.type("Legal name", "Jo")
+    :signature => sign_open_document(tab)
+    :made_up_answers => tab.click("Make up the rest")
+    :signed_sample => tab.click("Try a signed sample")
+  }
+
+  tab.click("Answers")
+  expect tab.is_visible(warning) and tab.browser_messages() == []
+
+  is_saved_later = each(false, true)
+  tab.set_storage_full(not is_saved_later)
+  tab.type(css("#blank-manager"), "Al")
+  expect tab.is_visible(warning) == not is_saved_later
+  tab.reload()
+  expect tab.browser_messages().is_empty() == is_saved_later
 }
