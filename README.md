@@ -58,7 +58,7 @@ No test covers the Print button, page breaks, dark mode or the downloaded file's
 - A start date so late in 9999 that a review date or payday can't be worked out is questioned, and counts as still to fill in wherever that leaves an empty line.
 - A saved signature is judged only by its wording, so one over an empty payday stands until the payday is filled in.
 - An answer that looks wrong beside another, such as a license that expires before the start date, is questioned but can still be signed.
-- The pack is saved in this browser, unencrypted, until it's erased from the first screen. Nothing is sent anywhere. A signature isn't cryptographic, and its time is the device's, so whoever can edit the browser's storage or the downloaded file can forge one.
+- The pack is saved in this browser, unencrypted, until it's erased from the first screen. While a change can't be saved, the page says so, and the browser asks before it's closed. Nothing is sent anywhere. A signature isn't cryptographic, and its time is the device's, so whoever can edit the browser's storage or the downloaded file can forge one.
 
 ## The code
 

@@ -8,6 +8,7 @@ import ./views/answers_screen { AnswersScreen }
 import ./views/desk_screen { DeskScreen }
 import ./views/document_screen { DocumentScreen }
 import ./views/finished_screen { FinishedScreen }
+import ./views/storage_warnings { StorageWarnings }
 import ./views/top_bar { TopBar }
 
 const config = site.Config { base: "./" }
@@ -29,11 +30,7 @@ claim never uses Files.download except [finished_screen.download]
 
 view Page() {
   <TopBar/>
-  if state.is_unreadable {
-    <p class="alert warning" role="alert">
-      "The pack that was saved here couldn't be read, so this is a new one."
-    </p>
-  }
+  <StorageWarnings/>
   match screens.showing {
     :desk => <DeskScreen/>
     :document(document) => <DocumentScreen document={document}/>

@@ -19,6 +19,7 @@ live saved = storage.slot("pack", Pack(), area: :unsent, on.outside_change: @mad
 pub live current = @saved.value
 pub live answers = @saved.value.answers
 pub live is_unreadable = @saved.is_unreadable
+pub live is_unsaved = @saved.has_failed
 
 pub fn answer(fact: Fact, text: Str) {
   @made_up.retain(other => other != fact)
