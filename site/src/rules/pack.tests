@@ -50,6 +50,12 @@ test "only the legal name signs, however it's spaced or capitalized" {
   expect sign_as(edit pack, :tax, "Zoë O'Neil") fails Refusal.already_signed
 }
 
+test "an apostrophe at the start of a word signs, though smart punctuation curls it the other way" {
+  var pack = filled_pack()
+  pack.answer(:legal_name, "Jo van 't Hof")
+  expect sign_as(edit pack, :tax, "Jo van ‘t Hof") succeeds
+}
+
 test "a name with a word added, dropped, moved or joined is someone else's" {
   var pack = filled_pack()
   name = each(
