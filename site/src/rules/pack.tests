@@ -56,6 +56,13 @@ test "an apostrophe at the start of a word signs, though smart punctuation curls
   expect sign_as(edit pack, :tax, "Jo van ‘t Hof") succeeds
 }
 
+test "any kind of apostrophe stands for any other, but can't be left out" {
+  kinds: List<Text> = ["'", "\u{2018}", "\u{2019}", "\u{2bb}", "\u{2bc}"]
+  var pack = filled_pack()
+  pack.answer(:legal_name, "Ka{each(kinds)}iulani Li")
+  expect pack.is_legal_name("Ka{each(kinds)}iulani Li") and not pack.is_legal_name("Kaiulani Li")
+}
+
 test "a name with a word added, dropped, moved or joined is someone else's" {
   var pack = filled_pack()
   name = each(
