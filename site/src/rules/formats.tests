@@ -104,3 +104,8 @@ test "each month is spelled and read by its own name" {
     expect date("2 {name[..3]} 2027") == "{name} 2, 2027"
   }
 }
+
+expect money(each("+", "-", "$-")) is none
+
+// The 0 is left out when calling Britain from abroad, but not Italy, so she has to choose.
+expect phone("+44 (0)20 7946 0958") is none
