@@ -108,3 +108,9 @@ test "a name keeps the invisible characters that shape its letters" {
   name = each("علی\u{200c}رضا", "ශ්\u{200d}රී", "葛\u{e0100}城", "ᠰᠠᠷ\u{180e}ᠠ")
   expect Fact.legal_name.spell(name) == name
 }
+
+test "punctuation alone answers no question" {
+  marks: List<Text> = ["", " ", "+", "-", "$", ".", ",", "(", ")", "/", "@", "_"]
+  typed = each(marks) + each(marks) + each(marks)
+  for fact in Fact.all { expect fact.spell(typed) is none }
+}

@@ -109,3 +109,15 @@ expect money(each("+", "-", "$-")) is none
 
 // The 0 is left out when calling Britain from abroad, but not Italy, so she has to choose.
 expect phone("+44 (0)20 7946 0958") is none
+
+test "a 0 that she put in parentheses never becomes part of a number abroad" (digits: List<Digit>) {
+  number = digits_from(digits, 9)
+  for country in ["7", "39", "44", "353"] {
+    for optional in ["(0)", " (0) ", " ( 0 )", "-(0)-", " (020) "] {
+      expect phone("+{country}{optional}{number}") is none
+    }
+
+    expect phone("+{country} (20) {number}") == "+{country}20{number}"
+    expect phone("+{country} 0{number}") == "+{country}0{number}"
+  }
+}
