@@ -49,7 +49,7 @@ No test covers the Print button, page breaks, dark mode or the downloaded file's
 ## Decisions where the brief is silent
 
 - If the signed wording comes back, as when a slip is typed back, the signature stands again. Only a document's latest signature is kept, so an earlier one never returns.
-- Each answer has one spelling. `5035550142` and `(503) 555-0142` give the same text, so swapping them withdraws nothing. Dates are read with the month first, and no area code begins with 1.
+- Each answer has one spelling. `5035550142` and `(503) 555-0142` give the same text, so swapping them withdraws nothing. Dates are read with the month first, and no area code begins with 1. A number abroad is refused if it has a 0 in parentheses, since only some countries dial that.
 - A long answer wraps, but never holds a line break. Enter goes on even with Shift held, and a pasted line break becomes a space.
 - Only what can be seen of an answer counts. A control character reads as a space, and invisible ones are dropped, apart from the joiners and selectors that shape letters in scripts such as Persian.
 - A typed signature has to match the legal name, apart from capitals, extra spaces, invisible characters and the kind of apostrophe.

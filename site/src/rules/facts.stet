@@ -9,7 +9,7 @@ pub table Kind   | advice: Str {
   code           | "Type it as it's printed."
   choice         | "Choose one from the list."
   date           | "Type the month, the day and a four-digit year, as in 3/14/2027."
-  phone          | "Type all ten digits, or begin with + and a country code."
+  phone          | "Type all ten digits, or begin with + and a country code, with no 0 in parentheses."
   email          | "Type an address such as name@example.com."
   tax_number     | "Type all nine digits."
   routing_number | "Check the nine digits, since no bank has that number."

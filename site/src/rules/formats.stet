@@ -85,6 +85,8 @@ pub fn phone(typed: Str) -> Text? {
   number = tidied(typed)
   digits = try digits_of(number.strip_prefix("+") else number)
   if number.starts_with("+") and not digits.starts_with("1") {
+    // Whether a 0 in parentheses is dialed from here depends on the country.
+    if number.replace(" ", "").contains("(0") { return none }
     return if 8 <= digits.size <= 15 { "+{digits}" } else { none }
   }
 
@@ -120,7 +122,7 @@ pub fn money(typed: Str) -> Text? {
   text = tidied(typed)
   (dollars, cents) = (text.strip_prefix("$") else text).cut('.')
   amount = try Dollars.read("{dollars.replace(",", "")}.{cents else "00"}")
-  if dollars.is_empty() or amount.units < 0 { return none }
+  if not dollars.bytes.any(byte => byte.is_digit()) or amount.units < 0 { return none }
   whole = (amount.units / 100).with_commas()
 
   // Someone who types 12,50 doesn't mean $1,250, so a comma has to be between thousands.
