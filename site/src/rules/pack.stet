@@ -81,12 +81,12 @@ pub fn Pack.status(self, document: Document) -> Status {
 
 // Whether two names differ only in capitals, the kind of apostrophe, how an accent was typed, or
 // characters that can't be seen.
-pub spec fn are_alike(one: Str, other: Str) -> Bool {
-  unicode.name_key(straightened(visible(one))) == unicode.name_key(straightened(visible(other)))
-}
+pub spec fn are_alike(one: Str, other: Str) -> Bool { evened_out(one) == evened_out(other) }
 
-fn straightened(name: Str) -> Text {
-  unicode.split_where(name, c => c is '‘' | '’' | 'ʻ' | 'ʼ').join("'")
+spec fn evened_out(name: Str) -> Text {
+  unicode.name_key(
+    visible(name).replace("‘", "'").replace("’", "'").replace("ʻ", "'").replace("ʼ", "'")
+  )
 }
 
 fn visible(name: Str) -> Text {
@@ -105,7 +105,8 @@ pub fn Pack.is_legal_name(self, typed: Str) -> Bool {
 // Capitals and spacing don't matter in a name, and nor does a keyboard's choice of apostrophe, or a
 // joiner that she can't see to retype.
 fn name_key(name: Str) -> Text {
-  unicode.name_key(straightened(visible(formats.tidied(name))))
+  seen = visible(formats.tidied(name))
+  unicode.name_key(seen.replace("‘", "'").replace("’", "'").replace("ʻ", "'").replace("ʼ", "'"))
 }
 
 // The signature's wording is what the signer had in front of her, which another tab may have
