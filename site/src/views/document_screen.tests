@@ -21,3 +21,13 @@ test "a click isn't lost when leaving a blank moves the button" {
   expect tab.is_visible("Type your name to sign")
   expect tab.count(css(".advice")) == 1
 }
+
+test "in a short window, the last document's link isn't hidden under the note" {
+  set_time_limit(120s)
+  tab = open_with(filled_pack(), "offer")
+  tab.resize(1000, 600)
+  link = css("a[data-document=remote]")
+  tab.press("shift+tab")
+  expect tab.is_focused(link)
+  expect not tab.bounding_box(link).overlaps(tab.bounding_box(css(".note")))
+}
