@@ -31,3 +31,19 @@ test "in a short window, the last document's link isn't hidden under the note" {
   expect tab.is_focused(link)
   expect not tab.bounding_box(link).overlaps(tab.bounding_box(css(".note")))
 }
+
+test "nothing that she tabs to in a document is under the note" {
+  set_time_limit(120s)
+  tab = open_with(filled_pack(), "emergency")
+  (width, height) = each((1100, 520), (850, 420), (640, 400), (360, 640))
+  tab.resize(width, height)
+  tab.focus("Finished pack")
+
+  // There are eight links, eight blanks and two buttons.
+  for _ in 0..18 {
+    tab.press("tab")
+    expect not tab.bounding_box(css(":focus")).overlaps(tab.bounding_box(css(".note")))
+  }
+
+  expect tab.is_focused("Next: Tax Withholding")
+}
