@@ -21,6 +21,9 @@
 
 html, body { background: var(--desk) }
 
+/* Whatever takes the focus is scrolled clear of a document's note, which may run along the bottom. */
+html { scroll-padding-bottom: 6rem }
+
 /* Evening out a paragraph's lines would move its blanks about while she types. */
 p { text-wrap: wrap }
 

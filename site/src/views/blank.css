@@ -17,7 +17,7 @@
   font: inherit;
   line-height: 1.5;
   vertical-align: baseline;
-  scroll-margin-block: 8rem;
+  scroll-margin-block: 8rem 2rem;
 }
 
 .blank:focus-visible { outline: 2px solid var(--ink); outline-offset: -1px }

@@ -26,6 +26,9 @@
 @media (width <= 74rem) {
   .workbench { grid-template-columns: 14.5rem minmax(0, 50rem) }
 
+  /* The list stops short of the note, which would cover its last link. */
+  .beside:not(.note) { max-height: calc(100dvh - 10rem) }
+
   .beside.note {
     position: fixed;
     inset: auto 0 0;

@@ -1,6 +1,6 @@
 import test_tabs { css }
 import ../rules/pack { filled_pack }
-import ../steps { open_with }
+import ../steps { open_with, statuses }
 
 with test_tabs
 
@@ -39,8 +39,8 @@ test "nothing that she tabs to in a document is under the note" {
   tab.resize(width, height)
   tab.focus("Finished pack")
 
-  // There are eight links, eight blanks and two buttons.
-  for _ in 0..18 {
+  // Eight blanks and two buttons follow the list, which a narrow window leaves out.
+  for _ in 0..statuses(tab).size + 10 {
     tab.press("tab")
     expect not tab.bounding_box(css(":focus")).overlaps(tab.bounding_box(css(".note")))
   }
