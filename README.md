@@ -14,6 +14,17 @@ To see a correction at once, press *Try a signed sample* and change the workplac
     stet test --thorough --scripts    # runs the tests, a few of which need Chromium
     stet release                      # writes the site to site/dist
 
+## Open questions for the owner
+
+The brief doesn't settle these. Each says what the page does today.
+
+1. **Should a withdrawn signature come back?** It stands again, with its old time, whenever its wording returns, however much later. The alternative is to ask again even for a slip that's typed back.
+2. **Should made-up answers be kept out of a real pack?** Nothing marks them. *Make up the rest* also fills facts that her pack doesn't yet ask for, so if she later becomes a driver or chooses direct deposit, a made-up license or bank account is ready to sign. It could fill only her own blanks, and mark them.
+3. **Should a doubt hold up the pack?** A license that expires before her start date is only questioned beside its blank. A new start date can cause that while Vehicle Use Agreement stays signed, and neither a review nor the finished pack mentions it.
+4. **Should answers that are no longer needed be deleted?** Her bank details stay saved after she chooses a paper check, and no blank then shows them.
+5. **Are two ways of typing an accent the same letter?** They are in a signature. In an answer, swapping them withdraws signatures over a change that can't be seen. Evening them out would also respell a few Japanese names.
+6. **Should foreign ways of writing a number be refused?** `0412 345 678` reads as (041) 234-5678, and `1.500` as $1.50. She sees that spelling before she signs.
+
 ## The rules
 
 ### What's proved, and where each proof stops
@@ -24,10 +35,10 @@ The proofs are about the rules' values, in calls that return. None says what a s
 - **A signature stands only while its text is unchanged, letter for letter.** It keeps the wording that it was given for, and stands exactly when that equals the document's wording now. *Only tested:* that the review signs the wording it shows.
 - **A correction withdraws only the signatures that it affects,** which are those whose wording it changes. It never touches a document that doesn't use the fact. *Only tested:* which documents use each fact, and that giving a missing answer withdraws nothing.
 - **The pack is complete exactly when every document that applies has a standing signature.** It then has those documents and no others, each in wording that's both signed and current, and so with her latest answers.
-- **The download has every signed copy whole:** its title, each heading and paragraph in order, and then the name that she signed with. *Only tested:* its cover and times, that it says nothing else, and that its HTML reads back as the same text.
+- **The download has every signed copy whole:** its title, each heading and paragraph in order, and then the name that she signed with. *Only tested:* its cover and times, that it says nothing else, that its HTML reads back as the same text, and that the button offers this file. It's made from the pack that the tab is showing, so it relies on the browser to tell that tab of another's correction.
 - **No document can be signed until it's filled in.** Each of its blanks has an answer that can be read, and nothing that the page works out, such as the first payday, is still an empty line. She has also given her name, and whatever decides that it applies or chooses its clauses.
 - **Signing succeeds exactly when** the document applies, it's filled in, the wording being signed is current, no signature already stands, and the name matches. It changes no answer, and no other signature. A refusal gives a true reason.
-- **A name matches exactly when it's the whole legal name that the documents give,** once spacing, capitals, apostrophes, invisible characters and the way that accents were typed are evened out. *Only tested:* that evening them out loses nothing else.
+- **A name matches exactly when it's the whole legal name that the documents give,** once spacing, capitals, apostrophes, invisible characters and the way that accents were typed are evened out. *Only tested:* which characters are dropped as invisible, and that evening a name out loses nothing else.
 - **A document that applies and was never signed is ready exactly when it's filled in,** and can then always be signed. Otherwise it's unfinished, and lists something to fill in. *Only tested:* which answers it lists.
 - **Only the role and the workplace decide which documents apply.** Four always do, and for each of the others a claim lists the answers that rule it out.
 - **A first payday is a 5th or a 20th after the start date.** *Only tested:* which one, how it's written, the review date and the pay.
@@ -42,9 +53,9 @@ The compiler also checks that no code makes a request or loads an address, and t
 - **That a document says the same wherever it's drawn:** open, in miniature, in review, in the finished pack, with print styles and in the download, for all eight.
 - **Whole sessions.** A plain model of all 27 facts is compared with the rules on generated steps, and with the page in three tabs at once. The brief's three rules are also checked after each step of random use.
 - All else that's drawn, including the marked changes, the margin's quotes and the counts.
-- Saving, full storage, a tab that missed another's change, erasing, fitting a phone, and that a blank shows the whole of a long answer.
+- Saving, full storage, a tab that missed another's change, erasing, fitting a phone, that the note along the bottom doesn't cover the focus, and that a blank shows the whole of a long answer.
 
-No test covers the Print button, page breaks, dark mode or the downloaded file's styles. Chromium is the only browser that the page was tried in. In one without CSS's `field-sizing`, a long answer would scroll inside its blank.
+No test covers the Print button, page breaks, dark mode or the downloaded file's styles, which were only tried by hand. Chromium is the only browser that the page was tried in. In one without CSS's `field-sizing`, a long answer would scroll inside its blank.
 
 ## Decisions where the brief is silent
 
