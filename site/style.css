@@ -29,6 +29,7 @@ p { text-wrap: wrap }
 
 :is(button, .button):not(.primary, .danger, .ghost, .link, th *, .toast *) {
   background: var(--paper);
+  color: var(--foreground);
   box-shadow: inset 0 0 0 1px color-mix(in srgb, var(--foreground) 22%, transparent);
 }
 
