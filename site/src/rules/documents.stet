@@ -180,6 +180,10 @@ pub proof fn filling_in_settles(document: Document, answers: Answers) {
   prove asking_the_essentials.has(document)
   prove document.asks_the_essentials()
   prove every fact: Fact {
+    if document.always_asks(fact) { Piece.blank(fact).is_filled_in(answers) }
+  }
+
+  prove every fact: Fact {
     if document.always_asks(fact) { answers.has(fact) }
   }
 }
