@@ -174,3 +174,24 @@ test "once she has erased everything, the sample has nothing to ask about" {
   tab.click("Try a signed sample")
   expect progress(tab) == "8 of 8 signed"
 }
+
+fn open_as_ana() -> BrowserTab {
+  tab = open_tab("/?open=payroll")
+  tab.type("Pay method", "paper check")
+  tab.click("Documents")
+  tab.type("Legal name", "Ana Li")
+  tab.type("Role", "Packing Associate")
+  tab.type("Workplace", "at the roastery")
+  tab
+}
+
+test "no bank account or license is made up for someone who isn't asked for one" {
+  tab = open_as_ana()
+  tab.click("Make up the rest")
+  expect tab.is_visible("Made up 14 answers.")
+  tab.type("Role", "Delivery Driver")
+  turn_to(tab, :payroll)
+  tab.type("Pay method", "direct deposit")
+  expect tab.texts(css("[data-document=payroll] .standing")) == ["4 to fill in"]
+  expect tab.texts(css("[data-document=vehicle] .standing")) == ["3 to fill in"]
+}
