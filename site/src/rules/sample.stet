@@ -48,6 +48,13 @@ pub fn fill_empty(edit pack: Pack) -> List<Fact> {
     (old pack).answers.is_empty(fact) or pack.answers.typed(fact) == (old pack).answers.typed(fact)
   }
 
+  // Nothing is made up out of her sight: a document that applies asks for each new answer.
+  claim every fact: Fact {
+    pack.answers.typed(fact) == (old pack).answers.typed(fact) or any document: Document {
+      document.applies(pack.answers) and document.questions(pack.answers).has(fact)
+    }
+  }
+
   empty = Fact.all.filter(fact => pack.answers.is_empty(fact))
   for fact in empty { pack.answer(fact, answer(fact)) }
 
