@@ -87,12 +87,17 @@ pub fn Document.wording(self, answers: Answers) -> Wording {
 
 fn Document.pieces(self, answers: Answers) -> List<Piece> {
   claim @is_filled_in(answers) == every piece in result { piece.is_filled_in(answers) }
+  claim every fact: Fact {
+    @uses(fact, answers) == any piece in result { piece.depends_on(fact) }
+  }
 
   @clauses(answers).flat_map(clause => clause.pieces)
 }
 
 // Returns the facts that the document has blanks for, in their order.
 pub fn Document.blanks(self, answers: Answers) -> List<Fact> {
+  claim every fact in result { @uses(fact, answers) }
+
   @clauses(answers).flat_map(clause => clause.blanks())
 }
 
@@ -102,11 +107,20 @@ pub fn Document.indirect_facts(self, answers: Answers) -> List<Fact> {
   Fact.all.filter(fact => not blanks.has(fact) and pieces.any(piece => piece.depends_on(fact)))
 }
 
+// Whether the answer goes into the document's wording, as it's given or by way of a figure.
+pub spec fn Document.uses(self, fact: Fact, answers: Answers) -> Bool {
+  any clause in @clauses(answers) {
+    any piece in clause.pieces { piece.depends_on(fact) }
+  }
+}
+
 // Returns all the facts that the document asks for.
 pub fn Document.questions(self, answers: Answers) -> List<Fact> {
   claim every fact: Fact {
     if @pieces(answers).any(piece => piece.depends_on(fact)) { result.has(fact) }
   }
+
+  claim every fact: Fact { result.has(fact) == @uses(fact, answers) }
 
   @blanks(answers) + @indirect_facts(answers)
 }
@@ -143,6 +157,18 @@ pub fn that_apply(answers: Answers) -> List<Document> {
 // Returns every blank in this employee's pack, so a fact comes once for each blank that it has.
 pub fn all_blanks(answers: Answers) -> List<Fact> {
   that_apply(answers).flat_map(document => document.blanks(answers))
+}
+
+pub spec fn is_used(fact: Fact, answers: Answers) -> Bool {
+  opaque
+  any document: Document { document.applies(answers) and document.uses(fact, answers) }
+}
+
+// Whether this employee's pack asks for the fact.
+pub fn is_asked(fact: Fact, answers: Answers) -> Bool {
+  claim result == is_used(fact, answers)
+
+  Document.all.any(document => document.applies(answers) and document.questions(answers).has(fact))
 }
 
 // Returns the documents in this employee's pack that ask for the fact.
@@ -192,6 +218,39 @@ pub proof fn role_and_workplace_decide(document: Document, one: Answers, other: 
   require one.typed(:role) == other.typed(:role)
   require one.typed(:workplace) == other.typed(:workplace)
   claim document.applies(one) == document.applies(other)
+}
+
+// The build works these out for the proof below.
+const asked_by_offer = Fact.all.filter(fact => Document.offer.always_asks(fact))
+const asked_by_payroll = Fact.all.filter(fact => Document.payroll.always_asks(fact))
+
+pub proof fn choices_are_asked(answers: Answers) {
+  claim is_used(:role, answers) and is_used(:workplace, answers)
+  claim is_used(:pay_method, answers)
+
+  prove asked_by_offer.has(:role) and asked_by_offer.has(:workplace)
+  prove asked_by_payroll.has(:pay_method)
+
+  asks_everyone(:offer, :role, answers)
+  asks_everyone(:offer, :workplace, answers)
+  asks_everyone(:payroll, :pay_method, answers)
+}
+
+proof fn asks_everyone(document: Document, fact: Fact, answers: Answers) {
+  require document.always_asks(fact) and document.applies(answers)
+  claim is_used(fact, answers)
+
+  prove document.clauses(answers).any(clause => clause.pieces.has(:blank(fact)))
+  prove document.uses(fact, answers)
+}
+
+pub proof fn choices_decide_questions(one: Answers, other: Answers) {
+  require every condition: Condition { one.typed(condition.fact) == other.typed(condition.fact) }
+  claim every fact: Fact { is_used(fact, one) == is_used(fact, other) }
+
+  prove every condition: Condition { one.meets(condition) == other.meets(condition) }
+  prove every document: Document { document.applies(one) == document.applies(other) }
+  prove every document: Document { document.clauses(one) == document.clauses(other) }
 }
 
 pub proof fn ignores_other_facts(document: Document, fact: Fact, one: Answers, other: Answers) {

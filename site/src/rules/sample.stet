@@ -41,22 +41,57 @@ pub fn all_answers() -> Answers {
   answers
 }
 
-// Returns the facts that it filled, which are those whose blanks were empty.
+// Returns the facts that it filled, which are those whose blanks in her pack were empty.
 pub fn fill_empty(edit pack: Pack) -> List<Fact> {
   // It never writes over something that she typed.
   claim every fact: Fact {
     (old pack).answers.is_empty(fact) or pack.answers.typed(fact) == (old pack).answers.typed(fact)
   }
 
-  // Nothing is made up out of her sight: a document that applies asks for each new answer.
+  // Nothing is made up out of her sight: a document that applies uses each new answer.
   claim every fact: Fact {
-    pack.answers.typed(fact) == (old pack).answers.typed(fact) or any document: Document {
-      document.applies(pack.answers) and document.questions(pack.answers).has(fact)
+    pack.answers.typed(fact) == (old pack).answers.typed(fact)
+      or documents.is_used(fact, pack.answers)
+  }
+
+  // It leaves none of her pack's blanks empty.
+  claim every fact: Fact {
+    if documents.is_used(fact, pack.answers) and (old pack).answers.is_empty(fact) {
+      pack.answers.typed(fact) == answer(fact)
     }
   }
 
-  empty = Fact.all.filter(fact => pack.answers.is_empty(fact))
-  for fact in empty { pack.answer(fact, answer(fact)) }
+  // These come first, since they decide what else is asked.
+  choices = fill_among(edit pack, [:role, :workplace, :pay_method])
+  spec chosen = pack.answers
+  asked = Fact.all.filter(fact => documents.is_asked(fact, pack.answers))
+  others = fill_among(edit pack, asked)
+  proof documents.choices_decide_questions(chosen, pack.answers)
+  proof documents.choices_are_asked(pack.answers)
+  choices + others
+}
+
+fn fill_among(edit pack: Pack, asked: [Fact]) -> List<Fact> {
+  claim every fact: Fact {
+    if asked.has(fact) and (old pack).answers.is_empty(fact) {
+      pack.answers.typed(fact) == answer(fact)
+    } else {
+      pack.answers.typed(fact) == (old pack).answers.typed(fact)
+    }
+  }
+
+  empty = asked.filter(fact => pack.answers.is_empty(fact))
+  for at, next in empty {
+    invariant every fact: Fact {
+      if empty[..at].has(fact) {
+        pack.answers.typed(fact) == answer(fact)
+      } else {
+        pack.answers.typed(fact) == (old pack).answers.typed(fact)
+      }
+    }
+
+    pack.answer(next, answer(next))
+  }
 
   empty
 }
