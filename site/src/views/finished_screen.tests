@@ -1,6 +1,7 @@
 import test_tabs { BrowserTab, css, open_tab, wait }
 import ../rules/pack { filled_pack, signed_pack }
-import ../steps { open_with, sign_open_document }
+import ../rules/pack_file { read_sheets }
+import ../steps { open_with, progress, sign_open_document }
 
 with test_tabs
 
@@ -79,4 +80,18 @@ test "the download has the same words as the screen, and no markup from an answe
   }
 
   expect text.contains("MAYA OKAFOR</p>\n<small>Signed March 1, 2027, at 09:00 UTC")
+}
+
+const sample_line = "Sample: contains made-up answers"
+
+test "the signed sample's cover says that it's one, on screen, in the download and in print" {
+  set_time_limit(120s)
+  tab = open_tab("/")
+  tab.click("Try a signed sample")
+  tab.click("Finished pack")
+  expect progress(tab) == "8 of 8 signed" and tab.has_text(css(".cover"), sample_line)
+  tab.click("Download")
+  expect read_sheets(tab.downloads()[0].text())[0].has(sample_line)
+  tab.set_printing(true)
+  expect tab.is_visible(sample_line)
 }
