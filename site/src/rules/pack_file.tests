@@ -1,7 +1,10 @@
 import html
 import json
+import ./documents
+import ./facts { Fact }
 import ./finished { finish }
-import ./pack { Pack, sign_as, signed_pack }
+import ./pack { Pack, filled_pack, sign_as, signed_pack }
+import ./sample
 import ./texts { saved_pack }
 
 // Reads a file as a browser would, and returns the lines of text on each of its sheets.
@@ -49,4 +52,30 @@ test "whatever she types reads back from the file as she signed it" (typed: Text
   sign_as(edit pack, :secrets, "Maya Okafor")
   lines = read_sheets(contents(finished_from(pack)).text())[5]
   expect lines[7].ends_with("is excluded: {pack.answers.reading(:prior_work)}.")
+}
+
+// A packer in the office who is paid by check has no use for these.
+const set_aside: List<Fact> = [
+  :bank, :account_type, :routing_number, :account_number, :prior_work, :shoe_size,
+  :license_number, :license_state, :license_expiry, :workspace,
+]
+
+test "any one made-up answer makes the file a sample, unless she edits it or has no use for it" {
+  fact = each(Fact.all)
+  var pack = filled_pack()
+  pack.answer(fact, "")
+  expect sample.fill_empty(edit pack) == [fact]
+
+  var is_sample = true
+  if each(false, true) {
+    pack.answer(:role, "packer")
+    pack.answer(:workplace, "office")
+    pack.answer(:pay_method, "paper_check")
+    is_sample = not set_aside.has(fact) and fact is not :role | :workplace | :pay_method
+  }
+
+  for document in documents.that_apply(pack.answers) { sign_as(edit pack, document, "Maya Okafor") }
+
+  cover = read_sheets(contents(finished_from(pack)).text())[0]
+  expect cover.has("Sample: contains made-up answers") == is_sample
 }
