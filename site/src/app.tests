@@ -14,6 +14,7 @@ test "a pack that an earlier version saved opens with its signatures standing" {
   tab.visit("/?open=finished")
   expect progress(tab) == "8 of 8 signed" and tab.texts(css(".cover h2")) == ["Zoë O'Neil"]
   expect tab.texts(css(".signature small")).last() == "Signed Jan 8, 2027, 9:07 AM"
+  expect not tab.has_text(css(".cover"), "Sample")
 }
 
 test "every screen fits a phone, even with a long answer" {

@@ -175,6 +175,13 @@ test "once she has erased everything, the sample has nothing to ask about" {
   expect progress(tab) == "8 of 8 signed"
 }
 
+test "nor has it if an earlier version did the erasing" {
+  tab = open_tab("/")
+  tab.store(:unsent, "pack", `{"answers":{"entries":[]},"signatures":[]}`)
+  tab.click("Try a signed sample")
+  expect progress(tab) == "8 of 8 signed"
+}
+
 fn open_as_ana() -> BrowserTab {
   tab = open_tab("/?open=payroll")
   tab.type("Pay method", "paper check")

@@ -10,11 +10,14 @@ import ./rules/sample
 // A slot holds on to text that it couldn't fully read, under the last two, and that's hers as well.
 const keys: List<Text> = ["pack", "pack.unread", "pack.replaced"]
 
-// The answers that Undo may empty. Once another tab has changed the pack, any of them may be hers.
-pub var made_up: List<Fact> = []
+// What erasing leaves in storage, and what it left before made-up answers were marked.
+const empty_packs: List<Text> = [json.encode(Pack()), `{"answers":{"entries":[]},"signatures":[]}`]
+
+// The answers that Undo may empty. Once another tab has changed the pack, it may be another pack.
+pub var undoable: List<Fact> = []
 
 // The area :unsent survives a browser that's killed, so a signature isn't lost with it.
-live saved = storage.slot("pack", Pack(), area: :unsent, on.outside_change: @made_up.clear())
+live saved = storage.slot("pack", Pack(), area: :unsent, on.outside_change: @undoable.clear())
 
 pub live current = @saved.value
 pub live answers = @saved.value.answers
@@ -22,7 +25,7 @@ pub live is_unreadable = @saved.is_unreadable
 pub live is_unsaved = @saved.has_failed
 
 pub fn answer(fact: Fact, text: Str) {
-  @made_up.retain(other => other != fact)
+  @undoable.retain(other => other != fact)
   @saved.change(it => it.answer(fact, text))
 }
 
@@ -32,17 +35,17 @@ pub fn sign(document: Document, wording: Wording, name: Str) {
   @saved.change(it => it.sign(document, signature))
 }
 
-pub fn fill_with_sample() { @made_up = @saved.change(it => sample.fill_empty(edit it)) }
+pub fn fill_with_sample() { @undoable = @saved.change(it => sample.fill_empty(edit it)) }
 
 pub fn take_back_sample() {
-  filled = replace(edit @made_up, [])
+  filled = replace(edit @undoable, [])
   @saved.change(it => sample.take_back(edit it, filled))
 }
 
 // Whether `replace_with` would lose nothing. Storage may have more than this tab could read.
 pub fn is_empty() -> Bool {
   @current == Pack()
-    and keys.all(key => Storage.get(:unsent, key) is not some(text) or text == json.encode(Pack()))
+    and keys.all(key => Storage.get(:unsent, key) is not some(text) or empty_packs.has(text))
 }
 
 pub fn replace_with(pack: Pack) {
@@ -50,5 +53,5 @@ pub fn replace_with(pack: Pack) {
 
   @saved.read_again()
   @saved.set(pack)
-  @made_up.clear()
+  @undoable.clear()
 }

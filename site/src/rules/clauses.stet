@@ -102,7 +102,9 @@ pub fn Clause.fill(self, answers: Answers) -> Section {
 }
 
 pub fn Clause.blanks(self) -> List<Fact> {
-  claim every fact in result { any piece in @pieces { piece.depends_on(fact) } }
+  claim every fact in result {
+    any piece in @pieces { piece.depends_on(fact) }
+  }
 
   @pieces.filter_map(piece => if piece is :blank(fact) { some(fact) } else { none })
 }

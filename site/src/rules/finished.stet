@@ -1,10 +1,17 @@
 // The finished pack. Only `finish` can make one, so nothing can show, print or save it early.
 import ./documents { Document }
+import ./facts { Fact }
 import ./pack { Pack, Signature }
+
+pub const sample_line = "Sample: contains made-up answers"
 
 pub data SignedCopy { key document: Document, signature: Signature }
 
-pub type FinishedPack { pub readonly employee: Text, pub readonly copies: List<SignedCopy> }
+pub type FinishedPack {
+  pub readonly employee: Text,
+  pub readonly copies: List<SignedCopy>,
+  pub readonly is_sample: Bool,
+}
 
 // Returns the documents that apply and have no standing signature.
 pub fn outstanding(pack: Pack) -> List<Document> {
@@ -54,6 +61,13 @@ pub fn finish(pack: Pack) -> FinishedPack? {
     }
   }
 
+  // It's a sample just when a made-up answer went into one of its documents.
+  claim if result is some(finished) {
+    finished.is_sample == any fact: Fact {
+      pack.made_up.has(fact) and documents.is_used(fact, pack.answers)
+    }
+  }
+
   claim if result is some(finished) { finished.employee == pack.answers.reading(:legal_name) }
   claim never panics
 
@@ -63,5 +77,7 @@ pub fn finish(pack: Pack) -> FinishedPack? {
     SignedCopy { document, signature }
   })
 
-  FinishedPack { employee: pack.answers.reading(:legal_name), copies }
+  is_sample =
+    Fact.all.any(fact => pack.made_up.has(fact) and documents.is_asked(fact, pack.answers))
+  FinishedPack { employee: pack.answers.reading(:legal_name), copies, is_sample }
 }

@@ -12,9 +12,17 @@ pub data Signature { name: Text, signed_at: Moment, wording: Wording }
 pub type Pack {
   pub readonly answers: Answers = Answers(),
   pub readonly signatures: Map<Document, Signature> = Map(),
+  // The facts whose answers aren't her own. Wording comes from `answers` alone, so it can't tell.
+  pub readonly made_up: Set<Fact> = Set(),
 }
   // Only signing adds, changes or removes a signature.
   claim every method except [sign] { identical(@signatures, old @signatures) }
+  // A made-up answer only becomes hers when she edits or keeps it.
+  claim every method except [answer, keep] {
+    every fact: Fact {
+      if (old @made_up).has(fact) { @made_up.has(fact) }
+    }
+  }
 
 pub Pack is Json
 
@@ -30,6 +38,10 @@ pub fn Pack.answer(edit self, fact: Fact, text: Str) {
     other == fact or @answers.typed(other) == (old @answers).typed(other)
   }
 
+  claim every other: Fact {
+    @made_up.has(other) == (other != fact and (old @made_up).has(other))
+  }
+
   // A correction leaves alone every document that doesn't use the fact.
   claim every document: Document {
     document.depends_on(fact) or @is_signed(document) == (old self).is_signed(document)
@@ -42,6 +54,7 @@ pub fn Pack.answer(edit self, fact: Fact, text: Str) {
     }
   }
 
+  @made_up.swap_remove(fact)
   @answers.set(fact, text)
   prove every document: Document {
     document.depends_on(fact) or document.wording(@answers) == document.wording(old @answers)
@@ -50,6 +63,28 @@ pub fn Pack.answer(edit self, fact: Fact, text: Str) {
       documents.ignores_other_facts(document, fact, @answers, old @answers)
     }
   }
+}
+
+pub fn Pack.make_up(edit self, fact: Fact, text: Str) {
+  claim @answers.typed(fact) == text and @answers.agrees_except(old @answers, fact)
+  claim every other: Fact {
+    @made_up.has(other) == (other == fact or (old @made_up).has(other))
+  }
+
+  @made_up.add(fact)
+  @answers.set(fact, text)
+}
+
+// Takes a made-up answer as her own.
+pub fn Pack.keep(edit self, fact: Fact) {
+  claim identical(@answers, old @answers)
+  claim every other: Fact {
+    @made_up.has(other) == (other != fact and (old @made_up).has(other))
+  }
+
+  claim every document: Document { @is_signed(document) == (old self).is_signed(document) }
+
+  @made_up.swap_remove(fact)
 }
 
 // Whether the document carries a signature that stands.

@@ -9,6 +9,7 @@
   h1, h2 { padding-bottom: 0.75rem; border-bottom: 3px double #d8d0c0; font-size: 2rem; line-height: 1.2 }
   h3 { margin: 1.5rem 0 0.25rem; color: #6b645b }
   p { margin: 0 }
+  .sample { color: #ad3d12; font: 600 1rem system-ui, sans-serif }
   .signature { margin-top: 2.5rem; border-bottom: 1px solid; color: #2a349c; font-size: 2rem; font-style: italic }
 
   @media screen {

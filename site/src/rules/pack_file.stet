@@ -33,6 +33,16 @@ pub fn contents(pack: FinishedPack) -> Html {
   // The file has the whole of every signed copy.
   claim every signed in pack.copies { result.text().bytes.contains(written_out(signed.signature)) }
 
+  // A sample never leaves the page without saying that it's one.
+  claim if pack.is_sample {
+    result.text().bytes.contains(escaped(finished.sample_line).text().bytes)
+  }
+
+  var notice: Html = ""
+  if pack.is_sample {
+    notice = "<p class=\"sample\">{escaped(finished.sample_line)}</p>"
+  }
+
   entries = pack.copies.map(signed => entry(signed.signature))
   var sheets: Html = ""
   for at, signed in pack.copies {
@@ -51,6 +61,7 @@ pub fn contents(pack: FinishedPack) -> Html {
     <article>
     <header>{company.name}</header>
     <h1>New hire paperwork for {pack.employee}</h1>
+    {notice}
     <ol>{entries}</ol>
     </article>
     {sheets}

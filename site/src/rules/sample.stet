@@ -61,6 +61,13 @@ pub fn fill_empty(edit pack: Pack) -> List<Fact> {
     }
   }
 
+  // None of its answers passes for hers, and none of hers is marked.
+  claim every fact: Fact {
+    pack.made_up.has(fact)
+      == ((old pack).made_up.has(fact)
+        or (documents.is_used(fact, pack.answers) and (old pack).answers.is_empty(fact)))
+  }
+
   // These come first, since they decide what else is asked.
   choices = fill_among(edit pack, [:role, :workplace, :pay_method])
   spec chosen = pack.answers
@@ -71,12 +78,17 @@ pub fn fill_empty(edit pack: Pack) -> List<Fact> {
   choices + others
 }
 
+spec fn is_untouched(fact: Fact, before: Pack, after: Pack) -> Bool {
+  after.answers.typed(fact) == before.answers.typed(fact)
+    and after.made_up.has(fact) == before.made_up.has(fact)
+}
+
 fn fill_among(edit pack: Pack, asked: [Fact]) -> List<Fact> {
   claim every fact: Fact {
     if asked.has(fact) and (old pack).answers.is_empty(fact) {
-      pack.answers.typed(fact) == answer(fact)
+      pack.answers.typed(fact) == answer(fact) and pack.made_up.has(fact)
     } else {
-      pack.answers.typed(fact) == (old pack).answers.typed(fact)
+      is_untouched(fact, old pack, pack)
     }
   }
 
@@ -84,27 +96,38 @@ fn fill_among(edit pack: Pack, asked: [Fact]) -> List<Fact> {
   for at, next in empty {
     invariant every fact: Fact {
       if empty[..at].has(fact) {
-        pack.answers.typed(fact) == answer(fact)
+        pack.answers.typed(fact) == answer(fact) and pack.made_up.has(fact)
       } else {
-        pack.answers.typed(fact) == (old pack).answers.typed(fact)
+        is_untouched(fact, old pack, pack)
       }
     }
 
-    pack.answer(next, answer(next))
+    pack.make_up(next, answer(next))
   }
 
   empty
 }
 
-// Undoes `fill_empty`, but keeps any answer that she has changed since.
+// Undoes `fill_empty`, but leaves any answer that she has edited or kept since.
 pub fn take_back(edit pack: Pack, filled: [Fact]) {
   claim every fact: Fact {
-    (filled.has(fact) and (old pack).answers.typed(fact) == answer(fact))
-      or pack.answers.typed(fact) == (old pack).answers.typed(fact)
+    if filled.has(fact) and (old pack).made_up.has(fact) {
+      pack.answers.typed(fact) == "" and not pack.made_up.has(fact)
+    } else {
+      is_untouched(fact, old pack, pack)
+    }
   }
 
-  for fact in filled {
-    if pack.answers.typed(fact) == answer(fact) { pack.answer(fact, "") }
+  for at, next in filled {
+    invariant every fact: Fact {
+      if filled[..at].has(fact) and (old pack).made_up.has(fact) {
+        pack.answers.typed(fact) == "" and not pack.made_up.has(fact)
+      } else {
+        is_untouched(fact, old pack, pack)
+      }
+    }
+
+    if pack.made_up.has(next) { pack.answer(next, "") }
   }
 }
 

@@ -21,6 +21,8 @@ header, .title { display: flex; flex-wrap: wrap; align-items: center; justify-co
 
 .seal :global(svg) { width: 2.25rem; height: 2.25rem }
 
+.sample { margin: 0 0 1.5rem; color: var(--withdrawn); font: 600 1rem var(--font-sans) }
+
 ol { margin: 0; padding: 0; list-style: none }
 
 li {

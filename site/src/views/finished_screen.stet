@@ -52,6 +52,7 @@ view Cover(pack: FinishedPack) {
       </div>
       <span class="seal"><Icon name={icons.check}/>"Complete"</span>
     </div>
+    if pack.is_sample { <p class="sample">{finished.sample_line}</p> }
     <ol>
       for signed in pack.copies {
         <li>
