@@ -19,6 +19,7 @@ claim before state.replace_with(_) { demo.may_erase returned true }
 // Nothing else writes to storage, so new code can't go round that question.
 claim never uses Storage.set except [
   state.answer,
+  state.keep,
   state.sign,
   state.fill_with_sample,
   state.take_back_sample,

@@ -4,7 +4,7 @@ import ./rules/documents { Document }
 import ./rules/facts { Fact }
 import ./rules/pack { Pack, filled_pack, signed_pack }
 import ./rules/texts { saved_pack }
-import ./steps { open_with, progress, shown_in_blank, sign_open_document, statuses }
+import ./steps { keep, marked, open_with, progress, shown_in_blank, sign_open_document, statuses }
 
 with test_tabs
 
@@ -15,6 +15,8 @@ test "a pack that an earlier version saved opens with its signatures standing" {
   expect progress(tab) == "8 of 8 signed" and tab.texts(css(".cover h2")) == ["Zoë O'Neil"]
   expect tab.texts(css(".signature small")).last() == "Signed Jan 8, 2027, 9:07 AM"
   expect not tab.has_text(css(".cover"), "Sample")
+  tab.click("Answers")
+  expect tab.count(css(".blank")) == 27 and marked(tab) == []
 }
 
 test "every screen fits a phone, even with a long answer" {
@@ -85,16 +87,22 @@ test "the browser asks before a reload loses answers that couldn't be saved" {
   expect tab.browser_messages() == ["Leave site?"]
 }
 
-type Work = answer | signature | made_up_answers | signed_sample
+type Work = answer | kept_answer | signature | made_up_answers | signed_sample
 
 test "she's warned, on the page and as she leaves, for just as long as any work is unsaved" {
   warning = "Your latest changes aren't saved, and will be lost if you close or reload this page."
   work = each(Work.all)
-  tab = if work == :signature { open_with(filled_pack(), "tax") } else { open_tab("/") }
+  tab = match work {
+    :signature => open_with(filled_pack(), "tax")
+    :kept_answer => open_with(signed_pack(), "desk")
+    else => open_tab("/")
+  }
+
   expect not tab.is_visible(warning)
   tab.set_storage_full(true)
   match work {
     :answer => tab.type("Legal name", "Jo")
+    :kept_answer => keep(tab, :role)
     :signature => sign_open_document(tab)
     :made_up_answers => tab.click("Make up the rest")
     :signed_sample => tab.click("Try a signed sample")

@@ -3,7 +3,7 @@ import test_tabs { BrowserTab, css, open_tab }
 import ./rules/facts { Fact, Kind }
 import ./rules/pack { Pack, signed_pack }
 import ./rules/texts { saved_pack }
-import ./steps { open_with, progress, statuses, turn_to }
+import ./steps { keep, marked, open_with, progress, statuses, turn_to }
 
 with test_tabs
 
@@ -196,9 +196,37 @@ test "no bank account or license is made up for someone who isn't asked for one"
   tab = open_as_ana()
   tab.click("Make up the rest")
   expect tab.is_visible("Made up 14 answers.")
+  tab.click("Answers")
+  made_up = marked(tab)
+  expect made_up.size == 14 and tab.count(css(".blank")) == 18
+  expect not made_up.any(fact => fact is :legal_name | :role | :workplace | :pay_method)
+
+  tab.click("Documents")
   tab.type("Role", "Delivery Driver")
   turn_to(tab, :payroll)
   tab.type("Pay method", "direct deposit")
   expect tab.texts(css("[data-document=payroll] .standing")) == ["4 to fill in"]
   expect tab.texts(css("[data-document=vehicle] .standing")) == ["3 to fill in"]
+}
+
+test "Undo empties all the made-up answers but those that she has edited or kept" {
+  tab = open_tab("/")
+  tab.click("Make up the rest")
+  expect tab.is_visible("Made up 27 answers.")
+  tab.type("Legal name", "Jo")
+  keep(tab, :role)
+  tab.click("Undo")
+  stored = json.decode<Pack>(tab.stored(:unsent, "pack") else "")
+  expect Fact.all.filter(fact => not stored.answers.is_empty(fact)) == [:legal_name, :role]
+  expect stored.made_up.is_empty()
+}
+
+test "it also leaves one that she kept in another tab, which this one didn't hear of" {
+  tab = open_tab("/")
+  tab.click("Make up the rest")
+  var pack = json.decode<Pack>(tab.stored(:unsent, "pack") else "")
+  pack.keep(:legal_name)
+  tab.store(:unsent, "pack", json.encode(pack), is_heard: false)
+  tab.click("Undo")
+  expect tab.value("Legal name") == "Maya Okafor" and tab.value("Role") == ""
 }

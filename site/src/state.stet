@@ -21,12 +21,18 @@ live saved = storage.slot("pack", Pack(), area: :unsent, on.outside_change: @und
 
 pub live current = @saved.value
 pub live answers = @saved.value.answers
+pub live made_up = @saved.value.made_up
 pub live is_unreadable = @saved.is_unreadable
 pub live is_unsaved = @saved.has_failed
 
 pub fn answer(fact: Fact, text: Str) {
   @undoable.retain(other => other != fact)
   @saved.change(it => it.answer(fact, text))
+}
+
+pub fn keep(fact: Fact) {
+  @undoable.retain(other => other != fact)
+  @saved.change(it => it.keep(fact))
 }
 
 // `wording` is what she was shown. It's checked against the newest saved answers, from any tab.

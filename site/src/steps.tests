@@ -33,3 +33,10 @@ pub fn shown_in_blank(tab: BrowserTab, fact: Fact) -> Text {
   if value.is_blank() { return "________" }
   if fact.kind == :choice { tab.texts(css("#blank-{fact.name} option:checked"))[0] } else { value }
 }
+
+pub fn keep(tab: BrowserTab, fact: Fact) { tab.click("Keep made-up {fact.label} as my own") }
+
+// The facts whose blanks on this screen are marked as made up.
+pub fn marked(tab: BrowserTab) -> List<Fact> {
+  Fact.all.filter(fact => tab.texts(css("#blank-{fact.name} + .mark")) == ["Made up · Keep"])
+}

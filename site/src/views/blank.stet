@@ -12,18 +12,20 @@ pub view Blank(fact: Fact) {
 pub fn id_of(fact: Fact) -> HtmlName { "blank-{fact.name}" }
 
 view ChoiceBlank(fact: Fact) {
-  <select
-    id={id_of(fact)}
-    class="blank"
-    class.unanswered={not state.answers.has(fact)}
-    aria-label={fact.label}
-    value={state.answers.typed(fact)}
-    on.focus={spotlight.move_to(fact)}
-    on.change={state.answer(fact, value)}
-  >
-    <option value="" disabled>{fact.label}</option>
-    for choice in fact.choices() { <option value={choice.name}>{choice.phrase}</option> }
-  </select>
+  <Marked fact={fact}>
+    <select
+      id={id_of(fact)}
+      class="blank"
+      class.unanswered={not state.answers.has(fact)}
+      aria-label={fact.label}
+      value={state.answers.typed(fact)}
+      on.focus={spotlight.move_to(fact)}
+      on.change={state.answer(fact, value)}
+    >
+      <option value="" disabled>{fact.label}</option>
+      for choice in fact.choices() { <option value={choice.name}>{choice.phrase}</option> }
+    </select>
+  </Marked>
 }
 
 // It shows just what's typed until she leaves it, and then the reading that every document has.
@@ -50,42 +52,69 @@ view TypedBlank(fact: Fact) {
   }
 
   // A textarea can wrap a long answer, which is still a single line of text.
-  <textarea
-    id={id_of(fact)}
-    class="blank"
-    class.unanswered={@is_empty}
-    aria-label={fact.label}
-    aria-invalid={@is_wrong}
-    aria-describedby={if @is_wrong or @doubt is not none { @advice_id }}
-    placeholder={fact.label}
-    rows="1"
-    cols={max(@shown.char_count(), fact.label.size)}
-    inputmode={keyboard_for(fact.kind)}
-    enterkeyhint="next"
-    autocomplete="off"
-    spellcheck="false"
-    value={@shown}
-    on.focus={spotlight.move_to(fact)}
-    on.input={
-      leave.stop()
-      @is_typing = true
-      state.answer(fact, value.replace("\n", " "))
-    }
-    on.keydown.enter.prevent={go_on()}
-    // This is Enter with Shift held, or from a phone's keyboard that doesn't name its keys.
-    on.beforeinput={
-      if event.input_type == "insertLineBreak" {
-        event.prevent_default()
-        go_on()
+  <Marked fact={fact}>
+    <textarea
+      id={id_of(fact)}
+      class="blank"
+      class.unanswered={@is_empty}
+      aria-label={fact.label}
+      aria-invalid={@is_wrong}
+      aria-describedby={if @is_wrong or @doubt is not none { @advice_id }}
+      placeholder={fact.label}
+      rows="1"
+      cols={max(@shown.char_count(), fact.label.size)}
+      inputmode={keyboard_for(fact.kind)}
+      enterkeyhint="next"
+      autocomplete="off"
+      spellcheck="false"
+      value={@shown}
+      on.focus={spotlight.move_to(fact)}
+      on.input={
+        leave.stop()
+        @is_typing = true
+        state.answer(fact, value.replace("\n", " "))
       }
-    }
-    on.blur={leave()}
-  ></textarea>
+      on.keydown.enter.prevent={go_on()}
+      // This is Enter with Shift held, or from a phone's keyboard that doesn't name its keys.
+      on.beforeinput={
+        if event.input_type == "insertLineBreak" {
+          event.prevent_default()
+          go_on()
+        }
+      }
+      on.blur={leave()}
+    ></textarea>
+  </Marked>
   if @is_wrong {
     <small id={@advice_id} class="advice" role="alert">"{fact.label}: {fact.kind.advice}"</small>
   } else if @doubt is some(doubt) {
     <small id={@advice_id} class="advice doubt" role="alert">"{doubt} Is that right?"</small>
   }
+}
+
+// Puts a note under a field while its answer is made up. The field stays when the note goes, since
+// she may be typing in it.
+view Marked(fact: Fact, children: view()) {
+  live is_made_up = state.made_up.has(fact)
+
+  fn keep() {
+    state.keep(fact)
+
+    // The button has gone. On a touch screen, focusing the field would raise a keyboard.
+    if not Window.matches_media("(pointer: coarse)") { Window.focus(id_of(fact)) }
+  }
+
+  <span class.marked={@is_made_up}>
+    children()
+    if @is_made_up {
+      <small class="mark screen-only">
+        "Made up · "
+        <button class="link" aria-label="Keep made-up {fact.label} as my own" on.click={keep()}>
+          "Keep"
+        </button>
+      </small>
+    }
+  </span>
 }
 
 // Skips the blanks that other documents have already filled.

@@ -2,7 +2,7 @@ import json
 import test_tabs { css, open_tab, role }
 import ../rules/documents { Document }
 import ../rules/pack { Pack, filled_pack, signed_pack }
-import ../steps { open_with, progress }
+import ../steps { keep, marked, open_with, progress }
 
 with test_tabs
 
@@ -161,4 +161,43 @@ test "a blank that she leaves with nothing to see in it shows its question again
   tab.type("Manager", each(" ", "\u{200e}"))
   tab.focus("Legal name")
   expect tab.value("Manager") == "" and tab.count(css(".advice")) == 0
+}
+
+test "every blank of the signed sample is marked, and still fits a phone with its whole answer" {
+  set_time_limit(120s)
+  tab = open_with(signed_pack(), "desk")
+  tab.resize(360, 740)
+  for screen in screens_with_blanks {
+    tab.visit("/?open={screen}")
+    expect tab.texts(css(".blank + .mark"))
+      == List.filled(tab.count(css(".blank")), "Made up · Keep")
+    expect not tab.overflows_horizontally(css("textarea"))
+      and not tab.overflows_horizontally(css("html"))
+  }
+}
+
+test "a mark outlasts looking, signing and a reload, and goes from every tab if she edits or keeps" {
+  tab = open_with(signed_pack(), "secrets")
+  other = open_tab("/?open=secrets")
+  tab.press_in(css("#blank-start_date"), "enter")
+  expect marked(tab) == [:legal_name, :role, :start_date, :prior_work]
+
+  tab.type("Earlier work", "a tasting app")
+  expect tab.value("Earlier work") == "a tasting app" and tab.is_focused(css("#blank-prior_work"))
+  steps.sign_open_document(tab)
+  keep(tab, :role)
+  expect tab.value("Role") == "account_manager" and tab.is_focused(css("#blank-role"))
+
+  tab.reload()
+  expect marked(tab) == [:legal_name, :start_date] and marked(other) == [:legal_name, :start_date]
+  expect progress(tab) == "8 of 8 signed"
+}
+
+test "keeping an answer in a tab that missed its correction doesn't bring the old one back" {
+  var pack = signed_pack()
+  tab = open_with(pack, "tax")
+  pack.answer(:dependents, "3")
+  tab.store(:unsent, "pack", json.encode(pack), is_heard: false)
+  keep(tab, :dependents)
+  expect tab.value("Dependents") == "3"
 }

@@ -1,7 +1,8 @@
 import test_tabs { BrowserTab, css, open_tab, wait }
+import ../rules/facts { Fact }
 import ../rules/pack { filled_pack, signed_pack }
 import ../rules/pack_file { read_sheets }
-import ../steps { open_with, progress, sign_open_document }
+import ../steps { keep, marked, open_with, progress, sign_open_document }
 
 with test_tabs
 
@@ -94,4 +95,28 @@ test "the signed sample's cover says that it's one, on screen, in the download a
   expect read_sheets(tab.downloads()[0].text())[0].has(sample_line)
   tab.set_printing(true)
   expect tab.is_visible(sample_line)
+}
+
+test "it says so for as long as a document that applies asks for a made-up answer" {
+  set_time_limit(120s)
+  license: List<Fact> = [:license_number, :license_state, :license_expiry]
+  tab = open_with(signed_pack(), "answers")
+  for fact in Fact.all {
+    if not license.has(fact) { keep(tab, fact) }
+  }
+
+  tab.click("Finished pack")
+  expect progress(tab) == "8 of 8 signed" and tab.is_visible(sample_line)
+
+  tab.click("Documents")
+  tab.type("Role", "Coffee Roaster")
+  tab.click("Finished pack")
+  sign_from_list(tab, "Offer Acceptance")
+  sign_from_list(tab, "Confidentiality Agreement")
+  tab.click("Download")
+  expect not tab.is_visible(sample_line) and not tab.downloads()[0].text().contains(sample_line)
+
+  tab.click("Answers")
+  tab.type(css("#blank-role"), "Delivery Driver")
+  expect marked(tab) == license
 }
