@@ -44,6 +44,7 @@ The proofs are about the rules' values, in calls that return. None says what a s
 - **A first payday is a 5th or a 20th after the start date.** *Only tested:* which one, how it's written, the review date and the pay.
 - **Making up the rest never writes over an answer, and fills just the empty blanks that her pack asks for** once any made-up role, workplace and pay method are in. It marks those answers as made up, and no others. Its Undo empties just those of them that are still marked. *Only tested:* that Undo is given the answers that the button filled, and that it goes once another tab changes the pack.
 - **A made-up answer only becomes hers when it's edited or kept.** Either takes off that one mark, and keeping changes no answer and withdraws no signature. *Only tested:* that the signed sample's answers are all marked, that marks are saved, and that the page only edits or keeps an answer when she does so at its blank.
+- **The made-up answers that are found for a review** are exactly those that its document uses. *Only tested:* that the review shows them.
 - **A finished pack is a sample exactly when a document that applies uses a made-up answer,** in a blank or for something that it works out. The download then says so. *Only tested:* that the cover says so on screen and in print, and that no other pack's does.
 - **Erasing the pack, or replacing it with the sample, waits for her yes,** unless the browser was found to hold nothing. Only five other functions write to storage, to answer, keep an answer, sign, make up the rest and undo that. *Only tested:* finding that it holds nothing, and that those five keep the rest of the pack.
 

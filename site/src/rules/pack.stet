@@ -87,6 +87,15 @@ pub fn Pack.keep(edit self, fact: Fact) {
   @made_up.swap_remove(fact)
 }
 
+// Returns the made-up answers that the document asks for, in its own order.
+pub fn Pack.made_up_in(self, document: Document) -> List<Fact> {
+  claim every fact: Fact {
+    result.has(fact) == (@made_up.has(fact) and document.uses(fact, @answers))
+  }
+
+  document.questions(@answers).filter(fact => @made_up.has(fact))
+}
+
 // Whether the document carries a signature that stands.
 pub fn Pack.is_signed(self, document: Document) -> Bool {
   claim result == (@signatures.get(document)?.wording == document.wording(@answers))

@@ -2,6 +2,14 @@
 .review :global(.paper) { padding-block: 1.75rem; box-shadow: none; outline: none }
 .review :global(.clause > p) { line-height: 1.55 }
 
+.made-up {
+  margin-block: 1.25rem;
+  padding: 0.875rem 1rem;
+  border-radius: var(--radius);
+  background: var(--ink-wash);
+  font-size: 0.875rem;
+}
+
 /* The field stays in view, so focusing it doesn't scroll past the words that she has to read. */
 form {
   position: sticky;

@@ -34,6 +34,7 @@ pub view Review(document: Document, on.cancel, on.sign) {
 
   <dialog.AlertDialog class="review" aria-label="Review {document.title}" on.close={on.cancel()}>
     <Paper tabindex="-1" autofocus={@is_touch_screen}>
+      <MadeUpAnswers document={document}/>
       <Withdrawal document={document} wording={@wording}/>
       <CleanCopy wording={@wording}/>
     </Paper>
@@ -62,6 +63,17 @@ pub view Review(document: Document, on.cancel, on.sign) {
       }
     </form>
   </dialog.AlertDialog>
+}
+
+view MadeUpAnswers(document: Document) {
+  live labels = state.current.made_up_in(document).map(fact => "{fact.label}")
+
+  if not @labels.is_empty() {
+    <p class="made-up screen-only">
+      <strong>"{@labels.size.with_noun("made-up answer", "made-up answers")}: "</strong>
+      "{@labels.join(", ")}."
+    </p>
+  }
 }
 
 fn explain(reason: Refusal, legal_name: Str) -> Text {

@@ -1,7 +1,8 @@
 import json
 import test_tabs { css, open_tab }
-import ../rules/pack { Pack, filled_pack }
-import ../steps { open_with, progress, sign_open_document, statuses }
+import ../rules/pack { Pack, filled_pack, signed_pack }
+import ../rules/sample
+import ../steps { keep, open_with, progress, sign_open_document, statuses }
 
 with test_tabs
 
@@ -138,4 +139,41 @@ test "a mark that turns text backward gets into neither the wording nor the sign
   signature = json.decode<Pack>(tab.stored(:unsent, "pack") else "").signatures.get(:tax)
   expect signature?.name == "Maya Okafor"
   expect signature?.wording.sections[0].body.contains("of 9 Elm St. I was born") == true
+}
+
+test "a review names the made-up answers in its document, and she can still sign" {
+  tab = open_with(signed_pack(), "tax")
+  tab.type("Legal name", "Ana Li")
+  tab.click("Review and sign")
+  personal = "Home address, Date of birth, Social Security number"
+  expect tab.texts(css("dialog .made-up"))
+    == ["6 made-up answers: {personal}, Filing status, Dependents, Extra withholding."]
+
+  tab.click("Cancel")
+  tab.type("Dependents", "0")
+  keep(tab, :filing_status)
+  expected: List<Text> = ["4 made-up answers: {personal}, Extra withholding."]
+  for reader in [tab, open_tab("/?open=tax")] {
+    reader.click("Review and sign")
+    expect reader.texts(css("dialog .made-up")) == expected
+  }
+
+  tab.reload()
+  tab.click("Review and sign")
+  expect tab.texts(css("dialog .made-up")) == expected
+  tab.type("Type your name to sign", "Ana Li")
+  tab.click("Sign")
+  expect progress(tab) == "1 of 8 signed, 7 to sign again"
+}
+
+test "it names one that a figure is worked out from, and says nothing if there are none" {
+  var pack = filled_pack()
+  pack.answer(:start_date, "")
+  _ = sample.fill_empty(edit pack)
+  tab = open_with(pack, "finished")
+  tab.click("Review and sign Pay Authorization")
+  expect tab.texts(css("dialog .made-up")) == ["1 made-up answer: Start date."]
+  tab.click("Cancel")
+  tab.click("Review and sign Tax Withholding")
+  expect tab.count(css("dialog .made-up")) == 0
 }
