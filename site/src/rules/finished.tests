@@ -2,6 +2,7 @@ import json
 import ./facts { Fact }
 import ./model { Model, Reply, nothing, replies }
 import ./pack { filled_pack, sign_as, signed_pack }
+import ./sample
 
 expect finish(Pack()) is none
 expect finish(filled_pack()) is none
@@ -30,6 +31,9 @@ pub type Step =
   | answer(Fact, u8)
   | answer_key_fact(KeyFact, u8)
   | fill_in(Document)
+  | make_up_the_rest
+  | keep(Fact)
+  | keep_all_in(Document)
   | sign(Document)
   | sign_wrong_name(Document)
   | fill_in_and_sign_all
@@ -52,6 +56,15 @@ pub fn Both.apply(edit self, step: Step) {
     :fill_in(document) => while @model.gaps(document).first() is some(fact) {
       @answer(fact, replies(fact)[0])
     }
+    :make_up_the_rest => {
+      _ = sample.fill_empty(edit @pack)
+      @model.make_up_the_rest()
+    }
+    :keep(fact) => {
+      @pack.keep(fact)
+      @model.keep(fact)
+    }
+    :keep_all_in(document) => for fact in @model.questions(document) { @apply(:keep(fact)) }
     :sign(document) => {
       name = @model.reply(:legal_name).reads
       expect signs(edit @pack, document, name) == @model.sign(document)
@@ -74,6 +87,7 @@ fn Both.expect_agreement(self) {
   for document in Document.all {
     expect @pack.status(document) == @model.status(document)
     expect document.gaps(@pack.answers) == @model.gaps(document)
+    expect @pack.made_up_in(document) == @model.made_up_in(document)
     text = document.wording(@pack.answers).sections.map(section => section.body).join(" ")
     for reading in @model.mentions(document) { expect text.contains(reading) }
   }
@@ -83,6 +97,7 @@ fn Both.expect_agreement(self) {
     some(done) => {
       expect @model.unsigned().is_empty()
       expect done.copies.map(signed => signed.document) == @model.needed()
+      expect done.is_sample == @model.is_sample()
     }
     none => expect not @model.unsigned().is_empty()
   }
@@ -103,6 +118,10 @@ test "the pack agrees with a model that only tracks answers" (steps: List<Step>)
 
 test "it also agrees when it starts from a signed pack" (steps: List<Step>) {
   expect_agreement_after_each([Step.fill_in_and_sign_all] + steps)
+}
+
+test "or from the signed sample" (steps: List<Step>) {
+  expect_agreement_after_each([Step.make_up_the_rest, :fill_in_and_sign_all] + steps)
 }
 
 test "and for every correction of every fact, and typing it back" {

@@ -4,8 +4,9 @@
 import ./documents { Document }
 import ./facts { Fact, Kind }
 import ./pack { Status }
+import ./sample
 
-pub data Reply { typed: Text, reads: Text, is_good: Bool }
+pub data Reply { typed: Text, reads: Text, is_good: Bool, is_made_up: Bool = false }
 
 fn good(typed: Str, reads: Str) -> Reply { Reply { typed, reads, is_good: true } }
 
@@ -140,4 +141,27 @@ pub fn Model.sign(edit self, document: Document) -> Bool {
   if not @unsigned().has(document) or not @gaps(document).is_empty() { return false }
   @signed_with[document] = @mentions(document)
   true
+}
+
+fn Model.next_empty(self) -> Fact? {
+  @needed().flat_map(document => @questions(document)).first_where(fact => @reply(fact).typed == "")
+}
+
+// It goes through her documents as she would, and so meets each choice before what that decides.
+pub fn Model.make_up_the_rest(edit self) {
+  while @next_empty() is some(fact) {
+    typed = sample.answer(fact)
+    reads = if fact.kind == :choice { replies(fact)[0].reads } else { "{typed}" }
+    @given[fact] = Reply { typed, reads, is_good: true, is_made_up: true }
+  }
+}
+
+pub fn Model.keep(edit self, fact: Fact) { @given[fact] = Reply { ..@reply(fact), is_made_up: false } }
+
+pub fn Model.made_up_in(self, document: Document) -> List<Fact> {
+  @questions(document).filter(fact => @reply(fact).is_made_up)
+}
+
+pub fn Model.is_sample(self) -> Bool {
+  @needed().any(document => not @made_up_in(document).is_empty())
 }
