@@ -109,6 +109,7 @@ pub fn Document.indirect_facts(self, answers: Answers) -> List<Fact> {
 
 // Whether the answer goes into the document's wording, as it's given or by way of a figure.
 pub spec fn Document.uses(self, fact: Fact, answers: Answers) -> Bool {
+  opaque
   any clause in @clauses(answers) {
     any piece in clause.pieces { piece.depends_on(fact) }
   }
