@@ -27,6 +27,12 @@ pub fn sign_open_document(tab: BrowserTab, name: Str = "Maya Okafor") {
   tab.press("enter")
 }
 
+pub fn sign_from_list(tab: BrowserTab, title: Str) {
+  tab.click("Review and sign {title}")
+  tab.type("Type your name to sign", "Maya Okafor")
+  tab.press("enter")
+}
+
 // What she sees in a fact's field, where an empty one stands for the wording's empty line.
 pub fn shown_in_blank(tab: BrowserTab, fact: Fact) -> Text {
   value = tab.value(css("#blank-{fact.name}"))

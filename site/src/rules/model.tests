@@ -156,7 +156,9 @@ pub fn Model.make_up_the_rest(edit self) {
   }
 }
 
-pub fn Model.keep(edit self, fact: Fact) { @given[fact] = Reply { ..@reply(fact), is_made_up: false } }
+pub fn Model.keep(edit self, fact: Fact) {
+  @given[fact] = Reply { ..@reply(fact), is_made_up: false }
+}
 
 pub fn Model.made_up_in(self, document: Document) -> List<Fact> {
   @questions(document).filter(fact => @reply(fact).is_made_up)

@@ -2,15 +2,9 @@ import test_tabs { BrowserTab, css, open_tab, wait }
 import ../rules/facts { Fact }
 import ../rules/pack { filled_pack, signed_pack }
 import ../rules/pack_file { read_sheets }
-import ../steps { keep, marked, open_with, progress, sign_open_document }
+import ../steps { keep, marked, open_with, progress, sign_from_list, sign_open_document }
 
 with test_tabs
-
-fn sign_from_list(tab: BrowserTab, title: Str) {
-  tab.click("Review and sign {title}")
-  tab.type("Type your name to sign", "Maya Okafor")
-  tab.press("enter")
-}
 
 test "with nothing filled in, it leads back to the documents" {
   tab = open_tab("/?open=finished")
