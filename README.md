@@ -55,6 +55,7 @@ The compiler also checks that no code makes a request or loads an address, and t
 - **That the wording hasn't changed under saved signatures.** site/src/rules/golden/saved_pack.json is a signed pack that has to go on standing, and texts.tests holds the phrases that it lacks. Edit those only if people really should sign again.
 - **That a document says the same wherever it's drawn:** open, in miniature, in review, in the finished pack, with print styles and in the download, for all eight.
 - **Whole sessions.** A plain model of all 27 facts is compared with the rules on generated steps, and with the page in three tabs at once. The brief's three rules are also checked after each step of random use.
+- **Doubts:** which answers raise one, where each is shown, and that none is printed or downloaded.
 - All else that's drawn, including the marked changes, the margin's quotes and the counts.
 - Saving, full storage, a tab that missed another's change, erasing, fitting a phone, that the note along the bottom doesn't cover the focus, and that a blank shows the whole of a long answer.
 
@@ -71,7 +72,7 @@ No test covers the Print button, page breaks, dark mode or the downloaded file's
 - Pay Authorization asks for the start date on a line under its first payday. That line is no part of the wording, so it isn't signed, printed or counted in the pack's total of blanks.
 - A start date so late in 9999 that a review date or payday can't be worked out is questioned, and counts as still to fill in wherever that leaves an empty line.
 - A saved signature is judged only by its wording, so one over an empty payday stands until the payday is filled in.
-- An answer that looks wrong beside another, such as a license that expires before the start date, is questioned but can still be signed.
+- An answer that looks wrong beside another, such as a license that expires before the start date, is questioned but holds nothing up. The doubt shows beside its blank, in the review of each document that asks for that answer, and once on the Finished pack screen, where it leads to the blank in the first such document. It's never printed or downloaded.
 - The pack is saved in this browser, unencrypted, until it's erased from the first screen. While a change can't be saved, the page says so, and the browser asks before it's closed. Nothing is sent anywhere. A signature isn't cryptographic, and its time is the device's, so whoever can edit the browser's storage or the downloaded file can forge one.
 
 ## The code

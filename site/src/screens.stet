@@ -1,10 +1,12 @@
 // The screen is named in the query string, so that any host of plain files can serve the page.
 import router
 import ./rules/documents { Document }
+import ./rules/facts { Fact }
 
 pub type Screen = desk | document(Document) | answers | finished
 
 pub live showing = named(router.query("open") else "")
+pub live linked_blank = Fact.from_name(router.query("blank") else "")
 
 fn named(name: Str) -> Screen {
   if Document.from_name(name) is some(document) { return :document(document) }
@@ -22,4 +24,8 @@ pub fn link(screen: Screen) -> Href {
     :answers => "?open=answers"
     :finished => "?open=finished"
   }
+}
+
+pub fn link_to_blank(fact: Fact, document: Document) -> Href {
+  "?open={document.name}&blank={fact.name}"
 }

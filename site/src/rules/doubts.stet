@@ -2,11 +2,14 @@
 // answer may be right, or another may be the wrong one.
 import time { Date }
 import ./answers { Answers }
+import ./documents { Document }
 import ./facts { Fact }
 import ./figures { Figure }
 import ./formats
 
 const youngest_age = 14
+
+pub data Doubt { key fact: Fact, text: Text }
 
 pub fn about(fact: Fact, answers: Answers) -> Text? {
   match fact {
@@ -34,3 +37,16 @@ pub fn about(fact: Fact, answers: Answers) -> Text? {
 }
 
 fn date_of(fact: Fact, answers: Answers) -> Date? { formats.parse_date(answers.typed(fact)) }
+
+pub fn in_document(document: Document, answers: Answers) -> List<Doubt> {
+  among(document.questions(answers), answers)
+}
+
+// Returns the doubts of every document that applies, each once.
+pub fn in_pack(answers: Answers) -> List<Doubt> {
+  among(Fact.all, answers).filter(doubt => documents.is_asked(doubt.fact, answers))
+}
+
+fn among(asked: [Fact], answers: Answers) -> List<Doubt> {
+  asked.filter_map(fact => about(fact, answers).map(text => Doubt { fact, text }))
+}

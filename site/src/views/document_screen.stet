@@ -2,6 +2,7 @@
 import ../rules/clauses { Clause, Piece }
 import ../rules/documents { Document }
 import ../rules/facts { Fact }
+import ../screens
 import ../spotlight
 import ../state
 import ./blank { Blank }
@@ -19,6 +20,12 @@ pub view DocumentScreen(document: Document) {
   }
 
   live indirect_facts = document.indirect_facts(state.answers)
+
+  task focus_linked_blank {
+    restart on screens.linked_blank
+
+    if screens.linked_blank is some(linked) { Window.focus(blank.id_of(linked)) }
+  }
 
   <title>{document.title}</title>
   <div class="workbench">

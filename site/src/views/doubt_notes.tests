@@ -19,6 +19,8 @@ test "a doubt that a new start date raises follows her to the finished pack, but
   expect tab.texts(css("h1")) == ["4 signatures to go"]
   expect tab.texts(css(".doubts li")) == ["License expiry: {about_license}"]
 
+  sign_from_list(tab, "Offer Acceptance")
+  expect tab.is_focused("Review and sign Pay Authorization")
   for title in tab.texts(css(".outstanding h2")) { sign_from_list(tab, title) }
 
   expect tab.texts(css("h1")) == ["All signed. Welcome aboard!"]

@@ -5,6 +5,7 @@ import locale
 import ../rules/finished { FinishedPack, finish }
 import ../rules/pack_file
 import ../state
+import ./doubt_notes { PackDoubts }
 import ./outstanding { Outstanding }
 import ./paper { CleanCopy, Paper, SignatureLine }
 
@@ -29,6 +30,7 @@ view SignedPack(pack: FinishedPack) {
         </button>
       </div>
     </header>
+    <PackDoubts/>
     <Cover pack={pack}/>
     for signed in pack.copies {
       <Paper class="signed-copy">

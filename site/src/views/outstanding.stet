@@ -5,6 +5,7 @@ import ../rules/finished
 import ../screens
 import ../state
 import ./changes { Changes }
+import ./doubt_notes { PackDoubts }
 import ./review { Review }
 import ./status { StatusLabel }
 
@@ -15,7 +16,7 @@ pub view Outstanding() {
 
   fn finish_review() {
     @reviewing = none
-    Window.focus_match(".outstanding li :is(button, a)", 0)
+    Window.focus_match(".outstanding > ul :is(button, a)", 0)
   }
 
   <main class="column outstanding">
@@ -23,6 +24,7 @@ pub view Outstanding() {
       <h1 tabindex="-1" autofocus>"{@waiting.size.with_noun("signature", "signatures")} to go"</h1>
       <p>"Your pack appears here once every document is signed just as it now reads."</p>
     </hgroup>
+    <PackDoubts/>
     <ul>
       for document in @waiting {
         <Waiting document={document} on.review={@reviewing = document}/>

@@ -1,6 +1,7 @@
 .review { width: min(48rem, 100vw - 1rem); max-width: none; padding: 0; gap: 0; background: var(--paper) }
 .review :global(.paper) { padding-block: 1.75rem; box-shadow: none; outline: none }
 .review :global(.clause > p) { line-height: 1.55 }
+.review :global(.doubts) { margin-block: 1.25rem }
 
 .made-up {
   margin-block: 1.25rem;

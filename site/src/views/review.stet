@@ -4,6 +4,7 @@ import ../rules/documents { Document, Wording }
 import ../rules/pack { Refusal }
 import ../state
 import ./changes { Withdrawal }
+import ./doubt_notes { DocumentDoubts }
 import ./paper { CleanCopy, Paper }
 
 // The wording is held still while she reads, even if another tab changes an answer.
@@ -34,6 +35,7 @@ pub view Review(document: Document, on.cancel, on.sign) {
 
   <dialog.AlertDialog class="review" aria-label="Review {document.title}" on.close={on.cancel()}>
     <Paper tabindex="-1" autofocus={@is_touch_screen}>
+      <DocumentDoubts document={document}/>
       <MadeUpAnswers document={document}/>
       <Withdrawal document={document} wording={@wording}/>
       <CleanCopy wording={@wording}/>
