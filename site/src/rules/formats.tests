@@ -121,3 +121,13 @@ test "a 0 that she put in parentheses never becomes part of a number abroad" (di
     expect phone("+{country} 0{number}") == "+{country}0{number}"
   }
 }
+
+test "no area code begins with 0" {
+  expect phone(each("0412 345 678", "0035550142", "+1 041 234 5678")) is none
+  expect phone("+61 412 345 678") == "+61412345678"
+}
+
+test "a point between thousands isn't taken for cents" {
+  expect money(each("1.500", "1.000")) is none
+  expect money("1.5") == "$1.50" and money("1,500") == "$1,500.00"
+}
