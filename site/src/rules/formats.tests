@@ -71,8 +71,8 @@ test "a phone number keeps its digits, and reads back from its own spelling" (di
   number = digits_from(digits, 10)
   spelled = "({number[..3]}) {number[3..6]}-{number[6..]}"
 
-  // No area code begins with 1.
-  expected = if number.starts_with("1") { none } else { some(spelled) }
+  // An area code begins with a digit from 2 to 9.
+  expected = if number[0] is '2'..='9' { some(spelled) } else { none }
   for typed in [number, "1{number}", "+1 {number}", spelled] { expect phone(typed) == expected }
 
   for size in 1..20 {
@@ -130,4 +130,15 @@ test "no area code begins with 0" {
 test "a point between thousands isn't taken for cents" {
   expect money(each("1.500", "1.000")) is none
   expect money("1.5") == "$1.50" and money("1,500") == "$1,500.00"
+}
+
+test "an amount is read just when its point has at most two digits after it, and nothing else" {
+  marks: List<Text> = ["", "0", "5", "e", "+", "-", ",", "."]
+  cents = each(marks) + each(marks) + each(marks)
+  are_cents = cents.size <= 2 and cents.bytes.all(byte => byte.is_digit())
+  for dollars in ["0", "1", "1,250"] {
+    expected = if are_cents { some("${dollars}.{(cents + "00")[..2]}") } else { none }
+    expect money("{dollars}.{cents}") == expected
+    expect money("{dollars}.{cents}000") is none
+  }
 }
