@@ -64,14 +64,14 @@ No test covers the Print button, page breaks, dark mode or the downloaded file's
 ## Decisions where the brief is silent
 
 - If the signed wording comes back, as when a slip is typed back, the signature stands again. Only a document's latest signature is kept, so an earlier one never returns.
-- Each answer has one spelling. `5035550142` and `(503) 555-0142` give the same text, so swapping them withdraws nothing. Dates are read with the month first, and no area code begins with 1. A number abroad is refused if it has a 0 in parentheses, since only some countries dial that.
+- Each answer has one spelling. `5035550142` and `(503) 555-0142` give the same text, so swapping them withdraws nothing. Dates are read with the month first, no area code begins with 0 or 1, and an amount has at most two digits after its point. A number abroad is refused if it has a 0 in parentheses, since only some countries dial that.
 - A long answer wraps, but never holds a line break. Enter goes on even with Shift held, and a pasted line break becomes a space.
 - Only what can be seen of an answer counts. A control character reads as a space, and invisible ones are dropped, apart from the joiners and selectors that shape letters in scripts such as Persian.
 - A typed signature has to match the legal name, apart from capitals, extra spaces, invisible characters and the kind of apostrophe.
 - A document applies until an answer rules it out. One that's set aside keeps its answers and signature, in case it's needed again.
 - Pay Authorization asks for the start date on a line under its first payday. That line is no part of the wording, so it isn't signed, printed or counted in the pack's total of blanks.
 - A start date so late in 9999 that a review date or payday can't be worked out is questioned, and counts as still to fill in wherever that leaves an empty line.
-- A saved signature is judged only by its wording, so one over an empty payday stands until the payday is filled in.
+- A saved signature is judged only by its wording, so one over an empty payday stands until the payday is filled in. One over an answer that's now refused is withdrawn, unless she typed it just as it was spelled, as in `(041) 234-5678`.
 - An answer that looks wrong beside another, such as a license that expires before the start date, is questioned but holds nothing up. The doubt shows beside its blank, in the review of each document that asks for that answer, and once on the Finished pack screen, where it leads to the blank in the first such document. It's never printed or downloaded.
 - The pack is saved in this browser, unencrypted, until it's erased from the first screen. While a change can't be saved, the page says so, and the browser asks before it's closed. Nothing is sent anywhere. A signature isn't cryptographic, and its time is the device's, so whoever can edit the browser's storage or the downloaded file can forge one.
 

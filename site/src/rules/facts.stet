@@ -9,13 +9,13 @@ pub table Kind   | advice: Str {
   code           | "Type it as it's printed."
   choice         | "Choose one from the list."
   date           | "Type the month, the day and a four-digit year, as in 3/14/2027."
-  phone          | "Type all ten digits, or begin with + and a country code, with no 0 in parentheses."
+  phone          | "Type ten digits that begin with 2 to 9, or + and a country code, with no 0 in parentheses."
   email          | "Type an address such as name@example.com."
   tax_number     | "Type all nine digits."
   routing_number | "Check the nine digits, since no bank has that number."
   account_number | "Type its 4 to 17 digits."
   count          | "Type a whole number, or 0."
-  money          | "Type an amount in dollars, such as 25 or 12.50, or 0."
+  money          | "Type dollars, with at most two digits after the point, as in 0, 12.50 or 1,500."
 }
 
 pub table Fact         | label: Str               | kind: Kind {

@@ -90,9 +90,9 @@ pub fn phone(typed: Str) -> Text? {
     return if 8 <= digits.size <= 15 { "+{digits}" } else { none }
   }
 
-  // No area code begins with 1.
+  // No area code begins with 0 or 1.
   national = digits.strip_prefix("1") else digits[..]
-  if national.starts_with("1") { return none }
+  if national.first_bytes(1) is "0" | "1" { return none }
   in_pattern("(###) ###-####", national)
 }
 
@@ -120,8 +120,12 @@ pub fn count(typed: Str) -> Text? { "{try tidied(typed).parse_digits(10)}" }
 
 pub fn money(typed: Str) -> Text? {
   text = tidied(typed)
-  (dollars, cents) = (text.strip_prefix("$") else text).cut('.')
-  amount = try Dollars.read("{dollars.replace(",", "")}.{cents else "00"}")
+  (dollars, after_point) = (text.strip_prefix("$") else text).cut('.')
+  cents = after_point else ""
+
+  // Someone who types 1.500 may well mean $1,500.
+  if cents.size > 2 or not cents.bytes.all(byte => byte.is_digit()) { return none }
+  amount = try Dollars.read("{dollars.replace(",", "")}.{cents}")
   if not dollars.bytes.any(byte => byte.is_digit()) or amount.units < 0 { return none }
   whole = (amount.units / 100).with_commas()
 

@@ -189,4 +189,12 @@ test "a saved signature over an empty payday stands until the payday is filled i
   expect pack.status(:payroll) == :withdrawn
 }
 
+test "a saved signature over a number that's now refused only stands if she typed it just so" {
+  (typed, status) = each(("0412 345 678", Status.withdrawn), ("(041) 234-5678", Status.signed))
+  saved = json.encode(signed_pack()).replace("(503) 555-0142", "(041) 234-5678")
+  var pack = json.decode<Pack>(saved)
+  pack.answer(:phone, typed)
+  expect pack.status(:emergency) == status
+}
+
 expect json.try_decode<Pack>(json.encode(signed_pack())) == signed_pack()

@@ -88,7 +88,9 @@ view TypedBlank(fact: Fact) {
   if @is_wrong {
     <small id={@advice_id} class="advice" role="alert">"{fact.label}: {fact.kind.advice}"</small>
   } else if @doubt is some(doubt) {
-    <small id={@advice_id} class="advice doubt screen-only" role="alert">"{doubt} Is that right?"</small>
+    <small id={@advice_id} class="advice doubt screen-only" role="alert">
+      "{doubt} Is that right?"
+    </small>
   }
 }
 

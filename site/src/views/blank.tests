@@ -201,3 +201,14 @@ test "keeping an answer in a tab that missed its correction doesn't bring the ol
   keep(tab, :dependents)
   expect tab.value("Dependents") == "3"
 }
+
+test "a number that's written the foreign way is refused, and she's told what to type" {
+  (fact, typed, advice) = each(
+    (Fact.phone, "0412 345 678", "begin with 2 to 9, or + and a country code"),
+    (Fact.extra_withholding, "1.500", "at most two digits after the point"),
+  )
+  tab = open_with(filled_pack(), "answers")
+  tab.type(css("#blank-{fact.name}"), typed)
+  tab.focus(css("#blank-legal_name"))
+  expect tab.value(css("#blank-{fact.name}")) == typed and tab.has_text(css(".advice"), advice)
+}
