@@ -56,10 +56,11 @@ The compiler also checks that no code makes a request or loads an address, and t
 - **That a document says the same wherever it's drawn:** open, in miniature, in review, in the finished pack, with print styles and in the download, for all eight.
 - **Whole sessions.** A plain model of all 27 facts is compared with the rules on generated steps, and with the page in three tabs at once. The brief's three rules are also checked after each step of random use.
 - **Doubts:** which answers raise one, where each is shown, and that none is printed or downloaded.
+- **That Print prints, and downloads nothing.** The test has a fake printer, and the real one is proved to ask the browser.
 - All else that's drawn, including the marked changes, the margin's quotes and the counts.
 - Saving, full storage, a tab that missed another's change, erasing, fitting a phone, that the note along the bottom doesn't cover the focus, and that a blank shows the whole of a long answer.
 
-No test covers the Print button, page breaks, dark mode or the downloaded file's styles, which were only tried by hand. Chromium is the only browser that the page was tried in. In one without CSS's `field-sizing`, a long answer would scroll inside its blank.
+No test covers page breaks, dark mode or the downloaded file's styles, which were only tried by hand. Chromium is the only browser that the page was tried in. In one without CSS's `field-sizing`, a long answer would scroll inside its blank.
 
 ## Decisions where the brief is silent
 

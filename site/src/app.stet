@@ -2,6 +2,7 @@ import site
 import widgets/dialog
 import widgets/toasts
 import ./demo
+import ./printer { BrowserPrinter, Printer }
 import ./screens
 import ./state
 import ./views/answers_screen { AnswersScreen }
@@ -12,6 +13,8 @@ import ./views/storage_warnings { StorageWarnings }
 import ./views/top_bar { TopBar }
 
 const config = site.Config { base: "./" }
+
+with Printer = BrowserPrinter {}
 
 // Her work is only thrown away if she agreed to that, or if there's none.
 claim before state.replace_with(_) { demo.may_erase returned true }

@@ -2,6 +2,7 @@
 import browser
 import icons { Icon }
 import locale
+import ../printer { Printer }
 import ../rules/finished { FinishedPack, finish }
 import ../rules/pack_file
 import ../state
@@ -25,7 +26,7 @@ view SignedPack(pack: FinishedPack) {
         <button class="primary" on.click={download(pack)}>
           <Icon name={icons.download}/>"Download"
         </button>
-        <button on.click={Window.print()}>
+        <button on.click={Printer.print()}>
           <Icon name={icons.printer}/>"Print"
         </button>
       </div>

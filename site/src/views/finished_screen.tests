@@ -1,4 +1,5 @@
 import test_tabs { BrowserTab, css, open_tab, wait }
+import ../printer { FakePrinter }
 import ../rules/facts { Fact }
 import ../rules/pack { filled_pack, signed_pack }
 import ../rules/pack_file { read_sheets }
@@ -113,4 +114,13 @@ test "it says so for as long as a document that applies asks for a made-up answe
   tab.click("Answers")
   tab.type(css("#blank-role"), "Delivery Driver")
   expect marked(tab) == license
+}
+
+test "Print only prints, and Download only downloads" with Printer = FakePrinter {} {
+  tab = open_with(signed_pack(), "finished")
+  tab.click("Print")
+  expect Printer.print.calls.size == 1 and tab.downloads().is_empty()
+  expect tab.count(css(".signed-copy")) == 8
+  tab.click("Download")
+  expect Printer.print.calls.size == 1 and tab.downloads().size == 1
 }

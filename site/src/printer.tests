@@ -1,0 +1,5 @@
+pub data FakePrinter {}
+
+pub FakePrinter is Printer {
+  fn print(self) {}
+}
