@@ -1,7 +1,8 @@
+import json
 import test_tabs { BrowserTab, css, open_tab, wait }
 import ../printer { FakePrinter }
 import ../rules/facts { Fact }
-import ../rules/pack { filled_pack, signed_pack }
+import ../rules/pack { filled_pack, sign_as, signed_pack }
 import ../rules/pack_file { read_sheets }
 import ../steps { keep, marked, open_with, progress, sign_from_list, sign_open_document }
 
@@ -123,4 +124,25 @@ test "Print only prints, and Download only downloads" with Printer = FakePrinter
   expect tab.count(css(".signed-copy")) == 8
   tab.click("Download")
   expect Printer.print.calls.size == 1 and tab.downloads().size == 1
+}
+
+test "a tab that missed a correction gives nothing out" with Printer = FakePrinter {} {
+  var pack = signed_pack()
+  tab = open_with(pack, "finished")
+  pack.answer(:account_number, "99887766")
+  tab.store(:unsent, "pack", json.encode(pack), is_heard: false)
+  tab.click(each("Download", "Print"))
+  expect tab.downloads().is_empty() and Printer.print.calls.is_empty()
+  expect tab.texts(css("h1")) == ["1 signature to go"]
+}
+
+test "if the correction was signed too, the file has it" {
+  var pack = signed_pack()
+  tab = open_with(pack, "finished")
+  pack.answer(:account_number, "99887766")
+  sign_as(edit pack, :payroll, "Maya Okafor")
+  tab.store(:unsent, "pack", json.encode(pack), is_heard: false)
+  tab.click("Download")
+  text = tab.downloads()[0].text()
+  expect text.contains("99887766") and not text.contains("00482913")
 }
