@@ -2,7 +2,7 @@ import json
 import test_tabs { BrowserTab, css, open_tab, wait }
 import ../printer { FakePrinter }
 import ../rules/facts { Fact }
-import ../rules/pack { filled_pack, sign_as, signed_pack }
+import ../rules/pack { Pack, filled_pack, sign_as, signed_pack }
 import ../rules/pack_file { read_sheets }
 import ../steps { keep, marked, open_with, progress, sign_from_list, sign_open_document }
 
@@ -145,4 +145,56 @@ test "if the correction was signed too, the file has it" {
   tab.click("Download")
   text = tab.downloads()[0].text()
   expect text.contains("99887766") and not text.contains("00482913")
+}
+
+type Missed = nothing | correction | signed_correction | fewer_documents | kept_answers | erasure
+
+fn sample_after(missed: Missed) -> Pack {
+  var pack = signed_pack()
+  match missed {
+    :nothing => {}
+    :correction | :signed_correction => pack.answer(:address, "9 Elm St")
+    :fewer_documents => pack.answer(:role, "packer")
+    :kept_answers => for fact in Fact.all { pack.keep(fact) }
+    :erasure => return Pack()
+  }
+
+  if missed != :correction {
+    for document in finished.outstanding(pack) { sign_as(edit pack, document, "Maya Okafor") }
+  }
+
+  pack
+}
+
+test "whatever a tab has missed, it gives out just the saved pack" with Printer = FakePrinter {} {
+  set_time_limit(120s)
+  (newest, button) = (sample_after(each(Missed.all)), each("Download", "Print"))
+  tab = open_with(signed_pack(), "finished")
+  tab.store(:unsent, "pack", json.encode(newest), is_heard: false)
+
+  // Reading needs no room, so this mustn't raise a warning.
+  tab.set_storage_full(true)
+  tab.click(button)
+
+  expected = finish(newest).map(done => "{pack_file.contents(done).text()}")
+  expect tab.downloads().first()?.text() == if button == "Download" { expected } else { none }
+  expect Printer.print.calls.size == Int(button == "Print" and expected is not none)
+  expect tab.screen() == open_tab("/?open=finished").screen()
+}
+
+test "a tab whose own changes can't be saved gives what it shows" with Printer = FakePrinter {} {
+  tab = open_with(signed_pack(), "payroll")
+  tab.set_storage_full(true)
+  tab.type("Account number", "99887766")
+  sign_open_document(tab)
+  tab.click("Finished pack")
+  if each(false, true) {
+    tab.store(:unsent, "pack", json.encode(Pack()), is_heard: false)
+  }
+
+  tab.click("Download")
+  tab.click("Print")
+  expect tab.downloads()[0].text().contains("99887766") and Printer.print.calls.size == 1
+  expect progress(tab) == "8 of 8 signed" and tab.has_text(css(".signed-copy"), "99887766")
+  expect tab.has_text(css(".warning"), "Your latest changes aren't saved")
 }
