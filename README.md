@@ -35,7 +35,8 @@ The proofs are about the rules' values, in calls that return. None says what a s
 - **A signature stands only while its text is unchanged, letter for letter.** It keeps the wording that it was given for, and stands exactly when that equals the document's wording now. *Only tested:* that the review signs the wording it shows.
 - **A correction withdraws only the signatures that it affects,** which are those whose wording it changes. It never touches a document that doesn't use the fact. *Only tested:* which documents use each fact, and that giving a missing answer withdraws nothing.
 - **The pack is complete exactly when every document that applies has a standing signature.** It then has those documents and no others, each in wording that's both signed and current, and so with her latest answers.
-- **The download has every signed copy whole:** its title, each heading and paragraph in order, and then the name that she signed with. *Only tested:* its cover and times, that it says nothing else, that its HTML reads back as the same text, and that the button offers this file. It's made from the pack that the tab is showing, so it relies on the browser to tell that tab of another's correction.
+- **The download has every signed copy whole:** its title, each heading and paragraph in order, and then the name that she signed with. *Only tested:* its cover and times, that it says nothing else, that its HTML reads back as the same text, and that the button offers this file.
+- **Download and Print give nothing out unless they've just looked for the newest pack and found it complete,** and the download is made from that one. *Only tested:* that looking finds the newest saved pack, and that the screen follows it.
 - **No document can be signed until it's filled in.** Each of its blanks has an answer that can be read, and nothing that the page works out, such as the first payday, is still an empty line. She has also given her name, and whatever decides that it applies or chooses its clauses.
 - **Signing succeeds exactly when** the document applies, it's filled in, the wording being signed is current, no signature already stands, and the name matches. It changes no answer, and no other signature. A refusal gives a true reason.
 - **A name matches exactly when it's the whole legal name that the documents give,** once spacing, capitals, apostrophes, invisible characters and the way that accents were typed are evened out. *Only tested:* which characters are dropped as invisible, and that evening a name out loses nothing else.
@@ -74,6 +75,7 @@ No test covers page breaks, dark mode or the downloaded file's styles, which wer
 - A start date so late in 9999 that a review date or payday can't be worked out is questioned, and counts as still to fill in wherever that leaves an empty line.
 - A saved signature is judged only by its wording, so one over an empty payday stands until the payday is filled in. One over an answer that's now refused is withdrawn, unless she typed it just as it was spelled, as in `(041) 234-5678`.
 - An answer that looks wrong beside another, such as a license that expires before the start date, is questioned but holds nothing up. The doubt shows beside its blank, in the review of each document that asks for that answer, and once on the Finished pack screen, where it leads to the blank in the first such document. It's never printed or downloaded.
+- Download and Print go by the newest saved pack. If that isn't complete, nothing goes out, and the screen shows what's left to sign. A tab whose own changes can't be saved gives the pack that it shows, which may be her only copy. The browser's own Print command prints whatever is on the screen.
 - The pack is saved in this browser, unencrypted, until it's erased from the first screen. While a change can't be saved, the page says so, and the browser asks before it's closed. Nothing is sent anywhere. A signature isn't cryptographic, and its time is the device's, so whoever can edit the browser's storage or the downloaded file can forge one.
 
 ## The code

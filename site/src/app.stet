@@ -32,6 +32,10 @@ claim never uses Storage.set except [
 // No file is offered except by `download`, which needs a finished pack.
 claim never uses Files.download except [finished_screen.download]
 
+// Nothing goes out unless the newest pack was just found to be complete, and a file is that pack.
+claim before finished_screen.download(pack) { state.finish_newest returned some(pack) }
+claim before Window.print() { state.finish_newest returned some(_) }
+
 view Page() {
   <TopBar/>
   <StorageWarnings/>

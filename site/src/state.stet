@@ -3,6 +3,7 @@ import json
 import storage
 import ./rules/documents { Document, Wording }
 import ./rules/facts { Fact }
+import ./rules/finished { FinishedPack, finish }
 import ./rules/formats
 import ./rules/pack { Pack, Signature }
 import ./rules/sample
@@ -39,6 +40,13 @@ pub fn keep(fact: Fact) {
 pub fn sign(document: Document, wording: Wording, name: Str) {
   signature = Signature { name: formats.tidied(name), signed_at: Clock.now(), wording }
   @saved.change(it => it.sign(document, signature))
+}
+
+// A tab that was frozen may have missed another's change, so this reads the pack again, and the
+// screen follows. But a tab whose own changes aren't saved may have her only copy of them.
+pub fn finish_newest() -> FinishedPack? {
+  if not @is_unsaved { @saved.read_again() }
+  finish(@current)
 }
 
 pub fn fill_with_sample() { @undoable = @saved.change(it => sample.fill_empty(edit it)) }

@@ -23,10 +23,10 @@ view SignedPack(pack: FinishedPack) {
         <p>"This page sends nothing, so keep a copy and give one to your manager."</p>
       </hgroup>
       <div class="row">
-        <button class="primary" on.click={download(pack)}>
+        <button class="primary" on.click={download_newest()}>
           <Icon name={icons.download}/>"Download"
         </button>
-        <button on.click={Printer.print()}>
+        <button on.click={print_newest()}>
           <Icon name={icons.printer}/>"Print"
         </button>
       </div>
@@ -40,6 +40,20 @@ view SignedPack(pack: FinishedPack) {
       </Paper>
     }
   </main>
+}
+
+action print_newest() {
+  skip if running
+
+  if state.finish_newest() is none { return }
+
+  // The browser prints what's drawn, which may still be an older pack.
+  await next_draw()
+  Printer.print()
+}
+
+fn download_newest() {
+  if state.finish_newest() is some(pack) { download(pack) }
 }
 
 pub fn download(pack: FinishedPack) {
