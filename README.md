@@ -14,17 +14,6 @@ To see a correction at once, press *Try a signed sample* and change the workplac
     stet test --thorough --scripts    # runs the tests, a few of which need Chromium
     stet release                      # writes the site to site/dist
 
-## Open questions for the owner
-
-The brief doesn't settle these. Each says what the page does today.
-
-1. **Should a withdrawn signature come back?** It stands again, with its old time, whenever its wording returns, however much later. The alternative is to ask again even for a slip that's typed back.
-2. **Should made-up answers be kept out of a real pack?** Nothing marks them. *Make up the rest* also fills facts that her pack doesn't yet ask for, so if she later becomes a driver or chooses direct deposit, a made-up license or bank account is ready to sign. It could fill only her own blanks, and mark them.
-3. **Should a doubt hold up the pack?** A license that expires before her start date is only questioned beside its blank. A new start date can cause that while Vehicle Use Agreement stays signed, and neither a review nor the finished pack mentions it.
-4. **Should answers that are no longer needed be deleted?** Her bank details stay saved after she chooses a paper check, and no blank then shows them.
-5. **Are two ways of typing an accent the same letter?** They are in a signature. In an answer, swapping them withdraws signatures over a change that can't be seen. Evening them out would also respell a few Japanese names.
-6. **Should foreign ways of writing a number be refused?** `0412 345 678` reads as (041) 234-5678, and `1.500` as $1.50. She sees that spelling before she signs.
-
 ## The rules
 
 ### What's proved, and where each proof stops
@@ -65,12 +54,16 @@ No test covers page breaks, dark mode or the downloaded file's styles, which wer
 
 ## Decisions where the brief is silent
 
-- If the signed wording comes back, as when a slip is typed back, the signature stands again. Only a document's latest signature is kept, so an earlier one never returns.
+- If the exact signed wording comes back, as when a slip is typed back, the signature stands again, with its old time. Only a document's latest signature is kept, so an earlier one never returns.
 - Each answer has one spelling. `5035550142` and `(503) 555-0142` give the same text, so swapping them withdraws nothing. Dates are read with the month first, no area code begins with 0 or 1, and an amount has at most two digits after its point. A number abroad is refused if it has a 0 in parentheses, since only some countries dial that.
+- An accent that's typed another way in an answer is a change of wording, though it looks the same.
 - A long answer wraps, but never holds a line break. Enter goes on even with Shift held, and a pasted line break becomes a space.
 - Only what can be seen of an answer counts. A control character reads as a space, and invisible ones are dropped, apart from the joiners and selectors that shape letters in scripts such as Persian.
 - A typed signature has to match the legal name, apart from capitals, extra spaces, invisible characters and the kind of apostrophe.
 - A document applies until an answer rules it out. One that's set aside keeps its answers and signature, in case it's needed again.
+- Answers that are no longer needed, such as bank details once she chooses a paper check, stay saved until she erases the pack, so she's never asked twice.
+- An answer from *Make up the rest* or the signed sample is marked at its blank until she edits it, even to the same text, or presses *Keep* there. It keeps its mark while it isn't needed. Answers that were saved before there were marks count as hers.
+- A review names its document's made-up answers, and she can still sign. While a document that applies asks for one, the cover says "Sample: contains made-up answers". The marks themselves are no part of any wording, and aren't printed.
 - Pay Authorization asks for the start date on a line under its first payday. That line is no part of the wording, so it isn't signed, printed or counted in the pack's total of blanks.
 - A start date so late in 9999 that a review date or payday can't be worked out is questioned, and counts as still to fill in wherever that leaves an empty line.
 - A saved signature is judged only by its wording, so one over an empty payday stands until the payday is filled in. One over an answer that's now refused is withdrawn, unless she typed it just as it was spelled, as in `(041) 234-5678`.
