@@ -232,8 +232,9 @@ pub proof fn choices_are_asked(answers: Answers) {
   prove asked_by_offer.has(:role) and asked_by_offer.has(:workplace)
   prove asked_by_payroll.has(:pay_method)
 
-  asks_everyone(:offer, :role, answers)
+  // Each has a blank in a document that always applies.
   asks_everyone(:offer, :workplace, answers)
+  asks_everyone(:offer, :role, answers)
   asks_everyone(:payroll, :pay_method, answers)
 }
 

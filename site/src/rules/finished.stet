@@ -77,6 +77,15 @@ pub fn finish(pack: Pack) -> FinishedPack? {
     SignedCopy { document, signature }
   })
 
+  prove every document: Document {
+    document.applies(pack.answers) == copies.any(signed => signed.document == document)
+  }
+
+  prove every signed in copies {
+    signed.signature.wording == signed.document.wording(pack.answers)
+      and signed.document.wording(pack.answers).has_each_answer(signed.document, pack.answers)
+  }
+
   is_sample =
     Fact.all.any(fact => pack.made_up.has(fact) and documents.is_asked(fact, pack.answers))
   FinishedPack { employee: pack.answers.reading(:legal_name), copies, is_sample }

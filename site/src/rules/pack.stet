@@ -93,9 +93,7 @@ pub fn Pack.made_up_in(self, document: Document) -> List<Fact> {
     result.has(fact) == (@made_up.has(fact) and document.uses(fact, @answers))
   }
 
-  asked = document.questions(@answers)
-  prove every fact: Fact { asked.has(fact) == document.uses(fact, @answers) }
-  asked.filter(fact => @made_up.has(fact))
+  document.questions(@answers).filter(fact => @made_up.has(fact))
 }
 
 // Whether the document carries a signature that stands.

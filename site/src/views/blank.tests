@@ -176,7 +176,7 @@ test "every blank of the signed sample is marked, and still fits a phone with it
   }
 }
 
-test "a mark outlasts looking, signing and a reload, and goes from every tab if she edits or keeps" {
+test "a mark outlasts signing and a reload, and goes from every tab if she edits or keeps" {
   tab = open_with(signed_pack(), "secrets")
   other = open_tab("/?open=secrets")
   tab.press_in(css("#blank-start_date"), "enter")

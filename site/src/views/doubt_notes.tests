@@ -8,7 +8,7 @@ with test_tabs
 
 const about_license = "Your license would expire before your start date."
 
-test "a doubt that a new start date raises follows her to the finished pack, but not into the file" {
+test "a doubt from a new start date follows her to the finished pack, but not into the file" {
   set_time_limit(120s)
   tab = open_with(signed_pack(), "vehicle")
   tab.type("License expiry", "2/1/2027")
