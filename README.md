@@ -5,7 +5,8 @@ First-day paperwork that asks each fact once. It's a web page with no server, wr
 1. **Fill in** the blanks of any document, or all of them under Answers. Each answer appears wherever else it's needed, and your role and workplace decide which documents apply. Enter skips to the next empty blank.
 2. **Review and sign** each document by typing your legal name.
 3. **Correct** anything. The page marks the signed wording that changed, and asks for just those signatures again.
-4. **Download or print** the finished pack.
+4. **Hand in** a packet each to Payroll, HR and your manager, with just their own documents. The page remembers what each holds, and says whose copies a correction has put out of date.
+5. **Download or print** the finished pack, as your own copy.
 
 To see a correction at once, press *Try a signed sample* and change the workplace.
 
@@ -51,6 +52,20 @@ The compiler also checks that no code makes a request or loads an address, and t
 - Saving, full storage, a tab that missed another's change, erasing, fitting a phone, that the note along the bottom doesn't cover the focus, and that a blank shows the whole of a long answer.
 
 No test covers page breaks, dark mode or the downloaded file's styles, which were only tried by hand. Chromium is the only browser that the page was tried in. In one without CSS's `field-sizing`, a long answer would scroll inside its blank.
+
+## Handing in
+
+| Recipient | Its documents, where they apply |
+|-|-|
+| Payroll | Offer Acceptance, Tax Withholding, Pay Authorization |
+| HR | Offer Acceptance, Emergency Contact Form, Confidentiality Agreement, Vehicle Use Agreement |
+| Manager | Roastery Safety Rules, Remote Work Agreement |
+
+- A recipient's packet is a cover, and then the signed copy of each of its documents. It's ready once she has given her legal name and each of those has a standing signature, even if the pack isn't complete. It goes by the newest saved answers and signatures, and goes out even when storage is full.
+- The cover names her and the recipient. It marks each document "New", "Unchanged", "Replaces the copy signed" with that copy's time, or "No longer applies", so a packet may be only a cover. It has the Sample line exactly when that packet uses a made-up answer, which may be just her name. Doubts show on the screen, and never go out.
+- Downloading or printing a packet hands nothing in. It offers *I've handed this in*, which stays until it's pressed, and records the packet that was last downloaded or printed for that recipient, in any tab, as it was then. Finished pack's Download and Print record nothing.
+- A recipient that holds nothing has "Nothing to hand in" if none of its documents applies, and is otherwise "Not handed in". One that holds something is "Up to date" if that's exactly its documents that apply, each in the current wording, and otherwise "Out of date". Only wording counts, and not who signed or when.
+- The record is saved with the pack, and goes when that's erased or replaced.
 
 ## Decisions where the brief is silent
 
