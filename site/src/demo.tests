@@ -177,7 +177,11 @@ test "once she has erased everything, the sample has nothing to ask about" {
 
 test "nor has it if an earlier version did the erasing" {
   tab = open_tab("/")
-  tab.store(:unsent, "pack", `{"answers":{"entries":[]},"signatures":[]}`)
+  erased = each(
+    `{"answers":{"entries":[]},"signatures":[]}`,
+    `{"answers":{"entries":[]},"signatures":[],"made_up":[]}`,
+  )
+  tab.store(:unsent, "pack", erased)
   tab.click("Try a signed sample")
   expect progress(tab) == "8 of 8 signed"
 }

@@ -11,8 +11,12 @@ import ./rules/sample
 // A slot holds on to text that it couldn't fully read, under the last two, and that's hers as well.
 const keys: List<Text> = ["pack", "pack.unread", "pack.replaced"]
 
-// What erasing leaves in storage, and what it left before made-up answers were marked.
-const empty_packs: List<Text> = [json.encode(Pack()), `{"answers":{"entries":[]},"signatures":[]}`]
+// What erasing leaves in storage, and what it left in earlier versions.
+const empty_packs: List<Text> = [
+  json.encode(Pack()),
+  `{"answers":{"entries":[]},"signatures":[],"made_up":[]}`,
+  `{"answers":{"entries":[]},"signatures":[]}`,
+]
 
 // The answers that Undo may empty. Once another tab has changed the pack, it may be another pack.
 pub var undoable: List<Fact> = []

@@ -1,11 +1,9 @@
 // The finished pack. Only `finish` can make one, so nothing can show, print or save it early.
 import ./documents { Document }
 import ./facts { Fact }
-import ./pack { Pack, Signature }
+import ./pack { Pack, SignedCopy }
 
 pub const sample_line = "Sample: contains made-up answers"
-
-pub data SignedCopy { key document: Document, signature: Signature }
 
 pub type FinishedPack {
   pub readonly employee: Text,

@@ -6,14 +6,18 @@ import ./answers { Answers }
 import ./documents { Document, Wording }
 import ./facts { Fact }
 import ./formats
+import ./recipients { Recipient }
+import ./record { Record }
 
 pub data Signature { name: Text, signed_at: Moment, wording: Wording }
+pub data SignedCopy { key document: Document, signature: Signature }
 
 pub type Pack {
   pub readonly answers: Answers = Answers(),
   pub readonly signatures: Map<Document, Signature> = Map(),
   // The facts whose answers aren't her own. Wording comes from `answers` alone, so it can't tell.
   pub readonly made_up: Set<Fact> = Set(),
+  records: Map<Recipient, Record> = Map(),
 }
   // Only signing adds, changes or removes a signature.
   claim every method except [sign] { identical(@signatures, old @signatures) }
@@ -23,6 +27,8 @@ pub type Pack {
       if (old @made_up).has(fact) { @made_up.has(fact) }
     }
   }
+  // No correction or signature changes what she's known to have taken out or handed in.
+  claim every method except [set_record] { identical(@records, old @records) }
 
 pub Pack is Json
 
@@ -94,6 +100,21 @@ pub fn Pack.made_up_in(self, document: Document) -> List<Fact> {
   }
 
   document.questions(@answers).filter(fact => @made_up.has(fact))
+}
+
+pub fn Pack.record(self, recipient: Recipient) -> Record { @records.get(recipient) else Record {} }
+
+pub fn Pack.set_record(edit self, recipient: Recipient, take record: Record) {
+  claim @record(recipient) == record
+  claim every other: Recipient {
+    other == recipient or @record(other) == (old self).record(other)
+  }
+
+  // Handing in changes no answer or signature, and a held copy never makes a signature stand.
+  claim identical(self, Pack { ..old self, records: @records })
+  claim every document: Document { @is_signed(document) == (old self).is_signed(document) }
+
+  @records[recipient] = record
 }
 
 // Whether the document carries a signature that stands.
