@@ -1,14 +1,19 @@
-// The finished pack as one HTML file, which opens anywhere without this page.
+// The finished pack, or a packet, as one HTML file, which opens anywhere without this page.
 import markup
 import zone
 import ./clauses { Section }
 import ./company
 import ./finished { FinishedPack }
-import ./pack { Signature }
+import ./pack { Signature, SignedCopy }
+import ./packet { CoverLine, Packet }
 
 const head: Html = embed "pack_file.html"
 
 pub fn name(pack: FinishedPack) -> Text { "New hire pack - {pack.employee}.html" }
+
+pub fn packet_name(packet: Packet) -> Text {
+  "New hire pack - {packet.employee} - {packet.recipient.title}.html"
+}
 
 // Html escapes any text by itself. This names that, so that the claims here can follow it.
 fn escaped(text: Str) -> Html { "{text}" }
@@ -38,15 +43,39 @@ pub fn contents(pack: FinishedPack) -> Html {
     result.text().bytes.contains(escaped(finished.sample_line).text().bytes)
   }
 
+  entries = pack.copies.map(signed => entry(signed.signature))
+  file(pack.employee, pack.is_sample, "<ol>{entries}</ol>", pack.copies)
+}
+
+pub fn packet_contents(packet: Packet) -> Html {
+  claim every signed in packet.copies {
+    result.text().bytes.contains(written_out(signed.signature))
+  }
+
+  claim if packet.is_sample {
+    result.text().bytes.contains(escaped(finished.sample_line).text().bytes)
+  }
+
+  entries = packet.lines.map(line => marked_entry(line))
+  listing: Html = "<p class=\"recipient\">To: {packet.recipient.title}</p><ol>{entries}</ol>"
+  file(packet.employee, packet.is_sample, listing, packet.copies)
+}
+
+// `listing` is the part of the cover that says what's in the file.
+fn file(employee: Str, is_sample: Bool, listing: Html, copies: [SignedCopy]) -> Html {
+  claim every signed in copies { result.text().bytes.contains(written_out(signed.signature)) }
+  claim if is_sample {
+    result.text().bytes.contains(escaped(finished.sample_line).text().bytes)
+  }
+
   var notice: Html = ""
-  if pack.is_sample {
+  if is_sample {
     notice = "<p class=\"sample\">{escaped(finished.sample_line)}</p>"
   }
 
-  entries = pack.copies.map(signed => entry(signed.signature))
   var sheets: Html = ""
-  for at, signed in pack.copies {
-    invariant every done in pack.copies[..at] {
+  for at, signed in copies {
+    invariant every done in copies[..at] {
       sheets.text().bytes.contains(written_out(done.signature))
     }
 
@@ -56,13 +85,13 @@ pub fn contents(pack: FinishedPack) -> Html {
   """
     <!doctype html>
     <html lang="en">
-    <head>{head}<title>New hire paperwork for {pack.employee}</title></head>
+    <head>{head}<title>New hire paperwork for {employee}</title></head>
     <body>
     <article>
     <header>{company.name}</header>
-    <h1>New hire paperwork for {pack.employee}</h1>
+    <h1>New hire paperwork for {employee}</h1>
     {notice}
-    <ol>{entries}</ol>
+    {listing}
     </article>
     {sheets}
     </body>
@@ -72,16 +101,21 @@ pub fn contents(pack: FinishedPack) -> Html {
 
 fn entry(signature: Signature) -> Html { "<li>{signature.wording.title}</li>" }
 
+fn marked_entry(line: CoverLine) -> Html {
+  "<li>{line.document.title}: <i>{line.mark.describe(written_time)}</i></li>"
+}
+
 // The file may be read in any time zone, so it gives times in UTC.
+fn written_time(moment: Moment) -> Text { zone.format("%B %-d, %Y, at %H:%M UTC", moment) }
+
 fn sheet(signature: Signature) -> Html {
   claim result.text().bytes.contains(written_out(signature))
 
-  signed_at = zone.format("%B %-d, %Y, at %H:%M UTC", signature.signed_at)
   """
     <article>
     <header>{company.name}</header>
     {signed_text(signature)}
-    <small>Signed {signed_at}</small>
+    <small>Signed {written_time(signature.signed_at)}</small>
     </article>
     """
 }

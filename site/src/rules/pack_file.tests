@@ -4,6 +4,8 @@ import ./documents
 import ./facts { Fact }
 import ./finished { finish }
 import ./pack { Pack, filled_pack, sign_as, signed_pack }
+import ./packet { all_handed_in, ready_packet }
+import ./recipients { Recipient }
 import ./sample
 import ./texts { saved_pack }
 
@@ -78,4 +80,53 @@ test "any one made-up answer makes the file a sample, unless she edits it or has
 
   cover = read_sheets(contents(finished_from(pack)).text())[0]
   expect cover.has("Sample: contains made-up answers") == is_sample
+}
+
+fn packet_sheets(pack: Pack, recipient: Recipient) -> List<List<Text>> {
+  read_sheets(packet_contents(ready_packet(pack, recipient)).text())
+}
+
+test "a packet's file has its own cover, and then its sheets of the whole pack, and nothing else" {
+  pack = json.decode<Pack>(saved_pack)
+  whole = read_sheets(contents(finished_from(pack)).text())
+  (recipient, title, sheet_numbers): (Recipient, Str, List<Int>) =
+    each((:payroll, "Payroll", [1, 3, 4]), (:hr, "HR", [1, 2, 5, 7]), (:manager, "Manager", [6, 8]))
+
+  sheets = packet_sheets(pack, recipient)
+  expect sheets[1..] == sheet_numbers.map(number => whole[number])
+  expect sheets[0][..3]
+    == ["Larkspur Coffee Roasters", "New hire paperwork for Zoë O'Neil", "To: {title}"]
+  expect sheets[0][3..] == sheet_numbers.map(number => "{whole[number][1]}: New")
+  expect packet_name(ready_packet(pack, recipient)) == "New hire pack - Zoë O'Neil - {title}.html"
+}
+
+test "its cover says what becomes of each copy that's held" {
+  var pack = all_handed_in()
+  pack.answer(:role, "roaster")
+  for document in finished.outstanding(pack) { sign_as(edit pack, document, "Maya Okafor") }
+
+  expect packet_sheets(pack, :hr)[0][2..] == [
+    "Sample: contains made-up answers",
+    "To: HR",
+    "Offer Acceptance: Replaces the copy signed January 1, 1970, at 00:00 UTC",
+    "Emergency Contact Form: Unchanged",
+    "Confidentiality Agreement: Replaces the copy signed January 1, 1970, at 00:00 UTC",
+    "Vehicle Use Agreement: No longer applies",
+  ]
+}
+
+test "changing an answer changes the files of just the recipients whose documents ask for it" {
+  (fact, recipient) = (each(Fact.all), each(Recipient.all))
+  (before, other) = (signed_pack(), json.decode<Pack>(saved_pack))
+  var after = copy before
+  after.make_up(fact, other.answers.typed(fact))
+  for document in finished.outstanding(after) {
+    sign_as(edit after, document, after.answers.typed(:legal_name))
+  }
+
+  is_asked =
+    recipient.documents(after.answers).any(document => document.questions(after.answers).has(fact))
+  is_changed = before.answers.reading(fact) != after.answers.reading(fact)
+  expect (packet_sheets(before, recipient) != packet_sheets(after, recipient))
+    == (is_asked and is_changed)
 }
