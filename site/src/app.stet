@@ -2,6 +2,7 @@ import site
 import widgets/dialog
 import widgets/toasts
 import ./demo
+import ./packets
 import ./printer { BrowserPrinter, Printer }
 import ./screens
 import ./state
@@ -9,6 +10,7 @@ import ./views/answers_screen { AnswersScreen }
 import ./views/desk_screen { DeskScreen }
 import ./views/document_screen { DocumentScreen }
 import ./views/finished_screen { FinishedScreen }
+import ./views/hand_in_screen { HandInScreen }
 import ./views/storage_warnings { StorageWarnings }
 import ./views/top_bar { TopBar }
 
@@ -26,14 +28,16 @@ claim never uses Storage.set except [
   state.sign,
   state.fill_with_sample,
   state.take_back_sample,
+  state.save_record,
   state.replace_with,
 ]
 
-// No file is offered except by `download`, which needs a finished pack.
-claim never uses Files.download except [finished_screen.download]
+// No file is offered except by these, which need a finished pack or a packet.
+claim never uses Files.download except [finished_screen.download, packets.download]
 
-// Nothing goes out unless the newest pack was just found to be complete, and a file is that pack.
+// Nothing goes out unless it was just made from the newest pack, and a file is what was made.
 claim before finished_screen.download(pack) { state.finish_newest returned some(pack) }
+claim before packets.download(packet) { state.take_out returned some(packet) }
 claim before Window.print() { state.finish_newest returned some(_) }
 
 view Page() {
@@ -44,6 +48,7 @@ view Page() {
     :document(document) => <DocumentScreen document={document}/>
     :answers => <AnswersScreen/>
     :finished => <FinishedScreen/>
+    :hand_in => <HandInScreen/>
   }
   <dialog.ConfirmDialog/>
   <toasts.ToastList/>

@@ -3,7 +3,7 @@ import router
 import ./rules/documents { Document }
 import ./rules/facts { Fact }
 
-pub type Screen = desk | document(Document) | answers | finished
+pub type Screen = desk | document(Document) | answers | finished | hand_in
 
 pub live showing = named(router.query("open") else "")
 pub live linked_blank = Fact.from_name(router.query("blank") else "")
@@ -13,6 +13,7 @@ fn named(name: Str) -> Screen {
   match name {
     "answers" => :answers
     "finished" => :finished
+    "hand_in" => :hand_in
     else => :desk
   }
 }
@@ -23,6 +24,7 @@ pub fn link(screen: Screen) -> Href {
     :document(document) => "?open={document.name}"
     :answers => "?open=answers"
     :finished => "?open=finished"
+    :hand_in => "?open=hand_in"
   }
 }
 

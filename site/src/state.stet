@@ -6,6 +6,9 @@ import ./rules/facts { Fact }
 import ./rules/finished { FinishedPack, finish }
 import ./rules/formats
 import ./rules/pack { Pack, Signature }
+import ./rules/packet { Packet }
+import ./rules/recipients { Recipient }
+import ./rules/record { Record }
 import ./rules/sample
 
 // A slot holds on to text that it couldn't fully read, under the last two, and that's hers as well.
@@ -48,9 +51,27 @@ pub fn sign(document: Document, wording: Wording, name: Str) {
 
 // A tab that was frozen may have missed another's change, so this reads the pack again, and the
 // screen follows. But a tab whose own changes aren't saved may have her only copy of them.
+fn catch_up() {
+  if not @saved.has_failed { @saved.read_again() }
+}
+
 pub fn finish_newest() -> FinishedPack? {
-  if not @is_unsaved { @saved.read_again() }
+  catch_up()
   finish(@current)
+}
+
+// Returns the recipient's newest packet if that's ready, and notes it as the last to go out.
+pub fn take_out(recipient: Recipient) -> Packet? {
+  catch_up()
+  newest = try packet.make(@current, recipient)
+  var changed = @current.record(recipient)
+  changed.take_out(newest.copies)
+  save_record(recipient, changed)
+  newest
+}
+
+fn save_record(recipient: Recipient, changed: Record) {
+  @saved.change(it => it.set_record(recipient, changed))
 }
 
 pub fn fill_with_sample() { @undoable = @saved.change(it => sample.fill_empty(edit it)) }

@@ -4,6 +4,7 @@ import test_tabs { BrowserTab, css, open_tab }
 import ./rules/documents { Document }
 import ./rules/facts { Fact }
 import ./rules/pack { Pack }
+import ./rules/recipients { Recipient }
 
 // Opens a screen in a browser that has this pack saved.
 pub fn open_with(saved: Pack, screen: Str) -> BrowserTab {
@@ -45,4 +46,30 @@ pub fn keep(tab: BrowserTab, fact: Fact) { tab.click("Keep made-up {fact.label} 
 // The facts whose blanks on this screen are marked as made up.
 pub fn marked(tab: BrowserTab) -> List<Fact> {
   Fact.all.filter(fact => tab.texts(css("#blank-{fact.name} + .mark")) == ["Made up · Keep"])
+}
+
+// The rest are for the Hand in screen.
+pub fn in_card(recipient: Recipient, selector: Str) -> Text {
+  css("#to-{recipient.name} {selector}")
+}
+
+pub fn standings(tab: BrowserTab) -> List<Text> { tab.texts(css(".verdict")) }
+
+pub fn marks(tab: BrowserTab, recipient: Recipient) -> List<Text> {
+  tab.texts(in_card(recipient, ".contents small"))
+}
+
+pub fn waiting_for(tab: BrowserTab, recipient: Recipient) -> List<Text> {
+  tab.texts(in_card(recipient, ".waiting .document"))
+}
+
+pub fn has_packet(tab: BrowserTab, recipient: Recipient) -> Bool {
+  tab.is_visible("Download the packet for {recipient.title}")
+}
+
+// Returns the file's text, or "" if none was given.
+pub fn download_packet(tab: BrowserTab, recipient: Recipient) -> Text {
+  earlier = tab.downloads().size
+  tab.click("Download the packet for {recipient.title}")
+  tab.downloads().get(earlier)?.text() else ""
 }

@@ -6,6 +6,7 @@ import ./documents { Document }
 import ./facts { Fact }
 import ./figures { Figure }
 import ./formats
+import ./recipients { Recipient }
 
 const youngest_age = 14
 
@@ -45,6 +46,12 @@ pub fn in_document(document: Document, answers: Answers) -> List<Doubt> {
 // Returns the doubts of every document that applies, each once.
 pub fn in_pack(answers: Answers) -> List<Doubt> {
   among(Fact.all, answers).filter(doubt => documents.is_asked(doubt.fact, answers))
+}
+
+// Returns the doubts of the recipient's documents, each once.
+pub fn for_recipient(recipient: Recipient, answers: Answers) -> List<Doubt> {
+  asked = recipient.documents(answers).flat_map(document => document.questions(answers))
+  among(Fact.all.filter(fact => asked.has(fact)), answers)
 }
 
 fn among(asked: [Fact], answers: Answers) -> List<Doubt> {

@@ -1,6 +1,7 @@
 // Doubts about her answers, away from their blanks. They're for her alone, so they aren't printed.
 import ../rules/documents { Document }
 import ../rules/doubts { Doubt }
+import ../rules/recipients { Recipient }
 import ../screens
 import ../state
 
@@ -11,6 +12,10 @@ pub view DocumentDoubts(document: Document) {
 
 pub view PackDoubts() {
   <Notes found={doubts.in_pack(state.answers)} has_links={true}/>
+}
+
+pub view RecipientDoubts(recipient: Recipient) {
+  <Notes found={doubts.for_recipient(recipient, state.answers)} has_links={true}/>
 }
 
 view Notes(found: [Doubt], has_links: Bool) {

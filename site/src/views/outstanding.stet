@@ -40,26 +40,30 @@ view Waiting(document: Document, on.review) {
   <li>
     <header>
       <div><h2>{document.title}</h2><StatusLabel document={document}/></div>
-      if document.gaps(state.answers).is_empty() {
-        <button
-          class="primary"
-          aria-label="Review and sign {document.title}"
-          on.click={on.review()}
-        >
-          <Icon name={icons.pen_line}/>"Review and sign"
-        </button>
-      } else {
-        <a
-          class="button"
-          aria-label="Fill in {document.title}"
-          href={screens.link(:document(document))}
-        >
-          "Fill in"
-        </a>
-      }
+      <SignOrFillIn document={document} on.review={on.review()}/>
     </header>
     if state.current.signatures.get(document) is some(signature) {
       <Changes signed={signature.wording} current={document.wording(state.answers)}/>
     }
   </li>
+}
+
+pub view SignOrFillIn(document: Document, on.review) {
+  if document.gaps(state.answers).is_empty() {
+    <button
+      class="primary"
+      aria-label="Review and sign {document.title}"
+      on.click={on.review()}
+    >
+      <Icon name={icons.pen_line}/>"Review and sign"
+    </button>
+  } else {
+    <a
+      class="button"
+      aria-label="Fill in {document.title}"
+      href={screens.link(:document(document))}
+    >
+      "Fill in"
+    </a>
+  }
 }

@@ -15,7 +15,7 @@
 .wordmark { display: flex; align-items: center; gap: 0.5rem; font: 600 1.125rem var(--font-heading) }
 .wordmark :global(svg) { width: 1.375rem; height: 1.375rem; color: var(--ink) }
 
-nav { display: flex; gap: 0.125rem }
+nav { display: flex; flex-wrap: wrap; gap: 0.125rem }
 
 a {
   padding: 0.4rem 0.75rem;
@@ -24,6 +24,7 @@ a {
   font-size: 0.875rem;
   font-weight: 600;
   text-decoration: none;
+  white-space: nowrap;
 }
 
 a:hover { color: var(--foreground) }
@@ -45,4 +46,9 @@ i.is-withdrawn { background: var(--withdrawn) }
 @media (width <= 46rem) {
   .tally { width: 100%; font-size: 0.8125rem }
   .bars { flex: 1; width: auto }
+}
+
+@media (width <= 26rem) {
+  nav { flex: 1; justify-content: space-between; gap: 0 }
+  a { padding-inline: 0.375rem; font-size: 0.8125rem }
 }

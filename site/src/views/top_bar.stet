@@ -10,6 +10,7 @@ pub view TopBar() {
       <ScreenLink screen={:desk} label="Documents"/>
       <ScreenLink screen={:answers} label="Answers"/>
       <ScreenLink screen={:finished} label="Finished pack"/>
+      <ScreenLink screen={:hand_in} label="Hand in"/>
     </nav>
     <Progress/>
   </header>

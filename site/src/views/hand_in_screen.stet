@@ -1,0 +1,102 @@
+// Each recipient's packet, what it's waiting for, and whether its copies are up to date.
+import icons { Icon }
+import locale
+import ../packets
+import ../rules/documents { Document }
+import ../rules/packet
+import ../rules/recipients { Recipient }
+import ../rules/standing
+import ../screens
+import ../state
+import ./doubt_notes { RecipientDoubts }
+import ./outstanding { SignOrFillIn }
+import ./review { Review }
+import ./status { StatusLabel }
+
+pub view HandInScreen() {
+  <title>"Hand in"</title>
+  <main class="column hand-in">
+    <hgroup>
+      <h1 tabindex="-1" autofocus>"Hand in"</h1>
+      <p>
+        "Each packet has just that recipient's documents. This page sends nothing, so you hand them in yourself."
+      </p>
+    </hgroup>
+    for recipient in Recipient.all { <RecipientCard recipient={recipient}/> }
+  </main>
+}
+
+view RecipientCard(recipient: Recipient) {
+  var reviewing: Document? = none
+
+  live id: HtmlName = "to-{recipient.name}"
+  live status = standing.of(state.current, recipient)
+
+  fn finish_review() {
+    @reviewing = none
+    Window.focus(@id)
+  }
+
+  <section id={@id} class="recipient" aria-label={recipient.title} tabindex="-1">
+    <header>
+      <h2>{recipient.title}</h2>
+      <strong class="verdict is-{@status.name}">{@status.label}</strong>
+    </header>
+    if @status == :nothing_to_hand_in {
+      <p class="muted">"None of its documents applies to you."</p>
+    } else {
+      <ul class="contents">
+        for document in Document.all {
+          <Line recipient={recipient} document={document} on.review={@reviewing = document}/>
+        }
+      </ul>
+      <RecipientDoubts recipient={recipient}/>
+      <PacketButtons recipient={recipient}/>
+    }
+  </section>
+  if @reviewing is some(document) {
+    <Review document={document} on.cancel={@reviewing = none} on.sign={finish_review()}/>
+  }
+}
+
+// Has the document's mark on the cover, or else leads to its signature.
+view Line(recipient: Recipient, document: Document, on.review) {
+  mark = packet.mark(state.current, recipient, document) else return
+
+  if mark == :no_longer_applies or state.current.is_signed(document) {
+    <li>
+      <span class="document">{document.title}</span>
+      <small>{mark.describe(moment => locale.date_time(moment))}</small>
+    </li>
+  } else {
+    <li class="waiting">
+      <span class="document">{document.title}</span>
+      <StatusLabel document={document}/>
+      <SignOrFillIn document={document} on.review={on.review()}/>
+    </li>
+  }
+}
+
+view PacketButtons(recipient: Recipient) {
+  live waiting = packet.outstanding(state.current, recipient)
+
+  if packet.make(state.current, recipient) is not none {
+    <div class="row">
+      <button
+        aria-label="Download the packet for {recipient.title}"
+        on.click={packets.download_newest(recipient)}
+      >
+        <Icon name={icons.download}/>"Download"
+      </button>
+    </div>
+  } else if @waiting.is_empty() {
+    <p class="left">
+      "The packet's cover needs "
+      <a href={screens.link_to_blank(:legal_name, :offer)}>"your legal name"</a> "."
+    </p>
+  } else {
+    <p class="left">
+      "The packet is waiting for {@waiting.size.with_noun("signature", "signatures")}."
+    </p>
+  }
+}

@@ -1,0 +1,155 @@
+import json
+import test_tabs { BrowserTab, css, open_tab }
+import ../rules/documents { Document }
+import ../rules/facts { Fact }
+import ../rules/pack { Pack, sign_as, signed_pack }
+import ../rules/pack_file { read_sheets }
+import ../rules/packet { all_handed_in }
+import ../rules/recipients { Recipient }
+import ../steps {
+  download_packet, has_packet, in_card, marks, open_with, progress, sign_from_list,
+  sign_open_document, standings, turn_to, waiting_for,
+}
+
+with test_tabs
+
+const sample_line = "Sample: contains made-up answers"
+
+test "with nothing filled in, each recipient leads to its documents" {
+  tab = open_tab("/")
+  tab.click("Hand in")
+  expect standings(tab) == List.filled(3, "Not handed in")
+  expect not Recipient.all.any(recipient => has_packet(tab, recipient))
+  expect tab.texts(in_card(:hr, ".left")) == ["The packet is waiting for 4 signatures."]
+  tab.click("Fill in Tax Withholding")
+  expect tab.texts(css("h1")) == ["Tax Withholding"]
+}
+
+test "each of the signed sample's packets has its own documents, and no one else's answers" {
+  tab = open_tab("/")
+  tab.click("Try a signed sample")
+  tab.click("Hand in")
+  [payroll, hr, manager] =
+    Recipient.all.map(recipient => download_packet(tab, recipient)) else panic("there are three")
+  expect tab.downloads().map(file => file.name) == [
+    "New hire pack - Maya Okafor - Payroll.html",
+    "New hire pack - Maya Okafor - HR.html",
+    "New hire pack - Maya Okafor - Manager.html",
+  ]
+  expect read_sheets(payroll)[0][1..] == [
+    "New hire paperwork for Maya Okafor",
+    sample_line,
+    "To: Payroll",
+    "Offer Acceptance: New",
+    "Tax Withholding: New",
+    "Pay Authorization: New",
+  ]
+  expect [payroll, hr, manager].map(file => read_sheets(file).size - 1) == [3, 4, 2]
+  for number in ["000-12-3456", "00482913"] {
+    expect payroll.contains(number) and not hr.contains(number) and not manager.contains(number)
+  }
+
+  for text in ["March 14, 1996", "$76,000"] {
+    expect hr.contains(text) and not manager.contains(text)
+  }
+
+  expect standings(tab) == List.filled(3, "Not handed in")
+}
+
+test "Payroll's packet goes out before the pack is complete, and has no Sample line of HR's" {
+  set_time_limit(120s)
+  tab = open_tab("/")
+  tab.type("Legal name", "Ana Li")
+  tab.type("Role", "Delivery Driver")
+  tab.type("Workplace", "at the downtown office")
+  turn_to(tab, :payroll)
+  tab.type("Pay method", "paper check")
+  tab.click("Answers")
+  hers: List<(Fact, Text)> = [
+    (:address, "9 Elm St"),
+    (:start_date, "2/1/2027"),
+    (:manager, "Priya Raman"),
+    (:birth_date, "7/4/1990"),
+    (:tax_number, "000987654"),
+    (:filing_status, "single"),
+    (:dependents, "1"),
+    (:extra_withholding, "0"),
+    (:email, "ana@example.com"),
+  ]
+  for (fact, text) in hers { tab.type(css("#blank-{fact.name}"), text) }
+
+  tab.click("Hand in")
+  sign_what_is_left(tab, :payroll, "Ana Li")
+  expect read_sheets(download_packet(tab, :payroll)).size == 4
+  expect waiting_for(tab, :hr) == ["Emergency Contact Form", "Vehicle Use Agreement"]
+  expect standings(tab) == ["Not handed in", "Not handed in", "Nothing to hand in"]
+  expect not has_packet(tab, :hr) and not has_packet(tab, :manager)
+  tab.click("Finished pack")
+  expect tab.texts(css("h1")) == ["2 signatures to go"]
+
+  tab.click("Documents")
+  tab.click("Make up the rest")
+  tab.click("Hand in")
+  sign_what_is_left(tab, :hr, "Ana Li")
+  expect download_packet(tab, :hr).contains(sample_line)
+  expect has_packet(tab, :payroll) and not download_packet(tab, :payroll).contains(sample_line)
+}
+
+fn sign_what_is_left(tab: BrowserTab, recipient: Recipient, name: Str) {
+  for title in waiting_for(tab, recipient) {
+    tab.click(in_card(recipient, "[aria-label='Review and sign {title}']"))
+    tab.type("Type your name to sign", name)
+    tab.press("enter")
+    expect tab.is_focused(css("#to-{recipient.name}"))
+  }
+}
+
+test "a packet that's only a cover leads to her name, if that's missing" {
+  var pack = all_handed_in()
+  pack.answer(:workplace, "office")
+  pack.answer(:legal_name, "")
+  tab = open_with(pack, "hand_in")
+  expect marks(tab, :manager) == List.filled(2, "No longer applies")
+  expect not has_packet(tab, :manager)
+  tab.click("your legal name")
+  expect tab.is_focused(css("#blank-legal_name"))
+  tab.type("Legal name", "Jo Reyes")
+  tab.click("Hand in")
+  expect not download_packet(tab, :manager).contains(sample_line) and tab.downloads().size == 1
+}
+
+test "a doubt shows with just the recipients whose documents ask for it, and never goes out" {
+  doubt = "Your license would expire before your start date."
+  tab = open_with(signed_pack(), "vehicle")
+  tab.type("License expiry", "1/1/2027")
+  sign_open_document(tab)
+  tab.click("Hand in")
+  expect tab.texts(css(".doubts span")) == [doubt] and tab.has_text(css("#to-hr"), doubt)
+  file = download_packet(tab, :hr)
+  expect file.contains("January 1, 2027") and not file.contains("would expire")
+
+  open_tab("/?open=tax").type("Date of birth", "1/1/2020")
+  expect Recipient.all.map(recipient => tab.count(in_card(recipient, ".doubts li"))) == [1, 2, 0]
+}
+
+test "a tab that missed a correction gives no packet that it affects, and gives the others" {
+  var pack = signed_pack()
+  tab = open_with(pack, "hand_in")
+  pack.answer(:account_number, "99887766")
+  tab.store(:unsent, "pack", json.encode(pack), is_heard: false)
+  expect download_packet(tab, :payroll) == ""
+  expect waiting_for(tab, :payroll) == ["Pay Authorization"] and not has_packet(tab, :payroll)
+  expect tab.is_visible("Review and sign Pay Authorization")
+  tab.set_storage_full(each(false, true))
+  expect read_sheets(download_packet(tab, :hr)).size == 5
+}
+
+test "if the correction was signed too, the packet has it" {
+  var pack = signed_pack()
+  tab = open_with(pack, "hand_in")
+  pack.answer(:account_number, "99887766")
+  sign_as(edit pack, :payroll, "Maya Okafor")
+  tab.store(:unsent, "pack", json.encode(pack), is_heard: false)
+  file = download_packet(tab, :payroll)
+  expect file.contains("99887766") and not file.contains("00482913")
+}
