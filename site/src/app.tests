@@ -3,8 +3,12 @@ import test_tabs { BrowserTab, css, open_blank_tab, open_tab }
 import ./rules/documents { Document }
 import ./rules/facts { Fact }
 import ./rules/pack { Pack, filled_pack, signed_pack }
+import ./rules/packet { all_handed_in }
 import ./rules/texts { saved_pack }
-import ./steps { keep, marked, open_with, progress, shown_in_blank, sign_open_document, statuses }
+import ./steps {
+  keep, marked, open_with, out_of_date, progress, shown_in_blank, sign_open_document, standings,
+  statuses,
+}
 
 with test_tabs
 
@@ -17,15 +21,19 @@ test "a pack that an earlier version saved opens with its signatures standing" {
   expect not tab.has_text(css(".cover"), "Sample")
   tab.click("Answers")
   expect tab.count(css(".blank")) == 27 and marked(tab) == []
+  tab.click("Hand in")
+  expect standings(tab) == List.filled(3, "Not handed in") and tab.count(css(".offer")) == 0
 }
 
 test "every screen fits a phone, even with a long answer" {
   set_time_limit(120s)
-  tab = open_with(signed_pack(), "desk")
+  is_handed_in = each(false, true)
+  tab = open_with(if is_handed_in { all_handed_in() } else { signed_pack() }, "desk")
   tab.resize(360, 740)
   tab.type("Legal name", "Wolfeschlegelsteinhausen".repeat(4))
-  for link in ["Documents", css("a[data-document=offer]"), "Answers", "Finished pack"] {
+  for link in ["Documents", css("a[data-document=offer]"), "Answers", "Hand in", "Finished pack"] {
     tab.click(link)
+    expect out_of_date(tab) == if is_handed_in { "3 recipients out of date" } else { "" }
     expect not tab.overflows_horizontally(css("html"))
   }
 

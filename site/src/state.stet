@@ -8,7 +8,7 @@ import ./rules/formats
 import ./rules/pack { Pack, Signature }
 import ./rules/packet { Packet }
 import ./rules/recipients { Recipient }
-import ./rules/record { Record }
+import ./rules/record { Receipt, Record }
 import ./rules/sample
 
 // A slot holds on to text that it couldn't fully read, under the last two, and that's hers as well.
@@ -24,8 +24,16 @@ const empty_packs: List<Text> = [
 // The answers that Undo may empty. Once another tab has changed the pack, it may be another pack.
 pub var undoable: List<Fact> = []
 
+// Likewise, the handing in that Undo may take back.
+pub var undoable_delivery: (Recipient, Receipt)? = none
+
+fn forget_undo() {
+  @undoable.clear()
+  @undoable_delivery = none
+}
+
 // The area :unsent survives a browser that's killed, so a signature isn't lost with it.
-live saved = storage.slot("pack", Pack(), area: :unsent, on.outside_change: @undoable.clear())
+live saved = storage.slot("pack", Pack(), area: :unsent, on.outside_change: forget_undo())
 
 pub live current = @saved.value
 pub live answers = @saved.value.answers
@@ -70,6 +78,24 @@ pub fn take_out(recipient: Recipient) -> Packet? {
   newest
 }
 
+// Records the packet that was last taken out, in any tab. Returns false if none was waiting.
+pub fn hand_in(recipient: Recipient) -> Bool {
+  catch_up()
+  var changed = @current.record(recipient)
+  receipt = changed.hand_in(Clock.now()) else return false
+  save_record(recipient, changed)
+  @undoable_delivery = (recipient, receipt)
+  true
+}
+
+pub fn take_back_delivery() {
+  catch_up()
+  (recipient, receipt) = @undoable_delivery.take() else return
+  var changed = @current.record(recipient)
+  changed.take_back(receipt)
+  save_record(recipient, changed)
+}
+
 fn save_record(recipient: Recipient, changed: Record) {
   @saved.change(it => it.set_record(recipient, changed))
 }
@@ -92,5 +118,5 @@ pub fn replace_with(pack: Pack) {
 
   @saved.read_again()
   @saved.set(pack)
-  @undoable.clear()
+  forget_undo()
 }

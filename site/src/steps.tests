@@ -73,3 +73,13 @@ pub fn download_packet(tab: BrowserTab, recipient: Recipient) -> Text {
   tab.click("Download the packet for {recipient.title}")
   tab.downloads().get(earlier)?.text() else ""
 }
+
+pub fn offers_hand_in(tab: BrowserTab, recipient: Recipient) -> Bool {
+  tab.is_visible("I've handed this in to {recipient.title}")
+}
+
+pub fn press_handed_in(tab: BrowserTab, recipient: Recipient) {
+  tab.click("I've handed this in to {recipient.title}")
+}
+
+pub fn out_of_date(tab: BrowserTab) -> Text { tab.texts(css("#out-of-date")).join("") }

@@ -42,6 +42,7 @@ view RecipientCard(recipient: Recipient) {
       <h2>{recipient.title}</h2>
       <strong class="verdict is-{@status.name}">{@status.label}</strong>
     </header>
+    <Held recipient={recipient}/>
     if @status == :nothing_to_hand_in {
       <p class="muted">"None of its documents applies to you."</p>
     } else {
@@ -53,9 +54,23 @@ view RecipientCard(recipient: Recipient) {
       <RecipientDoubts recipient={recipient}/>
       <PacketButtons recipient={recipient}/>
     }
+    if state.current.record(recipient).taken_out is not none { <Offer recipient={recipient}/> }
   </section>
   if @reviewing is some(document) {
     <Review document={document} on.cancel={@reviewing = none} on.sign={finish_review()}/>
+  }
+}
+
+view Held(recipient: Recipient) {
+  live record = state.current.record(recipient)
+  live differing =
+    standing.differences(state.current, recipient).map(document => "{document.title}")
+
+  if @record.holds_anything() and @record.delivery is some(delivery) {
+    <p class="handed-in">"Handed in {locale.date_time(delivery.handed_in_at)}"</p>
+    if not @differing.is_empty() {
+      <p class="differing">"Differs from what you handed in: {@differing.join(", ")}."</p>
+    }
   }
 }
 
@@ -99,4 +114,17 @@ view PacketButtons(recipient: Recipient) {
       "The packet is waiting for {@waiting.size.with_noun("signature", "signatures")}."
     </p>
   }
+}
+
+view Offer(recipient: Recipient) {
+  <div class="offer">
+    <button
+      class="primary"
+      aria-label="I've handed this in to {recipient.title}"
+      on.click={packets.hand_in(recipient)}
+    >
+      <Icon name={icons.check}/>"I've handed this in"
+    </button>
+    <small>"This records the packet that you last downloaded or printed, as it was then."</small>
+  </div>
 }

@@ -1,6 +1,5 @@
 import json
 import test_tabs { BrowserTab, css, open_tab }
-import ../rules/documents { Document }
 import ../rules/facts { Fact }
 import ../rules/pack { Pack, sign_as, signed_pack }
 import ../rules/pack_file { read_sheets }

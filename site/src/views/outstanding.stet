@@ -50,11 +50,7 @@ view Waiting(document: Document, on.review) {
 
 pub view SignOrFillIn(document: Document, on.review) {
   if document.gaps(state.answers).is_empty() {
-    <button
-      class="primary"
-      aria-label="Review and sign {document.title}"
-      on.click={on.review()}
-    >
+    <button class="primary" aria-label="Review and sign {document.title}" on.click={on.review()}>
       <Icon name={icons.pen_line}/>"Review and sign"
     </button>
   } else {

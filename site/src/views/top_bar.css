@@ -30,8 +30,19 @@ a {
 a:hover { color: var(--foreground) }
 a[aria-current] { background: var(--ink-wash); color: var(--ink) }
 
-.tally { display: flex; align-items: center; gap: 0.75rem; margin-left: auto; font-size: 0.875rem }
+.tally { display: flex; flex-wrap: wrap; align-items: center; gap: 0.25rem 0.75rem; margin-left: auto; font-size: 0.875rem }
 .tally strong { color: var(--withdrawn); font-weight: 600 }
+
+.tally a {
+  display: block;
+  padding: 0.15rem 0.5rem;
+  background: var(--withdrawn-wash);
+  color: var(--withdrawn);
+  font-size: inherit;
+}
+
+/* It stays in the page for screen readers, but takes no room. */
+#out-of-date:not(:has(a)) { position: absolute }
 
 .bars { display: flex; gap: 3px; width: 8rem }
 
@@ -39,7 +50,7 @@ i { flex: 1; height: 0.4rem; border-radius: 2px; background: var(--rule); transi
 i.is-signed { background: var(--signed) }
 i.is-withdrawn { background: var(--withdrawn) }
 
-@media (width <= 62rem) {
+@media (width <= 74rem) {
   .wordmark { display: none }
 }
 

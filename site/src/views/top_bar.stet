@@ -1,5 +1,7 @@
 import icons { Icon }
 import ../rules/documents
+import ../rules/recipients { Recipient }
+import ../rules/standing
 import ../screens { Screen }
 import ../state
 
@@ -27,6 +29,8 @@ view Progress() {
     documents.that_apply(state.answers).map(document => state.current.status(document))
   live signed = @statuses.count(status => status == :signed)
   live withdrawn = @statuses.count(status => status == :withdrawn)
+  live out_of_date =
+    Recipient.all.count(recipient => standing.of(state.current, recipient) == :out_of_date)
 
   <div class="tally">
     <span class="bars" aria-hidden="true">
@@ -35,6 +39,13 @@ view Progress() {
     <span id="progress" role="status">
       "{@signed} of {@statuses.size} signed"
       if @withdrawn > 0 { <strong>", {@withdrawn} to sign again"</strong> }
+    </span>
+    <span id="out-of-date" role="status">
+      if @out_of_date > 0 {
+        <a href={screens.link(:hand_in)}>
+          "{@out_of_date.with_noun("recipient", "recipients")} out of date"
+        </a>
+      }
     </span>
   </div>
 }

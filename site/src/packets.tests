@@ -1,0 +1,202 @@
+import json
+import test_tabs { BrowserTab, css, open_tab, wait }
+import ./rules/documents { Document }
+import ./rules/facts { Fact }
+import ./rules/pack { Pack, sign_as, signed_pack }
+import ./rules/pack_file { read_sheets }
+import ./rules/packet { all_handed_in, ready_packet }
+import ./rules/record { Record }
+import ./steps {
+  download_packet, has_packet, in_card, marks, offers_hand_in, open_with, out_of_date,
+  press_handed_in, progress, sign_from_list, sign_open_document, standings, turn_to, waiting_for,
+}
+
+with test_tabs
+
+fn open_sample() -> BrowserTab {
+  tab = open_tab("/")
+  tab.click("Try a signed sample")
+  tab.click("Hand in")
+  tab
+}
+
+fn open_all_handed_in() -> BrowserTab {
+  tab = open_sample()
+  for recipient in Recipient.all {
+    _ = download_packet(tab, recipient)
+    press_handed_in(tab, recipient)
+  }
+
+  expect standings(tab) == List.filled(3, "Up to date") and out_of_date(tab) == ""
+  tab
+}
+
+fn correct(tab: BrowserTab, document: Document, fact: Fact, text: Str) {
+  tab.click("Documents")
+  turn_to(tab, document)
+  tab.type(css("#blank-{fact.name}"), text)
+}
+
+fn differing(tab: BrowserTab) -> List<Text> { tab.texts(css(".differing")) }
+
+fn is_stored(tab: BrowserTab, text: Str) -> Bool {
+  tab.stored_keys(:unsent).any(key => (tab.stored(:unsent, key) else "").contains(text))
+}
+
+test "a packet is handed in once she says so, which every tab then knows" {
+  tab = open_sample()
+  expect not Recipient.all.any(recipient => offers_hand_in(tab, recipient))
+  _ = download_packet(tab, :payroll)
+  expect Recipient.all.filter(recipient => offers_hand_in(tab, recipient)) == [:payroll]
+  expect standings(tab)[0] == "Not handed in" and tab.count(css(".handed-in")) == 0
+
+  wait(5m)
+  press_handed_in(tab, :payroll)
+  expect tab.is_focused(css("#to-payroll"))
+  if each(false, true) { tab.reload() }
+  for shown in [tab, open_tab("/?open=hand_in")] {
+    expect standings(shown) == ["Up to date", "Not handed in", "Not handed in"]
+    expect shown.texts(css(".handed-in")) == ["Handed in Mar 1, 2027, 9:05 AM"]
+    expect not offers_hand_in(shown, :payroll)
+  }
+}
+
+test "a new account number puts just Payroll out of date, until its new packet is handed in" {
+  tab = open_all_handed_in()
+  correct(tab, :payroll, :account_number, "99887766")
+  for link in ["Documents", css("a[data-document=tax]"), "Answers", "Finished pack"] {
+    tab.click(link)
+    expect out_of_date(tab) == "1 recipient out of date"
+  }
+
+  tab.click("1 recipient out of date")
+  expect standings(tab) == ["Out of date", "Up to date", "Up to date"]
+  expect differing(tab) == ["Differs from what you handed in: Pay Authorization."]
+  expect not has_packet(tab, :payroll)
+
+  wait(1h)
+  sign_from_list(tab, "Pay Authorization")
+  expect marks(tab, :payroll)
+    == ["Unchanged", "Unchanged", "Replaces the copy signed Mar 1, 2027, 9:00 AM"]
+  file = download_packet(tab, :payroll)
+  expect read_sheets(file)[0][4..] == [
+    "Offer Acceptance: Unchanged",
+    "Tax Withholding: Unchanged",
+    "Pay Authorization: Replaces the copy signed March 1, 2027, at 09:00 UTC",
+  ]
+  expect file.contains("99887766") and not file.contains("00482913")
+  expect is_stored(tab, "99887766") and is_stored(tab, "00482913")
+  press_handed_in(tab, :payroll)
+  expect standings(tab) == List.filled(3, "Up to date") and out_of_date(tab) == ""
+
+  tab.click("Documents")
+  tab.click("erase everything")
+  tab.click("Erase")
+  expect not is_stored(tab, "99887766") and not is_stored(tab, "00482913")
+}
+
+test "a cover alone takes back the manager's documents, which are new if they apply again" {
+  tab = open_all_handed_in()
+  correct(tab, :offer, :workplace, "at the downtown office")
+  tab.click("Hand in")
+  expect standings(tab) == List.filled(3, "Out of date")
+  expect differing(tab)[2]
+    == "Differs from what you handed in: Roastery Safety Rules, Remote Work Agreement."
+  for recipient in [Recipient.payroll, :hr] {
+    expect waiting_for(tab, recipient) == ["Offer Acceptance"] and not has_packet(tab, recipient)
+  }
+
+  [cover] = read_sheets(download_packet(tab, :manager)) else panic("it's only a cover")
+  expect cover[4..]
+    == ["Roastery Safety Rules: No longer applies", "Remote Work Agreement: No longer applies"]
+  tab.reload()
+  press_handed_in(tab, :manager)
+  expect standings(tab)[2] == "Nothing to hand in" and not has_packet(tab, :manager)
+  expect tab.count(in_card(:manager, ".handed-in")) == 0
+  expect out_of_date(tab) == "2 recipients out of date"
+
+  correct(tab, :offer, :workplace, "at the roastery and from home")
+  tab.click("Hand in")
+  expect standings(tab) == ["Up to date", "Up to date", "Not handed in"]
+  expect marks(tab, :manager) == ["New", "New"]
+}
+
+test "it records the packet as it was downloaded, and Undo offers that again" {
+  tab = open_sample()
+  _ = download_packet(tab, :payroll)
+  correct(tab, :tax, :dependents, "2")
+  sign_open_document(tab)
+  tab.reload()
+  tab.click("Hand in")
+  press_handed_in(tab, :payroll)
+  expect standings(tab)[0] == "Out of date"
+  expect differing(tab) == ["Differs from what you handed in: Tax Withholding."]
+  tab.click("Undo")
+  expect standings(tab)[0] == "Not handed in" and offers_hand_in(tab, :payroll)
+}
+
+test "the offer stays even when the recipient has stopped needing anything" {
+  tab = open_sample()
+  _ = download_packet(tab, :manager)
+  correct(tab, :offer, :workplace, "at the downtown office")
+  tab.click("Hand in")
+  expect standings(tab)[2] == "Nothing to hand in"
+  press_handed_in(tab, :manager)
+  expect standings(tab)[2] == "Out of date"
+}
+
+test "a held copy whose wording comes back is up to date, but makes no signature stand" {
+  tab = open_all_handed_in()
+  correct(tab, :tax, :dependents, "2")
+  sign_open_document(tab)
+  tab.type("Dependents", "0")
+  tab.click("Hand in")
+  expect standings(tab)[0] == "Up to date" and not has_packet(tab, :payroll)
+  expect tab.texts(css(".waiting .standing")) == ["Sign again"]
+  expect progress(tab) == "7 of 8 signed, 1 to sign again"
+
+  wait(1m)
+  sign_from_list(tab, "Tax Withholding")
+  expect standings(tab)[0] == "Up to date"
+  expect read_sheets(download_packet(tab, :payroll))[0][4..]
+      .map(line => line.ends_with("Unchanged"))
+    == [true, true, true]
+}
+
+test "it records the last download of any tab, even one that this tab didn't hear of" {
+  tab = open_sample()
+  _ = download_packet(tab, :payroll)
+  var pack = json.decode<Pack>(tab.stored(:unsent, "pack") else "")
+  pack.answer(:dependents, "2")
+  sign_as(edit pack, :tax, "Maya Okafor")
+  pack.set_record(:payroll, Record { taken_out: ready_packet(pack, :payroll).copies })
+  tab.store(:unsent, "pack", json.encode(pack), is_heard: false)
+  press_handed_in(tab, :payroll)
+  expect standings(tab)[0] == "Up to date"
+  tab.click("Undo")
+  expect standings(tab)[0] == "Not handed in"
+}
+
+test "neither the offer nor Undo brings her copies back into a pack that was erased unheard" {
+  tab = open_sample()
+  _ = download_packet(tab, :payroll)
+  is_pressed_first = each(false, true)
+  if is_pressed_first { press_handed_in(tab, :payroll) }
+  tab.store(:unsent, "pack", json.encode(Pack()), is_heard: false)
+  if is_pressed_first { tab.click("Undo") } else { press_handed_in(tab, :payroll) }
+  expect tab.stored(:unsent, "pack") == json.encode(Pack()) and not tab.is_visible("Undo")
+  expect standings(tab) == List.filled(3, "Not handed in")
+}
+
+test "replacing the pack, in either tab, takes the record and Undo with it" {
+  tab = open_all_handed_in()
+  _ = download_packet(tab, :hr)
+  expect tab.is_visible("Undo")
+  replacer = if each(false, true) { open_tab("/") } else { tab }
+  replacer.click("Documents")
+  replacer.click("Try a signed sample")
+  replacer.click("Replace")
+  tab.click("Hand in")
+  expect standings(tab) == List.filled(3, "Not handed in")
+  expect not tab.is_visible("Undo") and not offers_hand_in(tab, :hr)
+}
