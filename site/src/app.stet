@@ -38,7 +38,10 @@ claim never uses Files.download except [finished_screen.download, packets.downlo
 // Nothing goes out unless it was just made from the newest pack, and a file is what was made.
 claim before finished_screen.download(pack) { state.finish_newest returned some(pack) }
 claim before packets.download(packet) { state.take_out returned some(packet) }
-claim before Window.print() { state.finish_newest returned some(_) }
+
+claim before Window.print() {
+  state.finish_newest returned some(_) or state.take_out returned some(_)
+}
 
 view Page() {
   <TopBar/>

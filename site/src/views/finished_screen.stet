@@ -8,7 +8,7 @@ import ../rules/pack_file
 import ../state
 import ./doubt_notes { PackDoubts }
 import ./outstanding { Outstanding }
-import ./paper { CleanCopy, Paper, SignatureLine }
+import ./sheets { Cover, CoverEntry, SignedCopies }
 
 pub view FinishedScreen() {
   <title>"Finished pack"</title>
@@ -32,18 +32,22 @@ view SignedPack(pack: FinishedPack) {
       </div>
     </header>
     <PackDoubts/>
-    <Cover pack={pack}/>
-    for signed in pack.copies {
-      <Paper class="signed-copy">
-        <CleanCopy wording={signed.signature.wording}/>
-        <footer><SignatureLine signature={signed.signature}/></footer>
-      </Paper>
-    }
+    <Cover employee={pack.employee} recipient={none} is_sample={pack.is_sample}>
+      for signed in pack.copies {
+        <CoverEntry
+          title={signed.signature.wording.title}
+          note={locale.date_time(signed.signature.signed_at)}
+        />
+      }
+    </Cover>
+    <SignedCopies copies={pack.copies}/>
   </main>
 }
 
 action print_newest() {
   skip if running
+
+  claim before Printer.print() { state.finish_newest returned some(_) }
 
   if state.finish_newest() is none { return }
 
@@ -58,25 +62,4 @@ fn download_newest() {
 
 pub fn download(pack: FinishedPack) {
   Files.download(File([pack_file.contents(pack).text()], pack_file.name(pack)))
-}
-
-view Cover(pack: FinishedPack) {
-  <Paper class="cover">
-    <div class="title">
-      <div>
-        <p>"New hire paperwork for"</p>
-        <h2>{pack.employee}</h2>
-      </div>
-      <span class="seal"><Icon name={icons.check}/>"Complete"</span>
-    </div>
-    if pack.is_sample { <p class="sample">{finished.sample_line}</p> }
-    <ol>
-      for signed in pack.copies {
-        <li>
-          <span>{signed.signature.wording.title}</span>
-          <small>{locale.date_time(signed.signature.signed_at)}</small>
-        </li>
-      }
-    </ol>
-  </Paper>
 }

@@ -26,3 +26,7 @@ a { color: var(--ink) }
 
 .offer { padding: 0.75rem; border-radius: var(--radius); background: var(--ink-wash) }
 .offer small { flex: 1 1 14rem; color: var(--foreground) }
+
+@media screen {
+  .printed-packet { display: none }
+}

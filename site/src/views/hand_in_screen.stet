@@ -2,8 +2,9 @@
 import icons { Icon }
 import locale
 import ../packets
+import ../printer { Printer }
 import ../rules/documents { Document }
-import ../rules/packet
+import ../rules/packet { Mark, Packet }
 import ../rules/recipients { Recipient }
 import ../rules/standing
 import ../screens
@@ -11,22 +12,65 @@ import ../state
 import ./doubt_notes { RecipientDoubts }
 import ./outstanding { SignOrFillIn }
 import ./review { Review }
+import ./sheets { Cover, CoverEntry, SignedCopies }
 import ./status { StatusLabel }
 
 pub view HandInScreen() {
+  // The recipient whose packet takes the screen's place on paper.
+  var printing: Recipient? = none
+
+  live printed = if @printing is some(recipient) {
+    packet.make(state.current, recipient)
+  } else {
+    none
+  }
+
+  action print_newest(recipient: Recipient) {
+    skip if running
+
+    if state.take_out(recipient) is none { return }
+    @printing = recipient
+    await next_draw()
+    Printer.print()
+  }
+
+  // A phone may lay the sheets out again after `print` returns, so they stay until she's back.
+  task put_packet_away {
+    run while @printing is not none
+
+    await Window.wait_for(["pointerdown", "keydown"])
+    @printing = none
+  }
+
   <title>"Hand in"</title>
-  <main class="column hand-in">
+  if @printed is some(shown) { <PrintedPacket shown={shown}/> }
+  <main class="column hand-in" class.screen-only={@printed is not none}>
     <hgroup>
       <h1 tabindex="-1" autofocus>"Hand in"</h1>
       <p>
         "Each packet has just that recipient's documents. This page sends nothing, so you hand them in yourself."
       </p>
     </hgroup>
-    for recipient in Recipient.all { <RecipientCard recipient={recipient}/> }
+    for recipient in Recipient.all {
+      <RecipientCard recipient={recipient} on.print={print_newest(recipient)}/>
+    }
   </main>
 }
 
-view RecipientCard(recipient: Recipient) {
+view PrintedPacket(shown: Packet) {
+  <div class="printed-packet">
+    <Cover employee={shown.employee} recipient={shown.recipient} is_sample={shown.is_sample}>
+      for line in shown.lines {
+        <CoverEntry title={line.document.title} note={describe(line.mark)}/>
+      }
+    </Cover>
+    <SignedCopies copies={shown.copies}/>
+  </div>
+}
+
+fn describe(mark: Mark) -> Text { mark.describe(moment => locale.date_time(moment)) }
+
+view RecipientCard(recipient: Recipient, on.print) {
   var reviewing: Document? = none
 
   live id: HtmlName = "to-{recipient.name}"
@@ -52,7 +96,7 @@ view RecipientCard(recipient: Recipient) {
         }
       </ul>
       <RecipientDoubts recipient={recipient}/>
-      <PacketButtons recipient={recipient}/>
+      <PacketButtons recipient={recipient} on.print={on.print()}/>
     }
     if state.current.record(recipient).taken_out is not none { <Offer recipient={recipient}/> }
   </section>
@@ -81,7 +125,7 @@ view Line(recipient: Recipient, document: Document, on.review) {
   if mark == :no_longer_applies or state.current.is_signed(document) {
     <li>
       <span class="document">{document.title}</span>
-      <small>{mark.describe(moment => locale.date_time(moment))}</small>
+      <small>{describe(mark)}</small>
     </li>
   } else {
     <li class="waiting">
@@ -92,7 +136,7 @@ view Line(recipient: Recipient, document: Document, on.review) {
   }
 }
 
-view PacketButtons(recipient: Recipient) {
+view PacketButtons(recipient: Recipient, on.print) {
   live waiting = packet.outstanding(state.current, recipient)
 
   if packet.make(state.current, recipient) is not none {
@@ -102,6 +146,9 @@ view PacketButtons(recipient: Recipient) {
         on.click={packets.download_newest(recipient)}
       >
         <Icon name={icons.download}/>"Download"
+      </button>
+      <button aria-label="Print the packet for {recipient.title}" on.click={on.print()}>
+        <Icon name={icons.printer}/>"Print"
       </button>
     </div>
   } else if @waiting.is_empty() {

@@ -1,13 +1,14 @@
 import json
 import test_tabs { BrowserTab, css, open_tab }
+import ../printer { FakePrinter }
 import ../rules/facts { Fact }
 import ../rules/pack { Pack, sign_as, signed_pack }
 import ../rules/pack_file { read_sheets }
 import ../rules/packet { all_handed_in }
 import ../rules/recipients { Recipient }
 import ../steps {
-  download_packet, has_packet, in_card, marks, open_with, progress, sign_from_list,
-  sign_open_document, standings, turn_to, waiting_for,
+  download_packet, has_packet, in_card, marks, offers_hand_in, open_with, press_handed_in, progress,
+  sign_from_list, sign_open_document, standings, turn_to, waiting_for,
 }
 
 with test_tabs
@@ -151,4 +152,74 @@ test "if the correction was signed too, the packet has it" {
   tab.store(:unsent, "pack", json.encode(pack), is_heard: false)
   file = download_packet(tab, :payroll)
   expect file.contains("99887766") and not file.contains("00482913")
+}
+
+// Returns all that would be printed. If that has a sheet, it has nothing but sheets.
+fn on_paper(tab: BrowserTab) -> Text {
+  tab.set_printing(true)
+  (text, sheets) = (tab.texts(css("body")).join(" "), tab.texts(css(".paper")).join(" "))
+  tab.set_printing(false)
+  expect sheets.is_empty() or text == sheets
+  text
+}
+
+test "a printed packet has its cover and copies, and nothing else" with Printer = FakePrinter {} {
+  set_time_limit(120s)
+  var pack = all_handed_in()
+  pack.answer(:license_expiry, "1/1/2027")
+  sign_as(edit pack, :vehicle, "Maya Okafor")
+  tab = open_with(pack, "hand_in")
+
+  // So there's a doubt, a toast, a warning and an earlier packet to leave out.
+  tab.click("Print the packet for Payroll")
+  press_handed_in(tab, :payroll)
+  tab.set_storage_full(true)
+  tab.click("Print the packet for HR")
+  expect Printer.print.calls.size == 2 and tab.downloads().is_empty()
+  expect offers_hand_in(tab, :hr) and standings(tab)[1] == "Out of date"
+  expect not tab.is_visible(css(".paper"))
+
+  text = on_paper(tab)
+  for left_out in ["Complete", "000-12-3456", "00482913", "would expire"] {
+    expect not text.contains(left_out)
+  }
+
+  tab.set_printing(true)
+  expect tab.texts(css(".cover :is(h2, strong, .sample)")) == ["Maya Okafor", "To: HR", sample_line]
+  expect tab.texts(css(".cover small"))
+    == ["Unchanged", "Unchanged", "Unchanged", "Replaces the copy signed Jan 1, 1970, 12:00 AM"]
+  wordings = Recipient.hr.documents(pack.answers).map(document => document.wording(pack.answers))
+  for titles in [".cover li span", ".signed-copy h2"] {
+    expect tab.texts(css(titles)) == wordings.map(wording => wording.title)
+  }
+
+  expect tab.texts(css(".clause p"))
+    == wordings.flat_map(wording => wording.sections.map(section => section.body))
+  expect tab.texts(css(".handwriting")) == List.filled(4, "Maya Okafor")
+}
+
+test "it leaves the paper once she's back, or it's corrected" with Printer = FakePrinter {} {
+  set_time_limit(120s)
+  var pack = signed_pack()
+  tab = open_with(pack, "hand_in")
+  tab.click("Print the packet for Payroll")
+  expect on_paper(tab).contains("00482913")
+  if each(false, true) {
+    tab.click(css("h1"))
+  } else {
+    pack.answer(:dependents, "2")
+    tab.store(:unsent, "pack", json.encode(pack))
+  }
+
+  expect on_paper(tab).starts_with("Hand in") and not on_paper(tab).contains("00482913")
+}
+
+test "a tab that missed a correction doesn't print the packet" with Printer = FakePrinter {} {
+  var pack = signed_pack()
+  tab = open_with(pack, "hand_in")
+  pack.answer(:account_number, "99887766")
+  tab.store(:unsent, "pack", json.encode(pack), is_heard: false)
+  tab.click("Print the packet for Payroll")
+  expect Printer.print.calls.is_empty() and not offers_hand_in(tab, :payroll)
+  expect waiting_for(tab, :payroll) == ["Pay Authorization"]
 }

@@ -12,7 +12,7 @@ pub view StorageWarnings() {
   }
 
   if state.is_unreadable {
-    <p class="alert warning" role="alert">
+    <p class="alert warning screen-only" role="alert">
       "The pack that was saved here couldn't be read, so this is a new one."
     </p>
   }
