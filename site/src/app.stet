@@ -28,7 +28,7 @@ claim never uses Storage.set except [
   state.sign,
   state.fill_with_sample,
   state.take_back_sample,
-  state.save_record,
+  state.save_records,
   state.replace_with,
 ]
 

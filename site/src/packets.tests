@@ -6,6 +6,8 @@ import ./rules/pack { Pack, sign_as, signed_pack }
 import ./rules/pack_file { read_sheets }
 import ./rules/packet { all_handed_in, ready_packet }
 import ./rules/record { Record }
+import ./rules/sample
+import ./rules/texts { saved_pack }
 import ./steps {
   download_packet, has_packet, in_card, marks, offers_hand_in, open_with, out_of_date,
   press_handed_in, progress, sign_from_list, sign_open_document, standings, turn_to, waiting_for,
@@ -199,4 +201,91 @@ test "replacing the pack, in either tab, takes the record and Undo with it" {
   tab.click("Hand in")
   expect standings(tab) == List.filled(3, "Not handed in")
   expect not tab.is_visible("Undo") and not offers_hand_in(tab, :hr)
+}
+
+const unsaved_warning = "Your latest changes aren't saved"
+
+// Downloads HR's packet with no room to note that, and may hand it in too.
+fn open_with_unsaved_record(saved: Str, is_handed_in: Bool) -> BrowserTab {
+  tab = open_tab("/?open=hand_in")
+  tab.store(:unsent, "pack", saved)
+  tab.set_storage_full(true)
+  expect read_sheets(download_packet(tab, :hr)).size == 5
+  if is_handed_in { press_handed_in(tab, :hr) }
+  expect has_record(tab, is_handed_in) and tab.has_text(css("body"), unsaved_warning)
+  tab
+}
+
+fn has_record(tab: BrowserTab, is_handed_in: Bool) -> Bool {
+  if is_handed_in { standings(tab)[1] == "Up to date" } else { offers_hand_in(tab, :hr) }
+}
+
+test "a record that can't be saved doesn't stop a tab from going by the newest answers" {
+  (saved, is_handed_in) = (each(json.encode(signed_pack()), "{saved_pack}"), each(false, true))
+  tab = open_with_unsaved_record(saved, is_handed_in)
+  var pack = json.decode<Pack>(saved)
+  pack.answer(:account_number, "99887766")
+  tab.store(:unsent, "pack", json.encode(pack), is_heard: false)
+  if each(false, true) {
+    tab.click("Finished pack")
+    tab.click("Download")
+    tab.click("Hand in")
+  } else {
+    _ = download_packet(tab, :payroll)
+  }
+
+  expect tab.downloads().size == 1 and waiting_for(tab, :payroll) == ["Pay Authorization"]
+  expect has_record(tab, is_handed_in)
+}
+
+test "it's saved with her next change, if there's room by then" {
+  is_handed_in = each(false, true)
+  tab = open_with_unsaved_record(json.encode(signed_pack()), is_handed_in)
+  is_saved_later = each(false, true)
+  tab.set_storage_full(not is_saved_later)
+  correct(tab, :tax, :dependents, "2")
+  tab.click("Hand in")
+  expect has_record(tab, is_handed_in)
+  expect tab.has_text(css("body"), unsaved_warning) == not is_saved_later
+  tab.reload()
+  expect tab.browser_messages().is_empty() == is_saved_later
+  expect has_record(tab, is_handed_in) == is_saved_later and tab.stored_keys(:unsent) == ["pack"]
+}
+
+test "it goes if another tab erases or replaces the pack, and is never saved into the new one" {
+  tab = open_with_unsaved_record(json.encode(signed_pack()), each(false, true))
+  tab.set_storage_full(false)
+  replacement = json.encode(each(Pack(), sample.signed(Moment.epoch() + 1h)))
+  tab.store(:unsent, "pack", replacement, is_heard: each(false, true))
+  if offers_hand_in(tab, :hr) { press_handed_in(tab, :hr) }
+  if tab.is_visible("Undo") { tab.click("Undo") }
+  expect not has_record(tab, false) and not has_record(tab, true)
+  expect tab.stored(:unsent, "pack") == replacement
+  expect not tab.has_text(css("body"), unsaved_warning)
+}
+
+test "it gives way to a later download in another tab" {
+  tab = open_with_unsaved_record(json.encode(signed_pack()), false)
+  var pack = signed_pack()
+  pack.answer(:prior_work, "a novel")
+  sign_as(edit pack, :secrets, "Maya Okafor")
+  pack.set_record(:hr, Record { taken_out: ready_packet(pack, :hr).copies })
+  tab.store(:unsent, "pack", json.encode(pack), is_heard: false)
+  press_handed_in(tab, :hr)
+  expect standings(tab)[1] == "Up to date"
+}
+
+test "a tab whose own correction can't be saved gives the packet that it shows" {
+  tab = open_with(signed_pack(), "payroll")
+  tab.set_storage_full(true)
+  tab.type("Account number", "99887766")
+  sign_open_document(tab)
+  tab.click("Hand in")
+  if each(false, true) {
+    tab.store(:unsent, "pack", json.encode(Pack()), is_heard: false)
+  }
+
+  expect download_packet(tab, :payroll).contains("99887766")
+  press_handed_in(tab, :payroll)
+  expect standings(tab)[0] == "Up to date" and progress(tab) == "8 of 8 signed"
 }

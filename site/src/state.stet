@@ -9,6 +9,7 @@ import ./rules/pack { Pack, Signature }
 import ./rules/packet { Packet }
 import ./rules/recipients { Recipient }
 import ./rules/record { Receipt, Record }
+import ./rules/record_changes { RecordChanges }
 import ./rules/sample
 
 // A slot holds on to text that it couldn't fully read, under the last two, and that's hers as well.
@@ -20,6 +21,9 @@ const empty_packs: List<Text> = [
   `{"answers":{"entries":[]},"signatures":[],"made_up":[]}`,
   `{"answers":{"entries":[]},"signatures":[]}`,
 ]
+
+// Filler is written here and removed, to find out whether storage has room.
+const room_key = "pack.room"
 
 // The answers that Undo may empty. Once another tab has changed the pack, it may be another pack.
 pub var undoable: List<Fact> = []
@@ -35,11 +39,21 @@ fn forget_undo() {
 // The area :unsent survives a browser that's killed, so a signature isn't lost with it.
 live saved = storage.slot("pack", Pack(), area: :unsent, on.outside_change: forget_undo())
 
-pub live current = @saved.value
+// A slot whose save has failed stops following other tabs, and would give out old answers. So
+// records that storage has no room for wait here instead.
+var unsaved_records: RecordChanges? = none
+
+pub live current = match @unsaved_records {
+  some(changes) => changes.applied_to(@saved.value)
+  none => @saved.value
+}
+
 pub live answers = @saved.value.answers
 pub live made_up = @saved.value.made_up
 pub live is_unreadable = @saved.is_unreadable
-pub live is_unsaved = @saved.has_failed
+
+pub live is_unsaved =
+  @saved.has_failed or (@unsaved_records is not none and @current != @saved.value)
 
 pub fn answer(fact: Fact, text: Str) {
   @undoable.retain(other => other != fact)
@@ -58,7 +72,8 @@ pub fn sign(document: Document, wording: Wording, name: Str) {
 }
 
 // A tab that was frozen may have missed another's change, so this reads the pack again, and the
-// screen follows. But a tab whose own changes aren't saved may have her only copy of them.
+// screen follows. But a tab whose own answers or signatures aren't saved may have her only copy of
+// them.
 fn catch_up() {
   if not @saved.has_failed { @saved.read_again() }
 }
@@ -97,7 +112,33 @@ pub fn take_back_delivery() {
 }
 
 fn save_record(recipient: Recipient, changed: Record) {
-  @saved.change(it => it.set_record(recipient, changed))
+  var wanted = copy @current
+  wanted.set_record(recipient, changed)
+  save_records(wanted)
+}
+
+fn save_records(wanted: Pack) {
+  changes = RecordChanges { before: @saved.value, after: wanted }
+  @unsaved_records = none
+  if wanted == @saved.value { return }
+  if has_room_for(wanted) {
+    @saved.change(it => it = changes.applied_to(it))
+  } else {
+    @unsaved_records = changes
+  }
+}
+
+fn has_room_for(pack: Pack) -> Bool {
+  growth = json.encode(pack).size - (Storage.get(:unsent, "pack")?.size else 0)
+  has_room = Storage.set(:unsent, room_key, " ".repeat(max(growth, 0)))
+  _ = Storage.set(:unsent, room_key, none)
+  has_room
+}
+
+task save_waiting_records {
+  restart on @saved.value
+
+  if @unsaved_records is not none { save_records(@current) }
 }
 
 pub fn fill_with_sample() { @undoable = @saved.change(it => sample.fill_empty(edit it)) }
@@ -118,5 +159,6 @@ pub fn replace_with(pack: Pack) {
 
   @saved.read_again()
   @saved.set(pack)
+  @unsaved_records = none
   forget_undo()
 }
