@@ -5,6 +5,7 @@ import locale
 import ../printer { Printer }
 import ../rules/finished { FinishedPack, finish }
 import ../rules/pack_file
+import ../screens
 import ../state
 import ./doubt_notes { PackDoubts }
 import ./outstanding { Outstanding }
@@ -20,7 +21,10 @@ view SignedPack(pack: FinishedPack) {
     <header class="screen-only">
       <hgroup>
         <h1 tabindex="-1" autofocus>"All signed. Welcome aboard!"</h1>
-        <p>"This page sends nothing, so keep a copy and give one to your manager."</p>
+        <p>
+          "This is your own copy, so keep it private. To give each recipient just its documents, "
+          <a href={screens.link(:hand_in)}>"go to Hand in"</a> "."
+        </p>
       </hgroup>
       <div class="row">
         <button class="primary" on.click={download_newest()}>

@@ -4,7 +4,7 @@ import ../printer { FakePrinter }
 import ../rules/facts { Fact }
 import ../rules/pack { Pack, filled_pack, sign_as, signed_pack }
 import ../rules/pack_file { read_sheets }
-import ../steps { keep, marked, open_with, progress, sign_from_list, sign_open_document }
+import ../steps { keep, marked, open_with, progress, sign_from_list, sign_open_document, standings }
 
 with test_tabs
 
@@ -124,6 +124,21 @@ test "Print only prints, and Download only downloads" with Printer = FakePrinter
   expect tab.count(css(".signed-copy")) == 8
   tab.click("Download")
   expect Printer.print.calls.size == 1 and tab.downloads().size == 1
+}
+
+test "it's her own copy, which records nothing and leads to Hand in" with Printer = FakePrinter {} {
+  tab = open_with(signed_pack(), "finished")
+  expect tab.has_text(css("hgroup"), "your own copy") and not tab.has_text(css("hgroup"), "manager")
+  tab.click(each("Download", "Print"))
+  expect tab.stored(:unsent, "pack") == json.encode(signed_pack())
+  tab.click("go to Hand in")
+  expect standings(tab) == List.filled(3, "Not handed in") and tab.count(css(".offer")) == 0
+}
+
+test "an unfinished pack leads to Hand in too" {
+  tab = open_tab("/?open=finished")
+  tab.click("go to Hand in")
+  expect tab.title() == "Hand in"
 }
 
 test "a tab that missed a correction gives nothing out" with Printer = FakePrinter {} {

@@ -22,7 +22,11 @@ pub view Outstanding() {
   <main class="column outstanding">
     <hgroup>
       <h1 tabindex="-1" autofocus>"{@waiting.size.with_noun("signature", "signatures")} to go"</h1>
-      <p>"Your pack appears here once every document is signed just as it now reads."</p>
+      <p>
+        "Your own copy appears here once every document is signed just as it now reads. "
+        "For packets that are ready sooner, "
+        <a href={screens.link(:hand_in)}>"go to Hand in"</a> "."
+      </p>
     </hgroup>
     <PackDoubts/>
     <ul>
