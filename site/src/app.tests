@@ -83,7 +83,7 @@ fn keeps_the_rules(tab: BrowserTab) -> Bool {
 
 test "random use doesn't break the page, or any of the brief's three rules" {
   set_time_limit(120s)
-  tab = open_with(signed_pack(), each("desk", "payroll", "answers", "finished"))
+  tab = open_with(signed_pack(), each("desk", "payroll", "answers", "finished", "hand_in"))
   always(() => keeps_the_rules(tab), () => tab.run_random_steps(60))
 }
 

@@ -4,7 +4,11 @@ import test_tabs { BrowserTab, css, open_tab }
 import ./rules/documents { Document }
 import ./rules/finished { Both, Step }
 import ./rules/model { Model, replies }
-import ./steps { open_with, shown_in_blank, statuses, turn_to }
+import ./rules/recipients { Recipient }
+import ./steps {
+  download_packet, has_packet, offers_hand_in, open_with, out_of_date, press_handed_in,
+  shown_in_blank, sign_open_document, standings, statuses, turn_to,
+}
 
 with test_tabs
 
@@ -114,4 +118,53 @@ test "they agree as a finished pack is corrected, corrected during a review, and
     [:fill_in_and_sign_all],
     [:correct(:offer, to_driver), :sign(0, to_packer), :reload, :sign(0, none)],
   )
+}
+
+fn expect_hand_in_screen(tab: BrowserTab, expected: Model) {
+  labels = Recipient.all.map(recipient => expected.standing(recipient))
+  expect standings(tab) == labels
+  expect (out_of_date(tab).first_bytes(1).to_int() else 0)
+    == labels.count(label => label == "Out of date")
+  for recipient in Recipient.all {
+    expect has_packet(tab, recipient) == expected.has_packet(recipient)
+    expect offers_hand_in(tab, recipient) == expected.taken_out.has(recipient)
+  }
+}
+
+fn sign_what_is_ready(tab: BrowserTab, edit expected: Model) {
+  for document in expected.unsigned() {
+    if not expected.sign(document) { continue }
+    turn_to(tab, document)
+    sign_open_document(tab, name: expected.reply(:legal_name).reads)
+  }
+}
+
+test "two tabs that hand in agree with the model, while a third corrects and signs" {
+  set_time_limit(120s)
+  var both = Both {}, rng = random.new(u64(each(0..6)))
+  both.apply(:fill_in_and_sign_all)
+  var expected = copy both.model
+  corrector = open_with(both.pack, "offer")
+  couriers = [open_tab("/?open=hand_in"), open_tab("/?open=hand_in")]
+  for _ in 0..30 {
+    (courier, recipient) = (couriers[rng.below(2)], Recipient.all[rng.below(3)])
+    match rng.below(8) {
+      0 => {
+        // The first three replies are all good ones.
+        correction = Correction { question: rng.below(1000), reply: rng.below(3) }
+        correct(corrector, edit expected, Document.all[rng.below(8)], correction)
+      }
+      1 => sign_what_is_ready(corrector, edit expected)
+      2 => courier.reload()
+      else => if expected.taken_out.has(recipient) and rng.below(4) > 0 {
+        press_handed_in(courier, recipient)
+        if rng.below(4) == 0 { courier.click("Undo") } else { expected.hand_in(recipient) }
+      } else if expected.has_packet(recipient) {
+        expect download_packet(courier, recipient) != ""
+        expected.take_out(recipient)
+      }
+    }
+
+    for tab in couriers { expect_hand_in_screen(tab, expected) }
+  }
 }

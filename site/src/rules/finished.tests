@@ -2,7 +2,10 @@ import json
 import ./facts { Fact }
 import ./model { Model, Reply, nothing, replies }
 import ./pack { filled_pack, sign_as, signed_pack }
+import ./packet
+import ./recipients { Recipient }
 import ./sample
+import ./standing
 
 expect finish(Pack()) is none
 expect finish(filled_pack()) is none
@@ -37,6 +40,9 @@ pub type Step =
   | sign(Document)
   | sign_wrong_name(Document)
   | fill_in_and_sign_all
+  | take_out(Recipient)
+  | hand_in(Recipient)
+  | hand_in_all
   | save_and_load
 
 pub data Both { pack: Pack = Pack(), model: Model = Model {} }
@@ -74,6 +80,22 @@ pub fn Both.apply(edit self, step: Step) {
       for document in Document.all { @apply(:fill_in(document)) }
       for document in Document.all { @apply(:sign(document)) }
     }
+    :take_out(recipient) => {
+      var record = @pack.record(recipient)
+      if packet.make(@pack, recipient) is some(made) { record.take_out(made.copies) }
+      @pack.set_record(recipient, record)
+      @model.take_out(recipient)
+    }
+    :hand_in(recipient) => {
+      var record = @pack.record(recipient)
+      _ = record.hand_in(Moment.epoch())
+      @pack.set_record(recipient, record)
+      @model.hand_in(recipient)
+    }
+    :hand_in_all => for recipient in Recipient.all {
+      @apply(:take_out(recipient))
+      @apply(:hand_in(recipient))
+    }
     :save_and_load => @pack = json.try_decode<Pack>(json.encode(@pack)) else panic("it reads back")
   }
 }
@@ -92,6 +114,8 @@ fn Both.expect_agreement(self) {
     for reading in @model.mentions(document) { expect text.contains(reading) }
   }
 
+  for recipient in Recipient.all { @expect_agreement_on(recipient) }
+
   expect outstanding(@pack) == @model.unsigned()
   match finish(@pack) {
     some(done) => {
@@ -101,6 +125,21 @@ fn Both.expect_agreement(self) {
     }
     none => expect not @model.unsigned().is_empty()
   }
+}
+
+fn Both.expect_agreement_on(self, recipient: Recipient) {
+  expect standing.of(@pack, recipient).label == @model.standing(recipient)
+  expect standing.differences(@pack, recipient)
+    == @model.cover(recipient).filter(line => line.1 != "Unchanged").map(line => line.0)
+  expect (@pack.record(recipient).taken_out is not none) == @model.taken_out.has(recipient)
+
+  found = packet.make(@pack, recipient)
+  expect (found is not none) == @model.has_packet(recipient)
+  made = found else return
+  expect made.copies.map(signed => signed.document) == @model.needed_by(recipient)
+  expect made.is_sample == @model.is_sample_for(recipient)
+  expect made.lines.map(line => (line.document, line.mark.describe(_ => "")))
+    == @model.cover(recipient)
 }
 
 fn expect_agreement_after_each(steps: [Step]) {
@@ -124,6 +163,10 @@ test "or from the signed sample" (steps: List<Step>) {
   expect_agreement_after_each([Step.make_up_the_rest, :fill_in_and_sign_all] + steps)
 }
 
+test "or with everything handed in" (steps: List<Step>) {
+  expect_agreement_after_each([Step.make_up_the_rest, :fill_in_and_sign_all, :hand_in_all] + steps)
+}
+
 test "and for every correction of every fact, and typing it back" {
   fact = each(Fact.all)
   last = u8(replies(fact).size)
@@ -133,6 +176,7 @@ test "and for every correction of every fact, and typing it back" {
         :answer(:pay_method, pay_method),
         :answer(fact, signed),
         :fill_in_and_sign_all,
+        :hand_in_all,
       ]
       for corrected in 0..=last { steps += [:answer(fact, corrected), :answer(fact, signed)] }
 

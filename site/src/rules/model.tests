@@ -4,6 +4,7 @@
 import ./documents { Document }
 import ./facts { Fact, Kind }
 import ./pack { Status }
+import ./recipients { Recipient }
 import ./sample
 
 pub data Reply { typed: Text, reads: Text, is_good: Bool, is_made_up: Bool = false }
@@ -66,7 +67,15 @@ table payday_after(start: Str) -> Str {
   else                                     => "________"
 }
 
-pub data Model { given: Map<Fact, Reply> = Map(), signed_with: Map<Document, List<Text>> = Map() }
+// What each document in a packet mentioned.
+type Copies = Map<Document, List<Text>>
+
+pub data Model {
+  given: Map<Fact, Reply> = Map(),
+  signed_with: Map<Document, List<Text>> = Map(),
+  taken_out: Map<Recipient, Copies> = Map(),
+  held: Map<Recipient, Copies> = Map(),
+}
 
 pub fn Model.reply(self, fact: Fact) -> Reply { @given.get(fact) else nothing() }
 
@@ -166,4 +175,58 @@ pub fn Model.made_up_in(self, document: Document) -> List<Fact> {
 
 pub fn Model.is_sample(self) -> Bool {
   @needed().any(document => not @made_up_in(document).is_empty())
+}
+
+pub fn Model.needed_by(self, recipient: Recipient) -> List<Document> {
+  its_own: List<Document> = match recipient {
+    :payroll => [:offer, :tax, :payroll]
+    :hr => [:offer, :emergency, :secrets, :vehicle]
+    :manager => [:safety, :remote]
+  }
+
+  its_own.filter(document => @needs(document))
+}
+
+fn Model.due_to(self, recipient: Recipient) -> Copies {
+  Map.of(@needed_by(recipient), document => (document, @mentions(document)))
+}
+
+fn Model.held_by(self, recipient: Recipient) -> Copies { @held.get(recipient) else Map() }
+
+pub fn Model.standing(self, recipient: Recipient) -> Text {
+  if not @held_by(recipient).is_empty() {
+    return if @held_by(recipient) == @due_to(recipient) { "Up to date" } else { "Out of date" }
+  }
+
+  if @needed_by(recipient).is_empty() { "Nothing to hand in" } else { "Not handed in" }
+}
+
+pub fn Model.has_packet(self, recipient: Recipient) -> Bool {
+  @reply(:legal_name).is_good
+    and @standing(recipient) != "Nothing to hand in"
+    and @needed_by(recipient).all(document => @status(document) == :signed)
+}
+
+// It doesn't know when anything was signed, so its marks have no times.
+pub fn Model.cover(self, recipient: Recipient) -> List<(Document, Text)> {
+  (due, held) = (@due_to(recipient), @held_by(recipient))
+  Document.all.filter(document => due.has(document) or held.has(document)).map(document => {
+    if not held.has(document) { return (document, "New") }
+    if not due.has(document) { return (document, "No longer applies") }
+    is_same = due.get(document) == held.get(document)
+    (document, if is_same { "Unchanged" } else { "Replaces the copy signed " })
+  })
+}
+
+pub fn Model.is_sample_for(self, recipient: Recipient) -> Bool {
+  @reply(:legal_name).is_made_up
+    or @needed_by(recipient).any(document => not @made_up_in(document).is_empty())
+}
+
+pub fn Model.take_out(edit self, recipient: Recipient) {
+  if @has_packet(recipient) { @taken_out[recipient] = @due_to(recipient) }
+}
+
+pub fn Model.hand_in(edit self, recipient: Recipient) {
+  if @taken_out.swap_remove(recipient) is some(copies) { @held[recipient] = copies }
 }
