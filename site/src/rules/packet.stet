@@ -61,6 +61,20 @@ pub fn outstanding(pack: Pack, recipient: Recipient) -> List<Document> {
   recipient.documents(pack.answers).filter(document => not pack.is_signed(document))
 }
 
+// Whether a made-up answer goes into the packet's cover or one of its documents.
+fn uses_made_up(pack: Pack, recipient: Recipient) -> Bool {
+  claim result
+    == (pack.made_up.has(:legal_name) or any document: Document {
+      recipient.needs(document, pack.answers)
+        and any fact: Fact { pack.made_up.has(fact) and document.uses(fact, pack.answers) }
+    })
+
+  pack.made_up.has(:legal_name)
+    or Document.all.any(
+      document => recipient.needs(document, pack.answers) and pack.has_made_up_in(document)
+    )
+}
+
 pub fn make(pack: Pack, recipient: Recipient) -> Packet? {
   // It waits for her name and its own documents, and for nothing else.
   claim (result is not none)
@@ -102,15 +116,7 @@ pub fn make(pack: Pack, recipient: Recipient) -> Packet? {
     }
   }
 
-  // It's a sample just when a made-up answer went into its cover or one of its documents.
-  claim if result is some(packet) {
-    packet.is_sample
-      == (pack.made_up.has(:legal_name) or any document: Document {
-        recipient.needs(document, pack.answers)
-          and any fact: Fact { pack.made_up.has(fact) and document.uses(fact, pack.answers) }
-      })
-  }
-
+  claim if result is some(packet) { packet.is_sample == uses_made_up(pack, recipient) }
   claim if result is some(packet) {
     packet.recipient == recipient and packet.employee == pack.answers.reading(:legal_name)
   }
@@ -132,7 +138,6 @@ pub fn make(pack: Pack, recipient: Recipient) -> Packet? {
   lines = Document.all.filter_map(
     document => mark(pack, recipient, document).map(found => CoverLine { document, mark: found })
   )
-  is_sample = pack.made_up.has(:legal_name)
-    or needed.any(document => not pack.made_up_in(document).is_empty())
+  is_sample = uses_made_up(pack, recipient)
   Packet { recipient, employee: pack.answers.reading(:legal_name), lines, copies, is_sample }
 }

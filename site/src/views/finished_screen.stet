@@ -48,10 +48,11 @@ view SignedPack(pack: FinishedPack) {
   </main>
 }
 
+// Her own copy is no packet, so neither of these notes one as taken out.
 action print_newest() {
   skip if running
 
-  claim before Printer.print() { state.finish_newest returned some(_) }
+  claim never uses state.take_out
 
   if state.finish_newest() is none { return }
 
@@ -61,6 +62,8 @@ action print_newest() {
 }
 
 fn download_newest() {
+  claim never uses state.take_out
+
   if state.finish_newest() is some(pack) { download(pack) }
 }
 
