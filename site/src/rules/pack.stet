@@ -105,9 +105,7 @@ pub fn Pack.made_up_in(self, document: Document) -> List<Fact> {
 pub fn Pack.has_made_up_in(self, document: Document) -> Bool {
   claim result == any fact: Fact { @made_up.has(fact) and document.uses(fact, @answers) }
 
-  found = @made_up_in(document)
-  prove found.is_empty() or found.has(found[0])
-  not found.is_empty()
+  not @made_up_in(document).is_empty()
 }
 
 pub fn Pack.record(self, recipient: Recipient) -> Record { @records.get(recipient) else Record {} }
