@@ -51,7 +51,8 @@
   rotate: -7deg;
 }
 
-@media (prefers-reduced-motion: no-preference) {
+/* A packet's sheets first appear as they're printed, which would catch the stamp in midair. */
+@media screen and (prefers-reduced-motion: no-preference) {
   .stamp { animation: stamp 0.3s ease-in }
 }
 

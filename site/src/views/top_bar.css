@@ -61,5 +61,5 @@ i.is-withdrawn { background: var(--withdrawn) }
 
 @media (width <= 26rem) {
   nav { flex: 1; justify-content: space-between; gap: 0 }
-  a { padding-inline: 0.375rem; font-size: 0.8125rem }
+  a { padding-inline: 0.25rem; font-size: 0.8125rem }
 }
