@@ -37,7 +37,7 @@ test "nothing that she tabs to in a document is under the note" {
   tab = open_with(filled_pack(), "emergency")
   (width, height) = each((1100, 520), (850, 420), (640, 400), (360, 640))
   tab.resize(width, height)
-  tab.focus("Finished pack")
+  tab.focus("Hand in")
 
   // Eight blanks and two buttons follow the list, which a narrow window leaves out.
   for _ in 0..statuses(tab).size + 10 {
