@@ -26,7 +26,13 @@ The proofs are about the rules' values, in calls that return. None says what a s
 - **A correction withdraws only the signatures that it affects,** which are those whose wording it changes. It never touches a document that doesn't use the fact. *Only tested:* which documents use each fact, and that giving a missing answer withdraws nothing.
 - **The pack is complete exactly when every document that applies has a standing signature.** It then has those documents and no others, each in wording that's both signed and current, and so with her latest answers.
 - **The download has every signed copy whole:** its title, each heading and paragraph in order, and then the name that she signed with. *Only tested:* its cover and times, that it says nothing else, that its HTML reads back as the same text, and that the button offers this file.
-- **Download and Print give nothing out unless they've just looked for the newest pack and found it complete,** and the download is made from that one. *Only tested:* that looking finds the newest saved pack, and that the screen follows it.
+- **Download and Print give nothing out unless they've just looked for the newest pack, and found it complete or the packet ready,** and the download is made from that one. Finished pack's two never take out a packet. *Only tested:* that looking finds the newest saved pack, that the screen follows it, and what's drawn for the printer.
+- **A packet is ready exactly when** she has given her legal name, each of the recipient's documents that apply has a standing signature, and the recipient needs or holds something.
+- **A packet has just its recipient's documents that apply, each as it now reads and under a standing signature.** Besides those it has only her legal name, the recipient, the cover's marks and whether it's a sample. Tax Withholding and Pay Authorization go to Payroll alone, and every document goes to someone. Its file has each copy whole. *Only tested:* who gets the other six documents, and that the file and the printout show nothing else.
+- **A packet's marks follow from the wording that the recipient holds,** and "Replaces" has that copy's time. It's a sample exactly when her name, or an answer that one of its documents uses, is made up, and its file then says so. *Only tested:* how the marks are written, and the printed cover.
+- **A recipient is up to date exactly when it holds something, and that's its documents that apply, letter for letter, and no others.** The other three standings, and which documents differ, are proved likewise. *Only tested:* finding a document among the copies that are held, and the count on each screen.
+- **Handing in records just the copies that were last taken out,** and taking them out hands nothing in. Undo, straight afterward, puts the record back as it was, and it does nothing to any other delivery. *Only tested:* that the buttons note the packet that went out, for the right recipient, and that the record is saved, shared between tabs and erased.
+- **Changing the record changes no answer or signature, and makes no signature stand.** Nor does answering or signing change the record.
 - **No document can be signed until it's filled in.** Each of its blanks has an answer that can be read, and nothing that the page works out, such as the first payday, is still an empty line. She has also given her name, and whatever decides that it applies or chooses its clauses.
 - **Signing succeeds exactly when** the document applies, it's filled in, the wording being signed is current, no signature already stands, and the name matches. It changes no answer, and no other signature. A refusal gives a true reason.
 - **A name matches exactly when it's the whole legal name that the documents give,** once spacing, capitals, apostrophes, invisible characters and the way that accents were typed are evened out. *Only tested:* which characters are dropped as invisible, and that evening a name out loses nothing else.
@@ -37,15 +43,15 @@ The proofs are about the rules' values, in calls that return. None says what a s
 - **A made-up answer only becomes hers when it's edited or kept.** Either takes off that one mark, and keeping changes no answer and withdraws no signature. *Only tested:* that the signed sample's answers are all marked, that marks are saved, and that the page only edits or keeps an answer when she does so at its blank.
 - **The made-up answers that are found for a review** are exactly those that its document uses. *Only tested:* that the review shows them.
 - **A finished pack is a sample exactly when a document that applies uses a made-up answer,** in a blank or for something that it works out. The download then says so. *Only tested:* that the cover says so on screen and in print, and that no other pack's does.
-- **Erasing the pack, or replacing it with the sample, waits for her yes,** unless the browser was found to hold nothing. Only five other functions write to storage, to answer, keep an answer, sign, make up the rest and undo that. *Only tested:* finding that it holds nothing, and that those five keep the rest of the pack.
+- **Erasing the pack, or replacing it with the sample, waits for her yes,** unless the browser was found to hold nothing. Only six other functions write to storage, to answer, keep an answer, sign, make up the rest, undo that and save the record. *Only tested:* finding that it holds nothing, and that those six keep the rest of the pack.
 
-The compiler also checks that no code makes a request or loads an address, and that the one function that offers a file takes a finished pack. Where links lead isn't checked. No rule rests on a check at run time.
+The compiler also checks that no code makes a request or loads an address, and that the two functions that offer a file take a finished pack or a packet. Where links lead isn't checked. No rule rests on a check at run time.
 
 ### What else is only tested
 
 - **That the wording hasn't changed under saved signatures.** site/src/rules/golden/saved_pack.json is a signed pack that has to go on standing, and texts.tests holds the phrases that it lacks. Edit those only if people really should sign again.
 - **That a document says the same wherever it's drawn:** open, in miniature, in review, in the finished pack, with print styles and in the download, for all eight.
-- **Whole sessions.** A plain model of all 27 facts is compared with the rules on generated steps, and with the page in three tabs at once. The brief's three rules are also checked after each step of random use.
+- **Whole sessions.** A plain model of all 27 facts is compared with the rules on generated steps, and with the page in three tabs at once. That includes packets and handing in. The brief's three rules are also checked after each step of random use.
 - **Doubts:** which answers raise one, where each is shown, and that none is printed or downloaded.
 - **That Print prints, and downloads nothing.** The test has a fake printer, and the real one is proved to ask the browser.
 - All else that's drawn, including the marked changes, the margin's quotes and the counts.
@@ -82,17 +88,22 @@ No test covers page breaks, dark mode or the downloaded file's styles, which wer
 - Pay Authorization asks for the start date on a line under its first payday. That line is no part of the wording, so it isn't signed, printed or counted in the pack's total of blanks.
 - A start date so late in 9999 that a review date or payday can't be worked out is questioned, and counts as still to fill in wherever that leaves an empty line.
 - A saved signature is judged only by its wording, so one over an empty payday stands until the payday is filled in. One over an answer that's now refused is withdrawn, unless she typed it just as it was spelled, as in `(041) 234-5678`.
-- An answer that looks wrong beside another, such as a license that expires before the start date, is questioned but holds nothing up. The doubt shows beside its blank, in the review of each document that asks for that answer, and once on the Finished pack screen, where it leads to the blank in the first such document. It's never printed or downloaded.
-- Download and Print go by the newest saved pack. If that isn't complete, nothing goes out, and the screen shows what's left to sign. A tab whose own changes can't be saved gives the pack that it shows, which may be her only copy. The browser's own Print command prints whatever is on the screen.
+- An answer that looks wrong beside another, such as a license that expires before the start date, is questioned but holds nothing up. The doubt shows beside its blank, in the review of each document that asks for that answer, and once on the Finished pack screen and under each recipient of such a document, where it leads to the blank in the first document that asks. It's never printed or downloaded.
+- Download and Print go by the newest saved pack. If that isn't complete, or the packet isn't ready, nothing goes out, and the screen shows what's left to sign. A tab whose own answers or signatures can't be saved gives the pack that it shows, which may be her only copy. The browser's own Print command prints whatever is on the screen, and records nothing. After a packet's Print, it prints that packet until she next presses something in the page.
+- The page can't tell whether printing was canceled, so it offers *I've handed this in* either way. That offer stays even if the recipient has since come to need nothing. The time that's shown is when she pressed it.
+- Undo is for the latest handing in, and goes after ten seconds, or once the pack is replaced or another tab changes it. If she has taken out another packet meanwhile, that's the one that stays on offer.
+- A record that storage has no room for is kept in its tab, with the usual warning, and is saved at a later change if there's room by then. Meanwhile that tab still follows the saved answers and signatures, and other tabs see the earlier record. It's dropped if another tab saves a record for that recipient, or if the saved pack no longer has any signature that it had, as when it's erased or replaced.
+- The record keeps whole copies, so an answer that she has corrected stays in the browser for as long as a recipient holds it or it's on offer.
 - The pack is saved in this browser, unencrypted, until it's erased from the first screen. While a change can't be saved, the page says so, and the browser asks before it's closed. Nothing is sent anywhere. A signature isn't cryptographic, and its time is the device's, so whoever can edit the browser's storage or the downloaded file can forge one.
 
 ## The code
 
-site/src/rules has the rules and their claims, with no vars or views. Start at pack.stet and finished.stet. The documents' wording is in texts.stet. site/src/state.stet holds the saved pack, and site/src/views draws it.
+site/src/rules has the rules and their claims, with no vars or views. Start at pack.stet and finished.stet, and for handing in at packet.stet and standing.stet. The documents' wording is in texts.stet. site/src/state.stet holds the saved pack, and site/src/views draws it.
 
 The page uses Stet's look, icons, dialog, toasts, extra/diff_view and extra/data_table. It leaves these parts, which might have fit:
 
 - **tabs,** since screens and documents are links, which Back and a second browser tab can follow.
 - **menus and combobox,** since no choice has over six options, and a plain select fits inside a sentence.
+- **extra/data_table on Hand in,** since a recipient's documents are a short list like the cover's, with no columns to head or sort.
 - **tooltips,** since a hint has to stay while she types, and a tooltip goes at the first key.
 - **shortcuts and extra/panes,** since Enter is the only key that it adds, and the columns don't need resizing.
