@@ -15,6 +15,10 @@ To see a correction at once, press *Try a signed sample* and change the workplac
     stet test --thorough --scripts    # runs the tests, a few of which need Chromium
     stet release                      # writes the site to site/dist
 
+## Open question for the owner
+
+**Should the manager's cover give details that the manager's documents don't?** Every cover is meant to have four details, but a packet must show no answer besides her legal name and what its own documents say. The page keeps that rule. So if she works only at the roastery, the manager's cover has no start date or home address, and a packet that's only a cover has no details at all. Giving them would tell the manager where she lives, and could send out an answer that she hasn't signed.
+
 ## The rules
 
 ### What's proved, and where each proof stops
@@ -58,6 +62,14 @@ The compiler also checks that no code makes a request or loads an address, and t
 - Saving, full storage, a tab that missed another's change, erasing, fitting a phone, that the note along the bottom doesn't cover the focus, and that a blank shows the whole of a long answer.
 
 No test covers page breaks, dark mode or the downloaded file's styles, which were only tried by hand. Chromium is the only browser that the page was tried in. In one without CSS's `field-sizing`, a long answer would scroll inside its blank.
+
+## The details on a cover
+
+Just above its list of documents, a cover has a line each for "Start date", "Workplace", "Manager" and "Home address", in that order, on screen, in a download and in print.
+
+- A detail is her latest answer, in its usual spelling. A long one wraps. A line with nothing to show is left out, label and all.
+- A packet shows no answer but her legal name and what its own documents now say, each under a standing signature. So a cover has just the details that a document behind it gives. Offer Acceptance gives all four, for the finished pack, Payroll and HR. The manager has all four with Remote Work Agreement, and only the workplace and manager with Roastery Safety Rules alone.
+- The details are no part of any signed wording, and aren't in the record. They withdraw no signature, hold up no packet and put no recipient out of date.
 
 ## Handing in
 
