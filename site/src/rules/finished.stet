@@ -1,4 +1,5 @@
 // The finished pack. Only `finish` can make one, so nothing can show, print or save it early.
+import ./details { Detail }
 import ./documents { Document }
 import ./facts { Fact }
 import ./pack { Pack, SignedCopy }
@@ -7,6 +8,7 @@ pub const sample_line = "Sample: contains made-up answers"
 
 pub type FinishedPack {
   pub readonly employee: Text,
+  pub readonly details: List<Detail>,
   pub readonly copies: List<SignedCopy>,
   pub readonly is_sample: Bool,
 }
@@ -86,5 +88,10 @@ pub fn finish(pack: Pack) -> FinishedPack? {
 
   is_sample =
     Fact.all.any(fact => pack.made_up.has(fact) and documents.is_asked(fact, pack.answers))
-  FinishedPack { employee: pack.answers.reading(:legal_name), copies, is_sample }
+  FinishedPack {
+    employee: pack.answers.reading(:legal_name),
+    details: details.on_cover_of(copies, pack.answers),
+    copies,
+    is_sample,
+  }
 }

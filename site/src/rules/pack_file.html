@@ -11,6 +11,7 @@
   p { margin: 0 }
   .sample { color: #ad3d12; font: 600 1rem system-ui, sans-serif }
   .recipient { margin-top: 1rem; font-size: 1.25rem; font-weight: 600 }
+  :is(.sample, .recipient) + .detail { margin-top: 1rem }
   .signature { margin-top: 2.5rem; border-bottom: 1px solid; color: #2a349c; font-size: 2rem; font-style: italic }
 
   @media screen {

@@ -3,6 +3,7 @@ import markup
 import zone
 import ./clauses { Section }
 import ./company
+import ./details { Detail }
 import ./finished { FinishedPack }
 import ./pack { Signature, SignedCopy }
 import ./packet { CoverLine, Packet }
@@ -44,7 +45,7 @@ pub fn contents(pack: FinishedPack) -> Html {
   }
 
   entries = pack.copies.map(signed => entry(signed.signature))
-  file(pack.employee, pack.is_sample, "<ol>{entries}</ol>", pack.copies)
+  file(pack.employee, pack.is_sample, "{detail_lines(pack.details)}<ol>{entries}</ol>", pack.copies)
 }
 
 pub fn packet_contents(packet: Packet) -> Html {
@@ -97,6 +98,13 @@ fn file(employee: Str, is_sample: Bool, listing: Html, copies: [SignedCopy]) -> 
     </body>
     </html>
     """
+}
+
+fn detail_lines(shown: [Detail]) -> Html {
+  var html: Html = ""
+  for detail in shown { html.add("<p class=\"detail\">{escaped(detail.line())}</p>") }
+
+  html
 }
 
 fn entry(signature: Signature) -> Html { "<li>{signature.wording.title}</li>" }

@@ -31,12 +31,20 @@ pub fn read_sheets(file: Str) -> List<List<Text>> {
 
 fn finished_from(pack: Pack) -> FinishedPack { finish(pack) else panic("everything is signed") }
 
+// The saved pack has 2/16/2027, and two spaces in its address.
+const saved_details: List<Text> = [
+  "Start date: February 16, 2027",
+  "Workplace: at the roastery and from home",
+  "Manager: Priya Raman",
+  "Home address: 9 Elm St, Salem, OR 97301",
+]
+
 test "the file has a cover, and then each signed copy word for word, and nothing else" {
   done = finished_from(json.decode<Pack>(saved_pack))
   sheets = read_sheets(contents(done).text())
   expect sheets.size == 9
   expect sheets[0][..2] == ["Larkspur Coffee Roasters", "New hire paperwork for Zoë O'Neil"]
-  expect sheets[0][2..] == done.copies.map(signed => signed.signature.wording.title)
+  expect sheets[0][2..] == saved_details + done.copies.map(signed => signed.signature.wording.title)
 
   // She signed one each minute.
   for minute, signed in done.copies {
@@ -54,6 +62,15 @@ test "whatever she types reads back from the file as she signed it" (typed: Text
   sign_as(edit pack, :secrets, "Maya Okafor")
   lines = read_sheets(contents(finished_from(pack)).text())[5]
   expect lines[7].ends_with("is excluded: {pack.answers.reading(:prior_work)}.")
+}
+
+test "so does whatever she types for a detail" (typed: Text) {
+  var pack = signed_pack()
+  pack.answer(:manager, "{typed} </p><!-- &amp; \"a\" {typed}")
+  for document in finished.outstanding(pack) { sign_as(edit pack, document, "Maya Okafor") }
+
+  cover = read_sheets(contents(finished_from(pack)).text())[0]
+  expect cover[5] == "Manager: {pack.answers.reading(:manager)}"
 }
 
 // A packer in the office who is paid by check has no use for these.

@@ -36,7 +36,12 @@ view SignedPack(pack: FinishedPack) {
       </div>
     </header>
     <PackDoubts/>
-    <Cover employee={pack.employee} recipient={none} is_sample={pack.is_sample}>
+    <Cover
+      employee={pack.employee}
+      recipient={none}
+      is_sample={pack.is_sample}
+      details={pack.details}
+    >
       for signed in pack.copies {
         <CoverEntry
           title={signed.signature.wording.title}

@@ -25,6 +25,9 @@
 
 .sample { margin: 0 0 1.5rem; color: var(--withdrawn); font: 600 1rem var(--font-sans) }
 
+.detail { margin: 0 0 0.25rem; font: 1.125rem / 1.4 var(--font-heading) }
+.detail + ol { margin-top: 1.5rem }
+
 ol { margin: 0; padding: 0; list-style: none }
 
 li {

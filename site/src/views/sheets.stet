@@ -1,12 +1,13 @@
 // The sheets that go out, in the finished pack or in a packet: a cover, and then the signed copies.
 import icons { Icon }
+import ../rules/details { Detail }
 import ../rules/finished
 import ../rules/pack { SignedCopy }
 import ../rules/recipients { Recipient }
 import ./paper { CleanCopy, Paper, SignatureLine }
 
 // The children are CoverEntry rows. Only the whole pack has no recipient, and it has the seal.
-pub view Cover(employee: Str, recipient: Recipient?, is_sample: Bool, children: view()) {
+pub view Cover(employee: Str, recipient: Recipient?, is_sample: Bool, details: [Detail], children: view()) {
   <Paper class="cover">
     <div class="title">
       <div>
@@ -20,6 +21,7 @@ pub view Cover(employee: Str, recipient: Recipient?, is_sample: Bool, children: 
       }
     </div>
     if is_sample { <p class="sample">{finished.sample_line}</p> }
+    for detail in details { <p class="detail">{detail.line()}</p> }
     <ol>children()</ol>
   </Paper>
 }
