@@ -2,9 +2,14 @@
 import test_tabs { BrowserTab, css, open_tab }
 import ./printer { FakePrinter, Printer }
 import ./rules/documents { Document }
+import ./rules/facts { Fact }
 import ./rules/pack { signed_pack }
 import ./rules/pack_file { read_sheets }
-import ./steps { marks, open_with, out_of_date, progress, sign_from_list, standings }
+import ./rules/recipients { Recipient }
+import ./steps {
+  download_packet, marks, open_with, out_of_date, press_handed_in, progress, sign_from_list,
+  sign_open_document, standings,
+}
 
 with test_tabs
 
@@ -35,11 +40,16 @@ fn sign_again(tab: BrowserTab, withdrawn: [Document]) {
   for document in withdrawn { sign_from_list(tab, document.title) }
 }
 
-test "the finished pack has the four details just above its list" with Printer = FakePrinter {} {
-  set_time_limit(120s)
+fn open_sample(link: Str) -> BrowserTab {
   tab = open_tab("/")
   tab.click("Try a signed sample")
-  tab.click("Finished pack")
+  tab.click(link)
+  tab
+}
+
+test "the finished pack has the four details just above its list" with Printer = FakePrinter {} {
+  set_time_limit(120s)
+  tab = open_sample("Finished pack")
   expected = ["{sample_line}"] + sample_details + Document.all.map(document => "{document.title}")
   expect drawn_cover(tab) == expected
   tab.click("Download")
@@ -47,6 +57,99 @@ test "the finished pack has the four details just above its list" with Printer =
   tab.click("Print")
   tab.set_printing(true)
   expect Printer.print.calls.size == 1 and drawn_cover(tab) == expected
+}
+
+test "so does each of the signed sample's packets" with Printer = FakePrinter {} {
+  set_time_limit(120s)
+  (tab, recipient) = (open_sample("Hand in"), each(Recipient.all))
+  titles = recipient.documents(signed_pack().answers).map(document => "{document.title}")
+  _ = download_packet(tab, recipient)
+  expect downloaded_cover(tab)
+    == ["{sample_line}", "To: {recipient.title}"]
+      + sample_details
+      + titles.map(title => "{title}: New")
+  tab.click("Print the packet for {recipient.title}")
+  tab.set_printing(true)
+  expect drawn_cover(tab) == ["{sample_line}"] + sample_details + titles
+  expect tab.texts(css(".cover small")) == List.filled(titles.size, "New")
+}
+
+// Starts at Finished pack, and downloads that and then each packet.
+fn expect_on_all_covers(tab: BrowserTab, details: [Text]) {
+  expect tab.texts(css(".detail")) == details
+  tab.click("Download")
+  expect downloaded_cover(tab)[1..5] == details
+  tab.click("Hand in")
+  for recipient in Recipient.all {
+    expect download_packet(tab, recipient) != "" and downloaded_cover(tab)[2..6] == details
+  }
+}
+
+test "a new address is on every cover, and leaves a document without it unchanged" {
+  tab = open_sample("Hand in")
+  for recipient in Recipient.all {
+    expect download_packet(tab, recipient).contains("418 Alder Street")
+    press_handed_in(tab, recipient)
+  }
+
+  tab.click("Answers")
+  tab.type(css("#blank-address"), "9 Elm St, Salem, OR 97301")
+  sign_again(tab, [:offer, :emergency, :tax, :remote])
+  expect_on_all_covers(
+    tab,
+    sample_details[..3].list() + ["Home address: 9 Elm St, Salem, OR 97301"],
+  )
+  [_, _, _, whole, payroll, hr, manager] = tab.downloads() else panic("there are four new files")
+  for file in [whole, payroll, hr, manager] { expect not file.text().contains("418 Alder Street") }
+
+  expect read_sheets(payroll.text())[0].last() == "Pay Authorization: Unchanged"
+}
+
+test "a new start date is on every cover, spelled as the documents spell it" {
+  tab = open_sample("Answers")
+  tab.type(css("#blank-start_date"), "2/1/2027")
+  sign_again(tab, [:offer, :payroll, :secrets, :remote])
+  expect_on_all_covers(tab, ["Start date: February 1, 2027"] + sample_details[1..].list())
+}
+
+// What she has done about the start date and address, which Roastery Safety Rules doesn't ask for.
+type Elsewhere = nothing | typed | made_up
+
+test "Roastery Safety Rules alone gives just the two details that it has"
+    with Printer = FakePrinter {} {
+  set_time_limit(120s)
+  tab = open_tab("/?open=safety")
+  hers: List<(Fact, Text)> = [
+    (:legal_name, "Ana Li"),
+    (:workplace, "at the roastery"),
+    (:manager, "Priya Raman"),
+    (:shoe_size, "7"),
+    (:contact_name, "Bo Li"),
+    (:contact_phone, "5035550111"),
+  ]
+  for (fact, text) in hers { tab.type(css("#blank-{fact.name}"), text) }
+
+  sign_open_document(tab, name: "Ana Li")
+  match each(Elsewhere.all) {
+    :nothing => {}
+    :typed => {
+      tab.click("Answers")
+      tab.type(css("#blank-start_date"), "2/1/2027")
+      tab.type(css("#blank-address"), "9 Elm St")
+    }
+    :made_up => {
+      tab.click("Documents")
+      tab.click("Make up the rest")
+    }
+  }
+
+  tab.click("Hand in")
+  details: List<Text> = ["Workplace: at the roastery", "Manager: Priya Raman"]
+  _ = download_packet(tab, :manager)
+  expect downloaded_cover(tab) == ["To: Manager"] + details + ["Roastery Safety Rules: New"]
+  tab.click("Print the packet for Manager")
+  tab.set_printing(true)
+  expect drawn_cover(tab) == details + ["Roastery Safety Rules"]
 }
 
 test "a detail is plain text, and a long one wraps on a phone" {
@@ -82,4 +185,11 @@ test "a pack that was handed in before there were details is still complete and 
   expect progress(tab) == "8 of 8 signed" and out_of_date(tab) == ""
   expect standings(tab) == List.filled(3, "Up to date")
   expect marks(tab, :payroll) == List.filled(3, "Unchanged")
+  _ = download_packet(tab, :payroll)
+  expect downloaded_cover(tab)[2..]
+    == sample_details + [
+      "Offer Acceptance: Unchanged",
+      "Tax Withholding: Unchanged",
+      "Pay Authorization: Unchanged",
+    ]
 }

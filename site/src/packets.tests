@@ -81,7 +81,7 @@ test "a new account number puts just Payroll out of date, until its new packet i
   expect marks(tab, :payroll)
     == ["Unchanged", "Unchanged", "Replaces the copy signed Mar 1, 2027, 9:00 AM"]
   file = download_packet(tab, :payroll)
-  expect read_sheets(file)[0][4..] == [
+  expect read_sheets(file)[0][8..] == [
     "Offer Acceptance: Unchanged",
     "Tax Withholding: Unchanged",
     "Pay Authorization: Replaces the copy signed March 1, 2027, at 09:00 UTC",
@@ -160,7 +160,7 @@ test "a held copy whose wording comes back is up to date, but makes no signature
   wait(1m)
   sign_from_list(tab, "Tax Withholding")
   expect standings(tab)[0] == "Up to date"
-  expect read_sheets(download_packet(tab, :payroll))[0][4..]
+  expect read_sheets(download_packet(tab, :payroll))[0][8..]
       .map(line => line.ends_with("Unchanged"))
     == [true, true, true]
 }

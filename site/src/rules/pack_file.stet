@@ -58,7 +58,8 @@ pub fn packet_contents(packet: Packet) -> Html {
   }
 
   entries = packet.lines.map(line => marked_entry(line))
-  listing: Html = "<p class=\"recipient\">To: {packet.recipient.title}</p><ol>{entries}</ol>"
+  addressee: Html = "<p class=\"recipient\">To: {packet.recipient.title}</p>"
+  listing: Html = "{addressee}{detail_lines(packet.details)}<ol>{entries}</ol>"
   file(packet.employee, packet.is_sample, listing, packet.copies)
 }
 

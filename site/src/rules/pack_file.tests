@@ -113,7 +113,7 @@ test "a packet's file has its own cover, and then its sheets of the whole pack, 
   expect sheets[1..] == sheet_numbers.map(number => whole[number])
   expect sheets[0][..3]
     == ["Larkspur Coffee Roasters", "New hire paperwork for Zoë O'Neil", "To: {title}"]
-  expect sheets[0][3..] == sheet_numbers.map(number => "{whole[number][1]}: New")
+  expect sheets[0][3..] == saved_details + sheet_numbers.map(number => "{whole[number][1]}: New")
   expect packet_name(ready_packet(pack, recipient)) == "New hire pack - Zoë O'Neil - {title}.html"
 }
 
@@ -125,6 +125,10 @@ test "its cover says what becomes of each copy that's held" {
   expect packet_sheets(pack, :hr)[0][2..] == [
     "Sample: contains made-up answers",
     "To: HR",
+    "Start date: January 11, 2027",
+    "Workplace: at the roastery and from home",
+    "Manager: Tomas Lindqvist",
+    "Home address: 418 Alder Street, Portland, OR 97214",
     "Offer Acceptance: Replaces the copy signed January 1, 1970, at 00:00 UTC",
     "Emergency Contact Form: Unchanged",
     "Confidentiality Agreement: Replaces the copy signed January 1, 1970, at 00:00 UTC",
@@ -134,7 +138,13 @@ test "its cover says what becomes of each copy that's held" {
 
 test "changing an answer changes the files of just the recipients whose documents ask for it" {
   (fact, recipient) = (each(Fact.all), each(Recipient.all))
-  (before, other) = (signed_pack(), json.decode<Pack>(saved_pack))
+  var before = signed_pack()
+  other = json.decode<Pack>(saved_pack)
+
+  // At the roastery, none of the manager's documents has her start date or address.
+  before.make_up(:workplace, each("hybrid", "roastery"))
+  for document in finished.outstanding(before) { sign_as(edit before, document, "Maya Okafor") }
+
   var after = copy before
   after.make_up(fact, other.answers.typed(fact))
   for document in finished.outstanding(after) {

@@ -1,4 +1,5 @@
 // What one recipient is given. Only `make` can make one, and nothing that shows it sees the pack.
+import ./details { Detail }
 import ./documents { Document }
 import ./facts { Fact }
 import ./pack { Pack, SignedCopy }
@@ -13,6 +14,7 @@ pub data CoverLine { key document: Document, mark: Mark }
 pub type Packet {
   pub readonly recipient: Recipient,
   pub readonly employee: Text,
+  pub readonly details: List<Detail>,
   pub readonly lines: List<CoverLine>,
   pub readonly copies: List<SignedCopy>,
   pub readonly is_sample: Bool,
@@ -139,5 +141,12 @@ pub fn make(pack: Pack, recipient: Recipient) -> Packet? {
     document => mark(pack, recipient, document).map(found => CoverLine { document, mark: found })
   )
   is_sample = uses_made_up(pack, recipient)
-  Packet { recipient, employee: pack.answers.reading(:legal_name), lines, copies, is_sample }
+  Packet {
+    recipient,
+    employee: pack.answers.reading(:legal_name),
+    details: details.on_cover_of(copies, pack.answers),
+    lines,
+    copies,
+    is_sample,
+  }
 }

@@ -59,7 +59,12 @@ pub view HandInScreen() {
 
 view PrintedPacket(shown: Packet) {
   <div class="printed-packet">
-    <Cover employee={shown.employee} recipient={shown.recipient} is_sample={shown.is_sample} details={[]}>
+    <Cover
+      employee={shown.employee}
+      recipient={shown.recipient}
+      is_sample={shown.is_sample}
+      details={shown.details}
+    >
       for line in shown.lines {
         <CoverEntry title={line.document.title} note={describe(line.mark)}/>
       }
