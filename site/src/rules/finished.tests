@@ -121,6 +121,7 @@ fn Both.expect_agreement(self) {
     some(done) => {
       expect @model.unsigned().is_empty()
       expect done.copies.map(signed => signed.document) == @model.needed()
+      expect done.details.map(detail => detail.line()) == @model.details(@model.needed())
       expect done.is_sample == @model.is_sample()
     }
     none => expect not @model.unsigned().is_empty()
@@ -137,6 +138,7 @@ fn Both.expect_agreement_on(self, recipient: Recipient) {
   expect (found is not none) == @model.has_packet(recipient)
   made = found else return
   expect made.copies.map(signed => signed.document) == @model.needed_by(recipient)
+  expect made.details.map(detail => detail.line()) == @model.details(@model.needed_by(recipient))
   expect made.is_sample == @model.is_sample_for(recipient)
   expect made.lines.map(line => (line.document, line.mark.describe(_ => "")))
     == @model.cover(recipient)

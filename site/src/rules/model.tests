@@ -218,6 +218,24 @@ pub fn Model.cover(self, recipient: Recipient) -> List<(Document, Text)> {
   })
 }
 
+// The lines on a cover that has these documents behind it.
+pub fn Model.details(self, behind: [Document]) -> List<Text> {
+  labels: List<(Fact, Text)> = [
+    (:start_date, "Start date"),
+    (:workplace, "Workplace"),
+    (:manager, "Manager"),
+    (:address, "Home address"),
+  ]
+
+  var lines = List<Text>()
+  for (fact, label) in labels {
+    is_mentioned = behind.any(document => @questions(document).has(fact))
+    if is_mentioned and @reply(fact).is_good { lines.push("{label}: {@reply(fact).reads}") }
+  }
+
+  lines
+}
+
 pub fn Model.is_sample_for(self, recipient: Recipient) -> Bool {
   @reply(:legal_name).is_made_up
     or @needed_by(recipient).any(document => not @made_up_in(document).is_empty())
