@@ -102,6 +102,7 @@ pub fn Clause.fill(self, answers: Answers) -> Section {
 }
 
 pub fn Clause.blanks(self) -> List<Fact> {
+  claim every fact: Fact { result.has(fact) == @pieces.has(:blank(fact)) }
   claim every fact in result {
     any piece in @pieces { piece.depends_on(fact) }
   }

@@ -1,5 +1,6 @@
 // The answers that a cover repeats, for whoever files it. They're never signed or saved.
 import ./answers { Answers }
+import ./documents
 import ./facts { Fact }
 import ./pack { SignedCopy }
 
@@ -9,9 +10,82 @@ pub fn Detail.line(self) -> Text { "{@fact.label}: {@reading}" }
 
 const in_order: List<Fact> = [:start_date, :workplace, :manager, :address]
 
+// Whether these are just those of the four that she has answered and that a copy has a blank for,
+// each with her latest answer in its usual spelling.
+pub spec fn are_due(shown: [Detail], copies: [SignedCopy], answers: Answers) -> Bool {
+  opaque
+  (every detail in shown {
+    detail.fact.spell(answers.typed(detail.fact)) == detail.reading
+  })
+    and every fact: Fact {
+      shown.any(detail => detail.fact == fact)
+        == ((fact is :start_date | :workplace | :manager | :address)
+          and answers.has(fact)
+          and any signed in copies { signed.document.has_blank_for(fact, answers) })
+    }
+}
+
+// Whether she signed these very words, somewhere in these copies.
+pub spec fn are_signed(words: Str, copies: [SignedCopy]) -> Bool {
+  opaque
+  any signed in copies {
+    any section in signed.signature.wording.sections { section.body.contains(words) }
+  }
+}
+
 // A cover only repeats what the copies behind it say, so it tells its reader nothing new.
 pub fn on_cover_of(copies: [SignedCopy], answers: Answers) -> List<Detail> {
-  in_order
-    .filter(fact => copies.any(signed => signed.document.blanks(answers).has(fact)))
-    .filter_map(fact => fact.spell(answers.typed(fact)).map(reading => Detail { fact, reading }))
+  claim are_due(result, copies, answers)
+  claim if (every signed in copies {
+    signed.signature.wording.has_each_answer(signed.document, answers)
+  }) {
+    every detail in result { are_signed(detail.reading, copies) }
+  }
+
+  claim every detail in result {
+    any signed in copies { signed.document.uses(detail.fact, answers) }
+  }
+
+  shown = in_order.filter_map(fact => detail_of(fact, copies, answers))
+  prove every fact: Fact {
+    in_order.has(fact) == (fact is :start_date | :workplace | :manager | :address)
+  }
+
+  prove every detail in shown { detail_of(detail.fact, copies, answers) == detail }
+  prove every fact: Fact {
+    shown.any(detail => detail.fact == fact)
+      == (in_order.has(fact) and detail_of(fact, copies, answers) is not none)
+  }
+
+  shown
+}
+
+fn detail_of(fact: Fact, copies: [SignedCopy], answers: Answers) -> Detail? {
+  claim (result is not none)
+    == (answers.has(fact) and any signed in copies { signed.document.has_blank_for(fact, answers) })
+  claim if result is some(detail) {
+    detail.fact == fact and fact.spell(answers.typed(fact)) == detail.reading
+  }
+
+  claim if result is some(detail)
+      and (every signed in copies {
+        signed.signature.wording.has_each_answer(signed.document, answers)
+      }) {
+    are_signed(detail.reading, copies)
+  }
+
+  claim if result is not none {
+    any signed in copies { signed.document.uses(fact, answers) }
+  }
+
+  source = try copies.first_where(signed => signed.document.blanks(answers).has(fact))
+  if not answers.has(fact) { return none }
+  reading = answers.reading(fact)
+  proof documents.says_each_blank(source.signature.wording, source.document, fact, answers)
+  prove source.document.has_blank_for(fact, answers) and source.document.uses(fact, answers)
+  prove if source.signature.wording.has_each_answer(source.document, answers) {
+    any section in source.signature.wording.sections { section.body.contains(reading) }
+  }
+
+  Detail { fact, reading }
 }

@@ -94,11 +94,31 @@ fn Document.pieces(self, answers: Answers) -> List<Piece> {
   @clauses(answers).flat_map(clause => clause.pieces)
 }
 
+pub spec fn Document.has_blank_for(self, fact: Fact, answers: Answers) -> Bool {
+  opaque
+  any clause in @clauses(answers) { clause.pieces.has(:blank(fact)) }
+}
+
 // Returns the facts that the document has blanks for, in their order.
 pub fn Document.blanks(self, answers: Answers) -> List<Fact> {
+  claim every fact: Fact { result.has(fact) == @has_blank_for(fact, answers) }
   claim every fact in result { @uses(fact, answers) }
 
   @clauses(answers).flat_map(clause => clause.blanks())
+}
+
+pub proof fn says_each_blank(wording: Wording, document: Document, fact: Fact, answers: Answers) {
+  require answers.reading(fact) returns _
+  claim if wording.has_each_answer(document, answers) and document.has_blank_for(fact, answers) {
+    any section in wording.sections { section.body.contains(answers.reading(fact)) }
+  }
+
+  if not wording.has_each_answer(document, answers) { return }
+  included = document.clauses(answers)
+  at = included.find_where(clause => clause.pieces.has(:blank(fact))) else return
+  place = included[at].pieces.find(:blank(fact)) else return
+  prove included[at].pieces[place] == :blank(fact)
+  prove wording.sections[at].body.contains(answers.reading(fact))
 }
 
 // Returns the facts that it has no blank for, but works out a figure from.

@@ -68,6 +68,15 @@ pub fn finish(pack: Pack) -> FinishedPack? {
     }
   }
 
+  claim if result is some(finished) {
+    details.are_due(finished.details, finished.copies, pack.answers)
+  }
+
+  // The cover never says something that she didn't sign.
+  claim if result is some(finished) {
+    every detail in finished.details { details.are_signed(detail.reading, finished.copies) }
+  }
+
   claim if result is some(finished) { finished.employee == pack.answers.reading(:legal_name) }
   claim never panics
 

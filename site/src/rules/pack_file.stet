@@ -27,6 +27,10 @@ spec fn written_section(section: Section) -> [u8] {
   between("<h3>", section.heading, "</h3>") + between("<p>", section.body, "</p>\n")
 }
 
+spec fn written_detail(detail: Detail) -> [u8] {
+  between("<p class=\"detail\">", detail.line(), "</p>")
+}
+
 // The title and each heading and paragraph that she signed, with her name straight after them.
 spec fn written_out(signature: Signature) -> [u8] {
   opaque
@@ -38,6 +42,9 @@ spec fn written_out(signature: Signature) -> [u8] {
 pub fn contents(pack: FinishedPack) -> Html {
   // The file has the whole of every signed copy.
   claim every signed in pack.copies { result.text().bytes.contains(written_out(signed.signature)) }
+
+  // It has each of the cover's details whole, in order, and as plain text.
+  claim result.text().bytes.contains(pack.details.flat_map(written_detail))
 
   // A sample never leaves the page without saying that it's one.
   claim if pack.is_sample {
@@ -53,6 +60,7 @@ pub fn packet_contents(packet: Packet) -> Html {
     result.text().bytes.contains(written_out(signed.signature))
   }
 
+  claim result.text().bytes.contains(packet.details.flat_map(written_detail))
   claim if packet.is_sample {
     result.text().bytes.contains(escaped(finished.sample_line).text().bytes)
   }
@@ -66,6 +74,7 @@ pub fn packet_contents(packet: Packet) -> Html {
 // `listing` is the part of the cover that says what's in the file.
 fn file(employee: Str, is_sample: Bool, listing: Html, copies: [SignedCopy]) -> Html {
   claim every signed in copies { result.text().bytes.contains(written_out(signed.signature)) }
+  claim result.text().bytes.contains(listing.text().bytes)
   claim if is_sample {
     result.text().bytes.contains(escaped(finished.sample_line).text().bytes)
   }
@@ -102,6 +111,8 @@ fn file(employee: Str, is_sample: Bool, listing: Html, copies: [SignedCopy]) -> 
 }
 
 fn detail_lines(shown: [Detail]) -> Html {
+  claim result.text().bytes == shown.flat_map(written_detail)
+
   var html: Html = ""
   for detail in shown { html.add("<p class=\"detail\">{escaped(detail.line())}</p>") }
 

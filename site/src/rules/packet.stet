@@ -118,6 +118,18 @@ pub fn make(pack: Pack, recipient: Recipient) -> Packet? {
     }
   }
 
+  claim if result is some(packet) { details.are_due(packet.details, packet.copies, pack.answers) }
+
+  // No detail tells the recipient something that its own signed copies don't.
+  claim if result is some(packet) {
+    every detail in packet.details { details.are_signed(detail.reading, packet.copies) }
+  }
+
+  // A made-up detail never passes for hers.
+  claim if result is some(packet) and not packet.is_sample {
+    every detail in packet.details { not pack.made_up.has(detail.fact) }
+  }
+
   claim if result is some(packet) { packet.is_sample == uses_made_up(pack, recipient) }
   claim if result is some(packet) {
     packet.recipient == recipient and packet.employee == pack.answers.reading(:legal_name)

@@ -7,7 +7,13 @@ import ../rules/recipients { Recipient }
 import ./paper { CleanCopy, Paper, SignatureLine }
 
 // The children are CoverEntry rows. Only the whole pack has no recipient, and it has the seal.
-pub view Cover(employee: Str, recipient: Recipient?, is_sample: Bool, details: [Detail], children: view()) {
+pub view Cover(
+  employee: Str,
+  recipient: Recipient?,
+  is_sample: Bool,
+  details: [Detail],
+  children: view(),
+) {
   <Paper class="cover">
     <div class="title">
       <div>
