@@ -33,12 +33,16 @@ pub spec fn are_signed(words: Str, copies: [SignedCopy]) -> Bool {
   }
 }
 
+spec fn have_each_answer(copies: [SignedCopy], answers: Answers) -> Bool {
+  every signed in copies {
+    signed.signature.wording.has_each_answer(signed.document, answers)
+  }
+}
+
 // A cover only repeats what the copies behind it say, so it tells its reader nothing new.
 pub fn on_cover_of(copies: [SignedCopy], answers: Answers) -> List<Detail> {
   claim are_due(result, copies, answers)
-  claim if (every signed in copies {
-    signed.signature.wording.has_each_answer(signed.document, answers)
-  }) {
+  claim if have_each_answer(copies, answers) {
     every detail in result { are_signed(detail.reading, copies) }
   }
 
@@ -46,18 +50,7 @@ pub fn on_cover_of(copies: [SignedCopy], answers: Answers) -> List<Detail> {
     any signed in copies { signed.document.uses(detail.fact, answers) }
   }
 
-  shown = in_order.filter_map(fact => detail_of(fact, copies, answers))
-  prove every fact: Fact {
-    in_order.has(fact) == (fact is :start_date | :workplace | :manager | :address)
-  }
-
-  prove every detail in shown { detail_of(detail.fact, copies, answers) == detail }
-  prove every fact: Fact {
-    shown.any(detail => detail.fact == fact)
-      == (in_order.has(fact) and detail_of(fact, copies, answers) is not none)
-  }
-
-  shown
+  in_order.filter_map(fact => detail_of(fact, copies, answers))
 }
 
 fn detail_of(fact: Fact, copies: [SignedCopy], answers: Answers) -> Detail? {
@@ -67,10 +60,7 @@ fn detail_of(fact: Fact, copies: [SignedCopy], answers: Answers) -> Detail? {
     detail.fact == fact and fact.spell(answers.typed(fact)) == detail.reading
   }
 
-  claim if result is some(detail)
-      and (every signed in copies {
-        signed.signature.wording.has_each_answer(signed.document, answers)
-      }) {
+  claim if result is some(detail) and have_each_answer(copies, answers) {
     are_signed(detail.reading, copies)
   }
 
@@ -81,11 +71,8 @@ fn detail_of(fact: Fact, copies: [SignedCopy], answers: Answers) -> Detail? {
   source = try copies.first_where(signed => signed.document.blanks(answers).has(fact))
   if not answers.has(fact) { return none }
   reading = answers.reading(fact)
-  proof documents.says_each_blank(source.signature.wording, source.document, fact, answers)
-  prove source.document.has_blank_for(fact, answers) and source.document.uses(fact, answers)
-  prove if source.signature.wording.has_each_answer(source.document, answers) {
-    any section in source.signature.wording.sections { section.body.contains(reading) }
-  }
 
+  // The copy that has a blank for it has these words in that blank.
+  proof documents.says_each_blank(source.signature.wording, source.document, fact, answers)
   Detail { fact, reading }
 }

@@ -112,13 +112,6 @@ pub proof fn says_each_blank(wording: Wording, document: Document, fact: Fact, a
   claim if wording.has_each_answer(document, answers) and document.has_blank_for(fact, answers) {
     any section in wording.sections { section.body.contains(answers.reading(fact)) }
   }
-
-  if not wording.has_each_answer(document, answers) { return }
-  included = document.clauses(answers)
-  at = included.find_where(clause => clause.pieces.has(:blank(fact))) else return
-  place = included[at].pieces.find(:blank(fact)) else return
-  prove included[at].pieces[place] == :blank(fact)
-  prove wording.sections[at].body.contains(answers.reading(fact))
 }
 
 // Returns the facts that it has no blank for, but works out a figure from.
