@@ -29,10 +29,11 @@ The proofs are about the rules' values, in calls that return. None says what a s
 - **A signature stands only while its text is unchanged, letter for letter.** It keeps the wording that it was given for, and stands exactly when that equals the document's wording now. *Only tested:* that the review signs the wording it shows.
 - **A correction withdraws only the signatures that it affects,** which are those whose wording it changes. It never touches a document that doesn't use the fact. *Only tested:* which documents use each fact, and that giving a missing answer withdraws nothing.
 - **The pack is complete exactly when every document that applies has a standing signature.** It then has those documents and no others, each in wording that's both signed and current, and so with her latest answers.
-- **The download has every signed copy whole:** its title, each heading and paragraph in order, and then the name that she signed with. *Only tested:* its cover and times, that it says nothing else, that its HTML reads back as the same text, and that the button offers this file.
+- **The download has every signed copy whole:** its title, each heading and paragraph in order, and then the name that she signed with. It has each of the cover's details whole too. *Only tested:* its times, the rest of its cover, that it says nothing else, that its HTML reads back as the same text, and that the button offers this file.
 - **Download and Print give nothing out unless they've just looked for the newest pack, and found it complete or the packet ready,** and the download is made from that one. Finished pack's two never take out a packet. *Only tested:* that looking finds the newest saved pack, that the screen follows it, and what's drawn for the printer.
 - **A packet is ready exactly when** she has given her legal name, each of the recipient's documents that apply has a standing signature, and the recipient needs or holds something.
-- **A packet has just its recipient's documents that apply, each as it now reads and under a standing signature.** Besides those it has only her legal name, the recipient, the cover's marks and whether it's a sample. Tax Withholding and Pay Authorization go to Payroll alone, and every document goes to someone. Its file has each copy whole. *Only tested:* who gets the other six documents, and that the file and the printout show nothing else.
+- **A packet has just its recipient's documents that apply, each as it now reads and under a standing signature.** Besides those it has only her legal name, the recipient, the cover's details and marks, and whether it's a sample. Tax Withholding and Pay Authorization go to Payroll alone, and every document goes to someone. Its file has each copy and detail whole. *Only tested:* who gets the other six documents, and that the file and the printout show nothing else.
+- **A detail on a cover is her latest answer, in its usual spelling.** A cover has just those of the four that she has answered and that one of its own documents has a blank for. Each one's words are in a signed copy behind that cover, and a packet with a made-up one is a sample. *Only tested:* which documents have those blanks, the lines' labels, order and place, that each comes once, that they're drawn and printed, that a long one wraps, and that a pack which was handed in before there were details is still up to date.
 - **A packet's marks follow from the wording that the recipient holds,** and "Replaces" has that copy's time. It's a sample exactly when her name, or an answer that one of its documents uses, is made up, and its file then says so. *Only tested:* how the marks are written, and the printed cover.
 - **A recipient is up to date exactly when it holds something, and that's its documents that apply, letter for letter, and no others.** The other three standings, and which documents differ, are proved likewise. *Only tested:* finding a document among the copies that are held, and the count on each screen.
 - **Handing in records just the copies that were last taken out,** and taking them out hands nothing in. Undo, straight afterward, puts the record back as it was, and it does nothing to any other delivery. *Only tested:* that the buttons note the packet that went out, for the right recipient, and that the record is saved, shared between tabs and erased.
@@ -55,7 +56,7 @@ The compiler also checks that no code makes a request or loads an address, and t
 
 - **That the wording hasn't changed under saved signatures.** site/src/rules/golden/saved_pack.json is a signed pack that has to go on standing, and texts.tests holds the phrases that it lacks. Edit those only if people really should sign again.
 - **That a document says the same wherever it's drawn:** open, in miniature, in review, in the finished pack, with print styles and in the download, for all eight.
-- **Whole sessions.** A plain model of all 27 facts is compared with the rules on generated steps, and with the page in three tabs at once. That includes packets and handing in. The brief's three rules are also checked after each step of random use.
+- **Whole sessions.** A plain model of all 27 facts is compared with the rules on generated steps, and with the page in three tabs at once. That includes packets and handing in. The covers' details are compared with the rules alone. The brief's three rules are also checked after each step of random use.
 - **Doubts:** which answers raise one, where each is shown, and that none is printed or downloaded.
 - **That Print prints, and downloads nothing.** The test has a fake printer, and the real one is proved to ask the browser.
 - All else that's drawn, including the marked changes, the margin's quotes and the counts.
@@ -99,7 +100,7 @@ Just above its list of documents, a cover has a line each for "Start date", "Wor
 - A review names its document's made-up answers, and she can still sign. While a document that applies asks for one, the cover says "Sample: contains made-up answers". The marks themselves are no part of any wording, and aren't printed.
 - Pay Authorization asks for the start date on a line under its first payday. That line is no part of the wording, so it isn't signed, printed or counted in the pack's total of blanks.
 - A start date so late in 9999 that a review date or payday can't be worked out is questioned, and counts as still to fill in wherever that leaves an empty line.
-- A saved signature is judged only by its wording, so one over an empty payday stands until the payday is filled in. One over an answer that's now refused is withdrawn, unless she typed it just as it was spelled, as in `(041) 234-5678`.
+- A saved signature is judged only by its wording, so one over an empty payday stands until the payday is filled in. One over an answer that's now refused is withdrawn, unless she typed it just as it was spelled, as in `(041) 234-5678`. A cover never gives a refused answer as a detail.
 - An answer that looks wrong beside another, such as a license that expires before the start date, is questioned but holds nothing up. The doubt shows beside its blank, in the review of each document that asks for that answer, and once on the Finished pack screen and under each recipient of such a document, where it leads to the blank in the first document that asks. It's never printed or downloaded.
 - Download and Print go by the newest saved pack. If that isn't complete, or the packet isn't ready, nothing goes out, and the screen shows what's left to sign. A tab whose own answers or signatures can't be saved gives the pack that it shows, which may be her only copy. The browser's own Print command prints whatever is on the screen, and records nothing. After a packet's Print, it prints that packet until she next presses something in the page.
 - The page can't tell whether printing was canceled, so it offers *I've handed this in* either way. That offer stays even if the recipient has since come to need nothing. The time that's shown is when she pressed it.
@@ -110,7 +111,7 @@ Just above its list of documents, a cover has a line each for "Start date", "Wor
 
 ## The code
 
-site/src/rules has the rules and their claims, with no vars or views. Start at pack.stet and finished.stet, and for handing in at packet.stet and standing.stet. The documents' wording is in texts.stet. site/src/state.stet holds the saved pack, and site/src/views draws it.
+site/src/rules has the rules and their claims, with no vars or views. Start at pack.stet and finished.stet, and for handing in at packet.stet and standing.stet. A cover's details are in details.stet. The documents' wording is in texts.stet. site/src/state.stet holds the saved pack, and site/src/views draws it.
 
 The page uses Stet's look, icons, dialog, toasts, extra/diff_view and extra/data_table. It leaves these parts, which might have fit:
 
