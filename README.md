@@ -23,34 +23,53 @@ To see a correction at once, press *Try a signed sample* and change the workplac
 
 ### What's proved, and where each proof stops
 
-The proofs are about the rules' values, in calls that return. None says what a screen draws.
+The proofs cover the rules below. **These jobs around them are only tested,** so a slip in one could still reach her:
 
-- **A shared fact reads the same in every document.** A fact has one answer, and one reading of it. The wording that gets signed is exactly the document's title and its clauses, in order, with that reading in each blank. A clause is only left out if it has a condition that isn't met. Answering one fact changes no other. *Only tested:* which answers are accepted, how they're spelled, what the clauses say and where their blanks are, and which clause each pay method brings.
-- **A signature stands only while its text is unchanged, letter for letter.** It keeps the wording that it was given for, and stands exactly when that equals the document's wording now. *Only tested:* that the review signs the wording it shows.
-- **A correction withdraws only the signatures that it affects,** which are those whose wording it changes. It never touches a document that doesn't use the fact. *Only tested:* which documents use each fact, and that giving a missing answer withdraws nothing.
-- **The pack is complete exactly when every document that applies has a standing signature.** It then has those documents and no others, each in wording that's both signed and current, and so with her latest answers.
-- **The download has every signed copy whole:** its title, each heading and paragraph in order, and then the name that she signed with. It has each of the cover's details whole too. *Only tested:* its times, the rest of its cover, that it says nothing else, that its HTML reads back as the same text, and that the button offers this file.
-- **Download and Print give nothing out unless they've just looked for the newest pack, and found it complete or the packet ready,** and the download is made from that one. Finished pack's two never take out a packet. *Only tested:* that looking finds the newest saved pack, that the screen follows it, and what's drawn for the printer.
+- **Reading an answer:** turning her keystrokes into an answer, and deciding whether it's empty, whether it's accepted and how it's spelled.
+- **The documents' text:** what each clause says, which facts it has blanks for, and which clause each pay method brings.
+- **Screens and buttons:** all that's drawn or printed, and that each button acts on the right blank, document or recipient. That includes signing the wording that the review shows, and giving a recipient its own packet.
+- **Saving:** keeping the pack in the browser, sharing it between tabs, and finding the newest one.
+
+#### Answers and documents
+
+- **A shared fact reads the same in every document.** The wording that she signs is exactly the document's title and clauses, in order, with that one reading in each blank. A clause is only left out if its condition isn't met. Answering one fact changes no other.
+- **Only her role and workplace decide which documents apply.** Four always do, and the answers that rule out each of the others are proved too.
+- **The first payday is a 5th or a 20th after the start date.** That's proved of the date that's worked out. *Only tested:* that it's the right one of those, that Pay Authorization gives that date, and the review date and the pay.
+
+#### Signing and correcting
+
+- **A signature stands exactly when the wording that she signed is the document's wording now,** letter for letter.
+- **A correction withdraws just the signatures whose wording it changes.** It never touches a document that doesn't use the fact. *Only tested:* that giving a missing answer withdraws nothing.
+- **No document can be signed until it's filled in.** Each blank has an accepted answer, and nothing that the page works out, such as the first payday, is still an empty line. She has also given her name, and whatever decides that the document applies or chooses its clauses.
+- **Signing succeeds exactly when** the document applies, it's filled in, its wording is current, no signature already stands, and the name matches. It changes no answer, and no other signature. A refusal gives a true reason.
+- **Only her whole legal name matches.** Both names are first evened out in the same way, so that spacing, capitals, apostrophes, invisible characters and the way that accents were typed shouldn't matter. *Only tested:* that this evens out just those. It misses the Turkish capitals of i and ı, so "Işık" doesn't match "IŞIK".
+- **A document that applies and was never signed is ready exactly when it's filled in,** and she can then always sign it. Otherwise it lists something to fill in. *Only tested:* which answers it lists.
+
+#### The finished pack and the packets
+
+- **The pack is complete exactly when every document that applies has a standing signature.** It then has those documents and no others, each signed as it now reads.
 - **A packet is ready exactly when** she has given her legal name, each of the recipient's documents that apply has a standing signature, and the recipient needs or holds something.
-- **A packet has just its recipient's documents that apply, each as it now reads and under a standing signature.** Besides those it has only her legal name, the recipient, the cover's details and marks, and whether it's a sample. Tax Withholding and Pay Authorization go to Payroll alone, and every document goes to someone. Its file has each copy and detail whole. *Only tested:* who gets the other six documents, and that the file and the printout show nothing else.
-- **A detail on a cover is her latest answer, in its usual spelling.** A cover has just those of the four that she has answered and that one of its own documents has a blank for. Each one's words are in a signed copy behind that cover, and a packet with a made-up one is a sample. *Only tested:* which documents have those blanks, the lines' labels, order and place, that each comes once, that they're drawn and printed, that a long one wraps, and that a pack which was handed in before there were details is still up to date.
-- **A packet's marks follow from the wording that the recipient holds,** and "Replaces" has that copy's time. It's a sample exactly when her name, or an answer that one of its documents uses, is made up, and its file then says so. *Only tested:* how the marks are written, and the printed cover.
-- **A recipient is up to date exactly when it holds something, and that's its documents that apply, letter for letter, and no others.** The other three standings, and which documents differ, are proved likewise. *Only tested:* finding a document among the copies that are held, and the count on each screen.
-- **Handing in records just the copies that were last taken out,** and taking them out hands nothing in. Undo, straight afterward, puts the record back as it was, and it does nothing to any other delivery. *Only tested:* that the buttons note the packet that went out, for the right recipient, and that the record is saved, shared between tabs and erased.
-- **Changing the record changes no answer or signature, and makes no signature stand.** Nor does answering or signing change the record.
-- **No document can be signed until it's filled in.** Each of its blanks has an answer that can be read, and nothing that the page works out, such as the first payday, is still an empty line. She has also given her name, and whatever decides that it applies or chooses its clauses.
-- **Signing succeeds exactly when** the document applies, it's filled in, the wording being signed is current, no signature already stands, and the name matches. It changes no answer, and no other signature. A refusal gives a true reason.
-- **A name matches exactly when it's the whole legal name that the documents give,** once spacing, capitals, apostrophes, invisible characters and the way that accents were typed are evened out. *Only tested:* which characters are dropped as invisible, and that evening a name out loses nothing else.
-- **A document that applies and was never signed is ready exactly when it's filled in,** and can then always be signed. Otherwise it's unfinished, and lists something to fill in. *Only tested:* which answers it lists.
-- **Only the role and the workplace decide which documents apply.** Four always do, and for each of the others a claim lists the answers that rule it out.
-- **A first payday is a 5th or a 20th after the start date.** *Only tested:* which one, how it's written, the review date and the pay.
-- **Making up the rest never writes over an answer, and fills just the empty blanks that her pack asks for** once any made-up role, workplace and pay method are in. It marks those answers as made up, and no others. Its Undo empties just those of them that are still marked. *Only tested:* that Undo is given the answers that the button filled, and that it goes once another tab changes the pack.
-- **A made-up answer only becomes hers when it's edited or kept.** Either takes off that one mark, and keeping changes no answer and withdraws no signature. *Only tested:* that the signed sample's answers are all marked, that marks are saved, and that the page only edits or keeps an answer when she does so at its blank.
-- **The made-up answers that are found for a review** are exactly those that its document uses. *Only tested:* that the review shows them.
-- **A finished pack is a sample exactly when a document that applies uses a made-up answer,** in a blank or for something that it works out. The download then says so. *Only tested:* that the cover says so on screen and in print, and that no other pack's does.
-- **Erasing the pack, or replacing it with the sample, waits for her yes,** unless the browser was found to hold nothing. Only six other functions write to storage, to answer, keep an answer, sign, make up the rest, undo that and save the record. *Only tested:* finding that it holds nothing, and that those six keep the rest of the pack.
+- **A packet has just its recipient's documents that apply, each signed as it now reads.** Besides those it has only what's on its cover: her legal name, the recipient, the details, the marks such as "New", and whether it's a sample. Tax Withholding and Pay Authorization go to Payroll alone, and every document goes to someone. *Only tested:* who gets the other six.
+- **A detail on a cover is her latest answer, in its usual spelling.** A cover has just those of the four that she has answered and that one of its own documents has a blank for. Each one's words are in a signed copy behind that cover. *Only tested:* that each is written out once and whole, in order and with its label, and that a pack which was handed in before there were details is still up to date.
+- **A download has every signed copy whole:** its title, each heading and paragraph in order, and the name that she signed with. It also has a line for each of the cover's details. *Only tested:* the times, the rest of the cover, that the file says nothing else, and that a browser shows it as the same text.
+- **Download and Print give nothing out unless they've just checked that the pack is complete, or the packet ready.** A download is made from what was checked. *Only tested:* that they check the newest saved pack. A tab whose own answers or signatures can't be saved checks the pack that it shows, which may be older.
 
-The compiler also checks that no code makes a request or loads an address, and that the two functions that offer a file take a finished pack or a packet. Where links lead isn't checked. No rule rests on a check at run time.
+#### Handing in
+
+- **A recipient is up to date exactly when it holds something, and that's just its documents that apply, letter for letter.** The rules below for "Nothing to hand in", "Not handed in" and "Out of date" are proved too, and so is which documents differ. *Only tested:* finding a document among the copies that are held.
+- **A packet's marks follow from the wording that the recipient holds,** and "Replaces" has the time of that copy. *Only tested:* how the marks are written.
+- **Handing in records just the copies that she last downloaded or printed for that recipient.** Downloading or printing hands nothing in, and Finished pack's buttons never count as taking a packet. Undo, straight afterward, puts the record back as it was, and it can't undo a later handing in. *Only tested:* that the packet which went out is the one that's noted.
+- **Handing in changes no answer or signature, and makes no signature stand.** Nor does answering or signing change what was handed in.
+
+#### Made-up answers, and erasing
+
+- **Making up the rest fills just the empty blanks that her pack asks for,** counting those that a made-up role, workplace or pay method brings. It marks those answers as made up, and no others. Its Undo empties just those that are still marked. *Only tested:* that Undo is given the answers that the button filled, and that it goes once another tab changes the pack.
+- **A made-up answer only becomes hers when it's edited or kept.** Either takes off that one mark. Keeping changes no answer, and withdraws no signature. *Only tested:* that the signed sample's answers are all marked.
+- **The made-up answers that are listed for a review** are exactly those that its document uses.
+- **A finished pack or a packet is a sample exactly when it uses a made-up answer:** in a blank, for something that's worked out, or on its cover. Its download then says so. *Only tested:* that no other download does.
+- **Erasing the pack, or replacing it with the sample, waits for her yes,** unless the browser holds nothing. The only other things that write to storage are answering, keeping an answer, signing, making up the rest, undoing that, and saving what she takes out or hands in. *Only tested:* finding that the browser holds nothing, and that those other things keep the rest of the pack.
+
+The compiler also checks that no code makes a request or loads an address, and that only a finished pack or a packet can be offered as a file. Where links lead isn't checked. A proof says nothing about a step that crashes or never ends. No rule rests on a check at run time.
 
 ### What else is only tested
 
