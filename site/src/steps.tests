@@ -41,6 +41,16 @@ pub fn shown_in_blank(tab: BrowserTab, fact: Fact) -> Text {
   if fact.kind == :choice { tab.texts(css("#blank-{fact.name} option:checked"))[0] } else { value }
 }
 
+pub fn saved_answer(tab: BrowserTab, fact: Fact) -> Text {
+  saved = json.try_decode<Pack>(tab.stored(:unsent, "pack") else "") else panic("a pack is saved")
+  saved.answers.typed(fact)
+}
+
+// Types at the cursor, where `type` would replace all that's in the field.
+pub fn press_keys(tab: BrowserTab, text: Str) {
+  for c in text.chars { tab.press(if c == ' ' { "space" } else { "{c}" }) }
+}
+
 pub fn keep(tab: BrowserTab, fact: Fact) { tab.click("Keep made-up {fact.label} as my own") }
 
 // The facts whose blanks on this screen are marked as made up.
