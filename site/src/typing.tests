@@ -1,7 +1,9 @@
 // The page never saves a mix of what she typed and an earlier text, unless she made that edit.
-import test_tabs { css }
+import json
+import random
+import test_tabs { BrowserTab, css }
 import ./rules/facts { Fact }
-import ./rules/pack { signed_pack }
+import ./rules/pack { Pack, signed_pack }
 import ./steps { open_with, press_keys, progress, saved_answer }
 
 with test_tabs
@@ -40,4 +42,97 @@ test "undo takes back a slip, and redo makes it again" {
   expect tab.value("Account number") == "00482913" and progress(tab) == "8 of 8 signed"
   tab.press("ctrl+shift+z")
   expect saved_answer(tab, :account_number) == "004829135"
+}
+
+// Every text that has stood in some blanks, or been saved for them, as seen from outside the page.
+data Witness { tab: BrowserTab, facts: List<Fact>, seen: Set<(Fact, Text)> = Set() }
+
+fn Witness.texts(self) -> List<(Fact, Text)> {
+  @facts.flat_map(fact => [
+    (fact, @tab.value(css("#blank-{fact.name}"))),
+    (fact, saved_answer(@tab, fact)),
+  ])
+}
+
+fn Witness.look(edit self) {
+  for text in @texts() { @seen.add(text) }
+}
+
+fn Witness.press(edit self, key: Str) {
+  @tab.press(key)
+  @look()
+}
+
+fn answer_in_another_tab(tab: BrowserTab, fact: Fact, text: Str) {
+  var pack = json.decode<Pack>(tab.stored(:unsent, "pack") else "")
+  pack.answer(fact, text)
+  tab.store(:unsent, "pack", json.encode(pack))
+}
+
+test "whatever wrote in a blank, undo and redo only bring back a text that it has held" {
+  set_time_limit(120s)
+  seed = each(0..4)
+  tab = open_with(signed_pack(), if seed % 2 == 0 { "payroll" } else { "answers" })
+  var rng = random.new(u64(seed)), witness = Witness { tab, facts: [:bank, :account_number] }
+  witness.look()
+  for _ in 0..6 {
+    fact = witness.facts[rng.below(2)]
+    tab.press_in(css("#blank-{fact.name}"), ["ctrl+a", "home", "end"][rng.below(3)])
+    witness.look()
+    for _ in 0..3 {
+      witness.press(["backspace", "delete", "space", "7"][rng.below(4)])
+    }
+
+    // In each of these the page may write over what she typed.
+    match rng.below(3) {
+      0 => witness.press("tab")
+      1 => answer_in_another_tab(tab, fact, "55{rng.below(100)} 01")
+      else => tab.paste(css("#blank-{fact.name}"), "12\n34")
+    }
+
+    witness.look()
+    for key in ["ctrl+z", "ctrl+shift+z"] {
+      for _ in 0..rng.below(6) {
+        tab.press(key)
+        expect witness.texts().filter(text => not witness.seen.has(text)) == []
+      }
+    }
+  }
+}
+
+type Rewriting = respelling | another_tab | line_break | refused_undo
+
+test "undo still works as she types, after the page has written in the blank" {
+  set_time_limit(120s)
+  tab = open_with(signed_pack(), "offer")
+  field = css("#blank-address")
+  tab.type(field, "9  Elm St")
+  match each(Rewriting.all) {
+    :respelling => tab.press("tab")
+    :another_tab => answer_in_another_tab(tab, :address, "9 Elm St")
+    :line_break => {
+      tab.press("ctrl+a")
+      tab.paste(field, "9 Elm\nSt")
+    }
+    :refused_undo => for key in ["tab", "ctrl+z", "ctrl+z"] { tab.press(key) }
+  }
+
+  tab.press_in(field, "ctrl+end")
+  expect tab.value(field) == "9 Elm St"
+  press_keys(tab, "reet")
+  tab.press("ctrl+z")
+  expect tab.value(field) == "9 Elm St" and saved_answer(tab, :address) == "9 Elm St"
+  tab.press("ctrl+shift+z")
+  expect tab.value(field) == "9 Elm Street"
+}
+
+test "undo takes back an address that was pasted on several lines" {
+  set_time_limit(120s)
+  tab = open_with(signed_pack(), "offer")
+  tab.press_in(css("#blank-address"), "ctrl+a")
+  tab.paste(css("#blank-address"), "9 Elm St\nSalem")
+  expect saved_answer(tab, :address) == "9 Elm St Salem"
+  tab.press("ctrl+z")
+  expect tab.value("Home address") == "418 Alder Street, Portland, OR 97214"
+  expect progress(tab) == "8 of 8 signed"
 }
