@@ -1,4 +1,5 @@
 // The field for a fact, which sits inside a sentence.
+import browser
 import ../rules/doubts
 import ../rules/facts { Fact, Kind }
 import ../spotlight
@@ -31,6 +32,7 @@ view ChoiceBlank(fact: Fact) {
 // It shows just what's typed until she leaves it, and then the reading that every document has.
 view TypedBlank(fact: Fact) {
   var is_typing = false
+  var held_texts = Set<Text>()
 
   live is_empty = state.answers.is_empty(fact)
   live reading = if @is_empty { "" } else { state.answers.reading(fact) }
@@ -51,6 +53,16 @@ view TypedBlank(fact: Fact) {
     @is_typing = false
   }
 
+  // Once the page has written in a field, the browser's undo steps no longer fit its text, and can
+  // splice an old answer into a new one. A step that's refused is drawn over.
+  fn take_edit(text: Str, is_undo_or_redo: Bool) {
+    @held_texts.add(@shown)
+    if is_undo_or_redo and (text == @shown or not @held_texts.has(text)) { return }
+    leave.stop()
+    @is_typing = true
+    state.answer(fact, on_one_line(text))
+  }
+
   // A textarea can wrap a long answer, which is still a single line of text.
   <Marked fact={fact}>
     <textarea
@@ -69,17 +81,19 @@ view TypedBlank(fact: Fact) {
       spellcheck="false"
       value={@shown}
       on.focus={spotlight.move_to(fact)}
-      on.input={
-        leave.stop()
-        @is_typing = true
-        state.answer(fact, value.replace("\n", " "))
-      }
+      on.input={take_edit(value, event.input_type is "historyUndo" | "historyRedo")}
       on.keydown.enter.prevent={go_on()}
       // This is Enter with Shift held, or from a phone's keyboard that doesn't name its keys.
       on.beforeinput={
         if event.input_type == "insertLineBreak" {
           event.prevent_default()
           go_on()
+        }
+      }
+      // If it's the browser that puts several lines in as one, it can also undo that.
+      on.paste={
+        if event.text.has('\n') and document.exec_command(:insert_text, on_one_line(event.text)) {
+          event.prevent_default()
         }
       }
       on.blur={leave()}
@@ -93,6 +107,8 @@ view TypedBlank(fact: Fact) {
     </small>
   }
 }
+
+fn on_one_line(text: Str) -> Text { text.replace("\r\n", " ").replace("\n", " ") }
 
 // Puts a note under a field while its answer is made up. The field stays when the note goes, since
 // she may be typing in it.
