@@ -136,3 +136,37 @@ test "undo takes back an address that was pasted on several lines" {
   expect tab.value("Home address") == "418 Alder Street, Portland, OR 97214"
   expect progress(tab) == "8 of 8 signed"
 }
+
+// A browser that goes to another tab or window sends the field a blur, but leaves it the page's
+// focused element. `hide` alone sends none.
+fn look_away(tab: BrowserTab, fact: Fact) {
+  tab.fire_event(css("#blank-{fact.name}"), "blur")
+  tab.hide()
+}
+
+fn look_back(tab: BrowserTab, fact: Fact) {
+  tab.show()
+  tab.fire_event(css("#blank-{fact.name}"), "focus")
+}
+
+test "a look at another tab doesn't change a half-typed answer" {
+  set_time_limit(120s)
+  (fact, start, rest, spelled) = each(
+    (Fact.address, "418 Alder ", "Street", "418 Alder Street"),
+    (Fact.extra_withholding, "12.", "50", "$12.50"),
+  )
+  tab = open_with(signed_pack(), "tax")
+  field = css("#blank-{fact.name}")
+  always(
+    () => tab.count(css(".advice")) == 0,
+    () => {
+      tab.type(field, start)
+      look_away(tab, fact)
+      look_back(tab, fact)
+      press_keys(tab, rest)
+      tab.press("tab")
+    },
+  )
+
+  expect tab.value(field) == spelled and saved_answer(tab, fact) == "{start}{rest}"
+}
