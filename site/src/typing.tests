@@ -2,7 +2,7 @@
 import json
 import random
 import test_tabs { BrowserTab, css }
-import ./rules/facts { Fact }
+import ./rules/facts { Fact, Kind }
 import ./rules/pack { Pack, signed_pack }
 import ./steps { open_with, press_keys, progress, saved_answer }
 
@@ -169,4 +169,51 @@ test "a look at another tab doesn't change a half-typed answer" {
   )
 
   expect tab.value(field) == spelled and saved_answer(tab, fact) == "{start}{rest}"
+}
+
+// Each is typed in a way that the documents would spell differently.
+table loosely_typed(kind: Kind) -> Str {
+  :words or :code or :choice => " 9  W "
+  :date                      => "2/1/2027"
+  :phone                     => "503.555.0199"
+  :email                     => "Al@Example.com"
+  :tax_number                => "000 12 3457"
+  :routing_number            => "0210 0002 1"
+  :account_number            => "9988 7766"
+  :count                     => "03"
+  :money                     => "1250.5"
+}
+
+test "wherever she looks away, a blank keeps just what she typed until she moves on" {
+  set_time_limit(120s)
+  kind = each(Kind.all.filter(kind => kind != :choice))
+  fact = Fact.all.first_where(fact => fact.kind == kind) else panic("each kind is asked for")
+  tab = open_with(signed_pack(), "answers")
+  (field, typed) = (css("#blank-{fact.name}"), loosely_typed(kind))
+  tab.type(field, "")
+  for at in 0..typed.size {
+    press_keys(tab, typed[at..at + 1])
+    look_away(tab, fact)
+    expect tab.value(field) == typed[..at + 1] and tab.count(css(".advice")) == 0
+    look_back(tab, fact)
+  }
+
+  tab.press("tab")
+  expect saved_answer(tab, fact) == typed and tab.value(field) == fact.spell(typed)
+}
+
+test "it also keeps her place, and what she can undo" {
+  set_time_limit(120s)
+  tab = open_with(signed_pack(), "offer")
+  tab.type("Start date", "2/1/2027")
+  for key in ["home", "right", "right", "right"] { tab.press(key) }
+
+  look_away(tab, :start_date)
+  look_back(tab, :start_date)
+  tab.press("5")
+  expect tab.value("Start date") == "2/15/2027"
+  look_away(tab, :start_date)
+  look_back(tab, :start_date)
+  tab.press("ctrl+z")
+  expect tab.value("Start date") == "2/1/2027"
 }
