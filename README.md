@@ -76,7 +76,7 @@ The compiler also checks that no code makes a request or loads an address, and t
 - **That the wording hasn't changed under saved signatures.** site/src/rules/golden/saved_pack.json is a signed pack that has to go on standing, and texts.tests holds the phrases that it lacks. Edit those only if people really should sign again.
 - **That a document says the same wherever it's drawn:** open, in miniature, in review, in the finished pack, with print styles and in the download, for all eight.
 - **Whole sessions.** A plain model of all 27 facts is compared with the rules on generated steps, and with the page in three tabs at once. That includes packets and handing in. The covers' details are compared with the rules alone. The brief's three rules are also checked after each step of random use.
-- **Typing:** that undo and redo never mix two texts in a blank, on drawn sessions of keys in Chromium.
+- **Typing:** that undo and redo never mix two texts in a blank, on drawn sessions of keys in Chromium, and that looking away changes nothing. The tests send the blur that a browser would, and a real switch of tabs was only tried by hand.
 - **Doubts:** which answers raise one, where each is shown, and that none is printed or downloaded.
 - **That Print prints, and downloads nothing.** The test has a fake printer, and the real one is proved to ask the browser.
 - All else that's drawn, including the marked changes, the margin's quotes and the counts.
@@ -112,6 +112,7 @@ Just above its list of documents, a cover has a line each for "Start date", "Wor
 - Each answer has one spelling. `5035550142` and `(503) 555-0142` give the same text, so swapping them withdraws nothing. Dates are read with the month first, no area code begins with 0 or 1, and an amount has at most two digits after its point. A number abroad is refused if it has a 0 in parentheses, since only some countries dial that.
 - An accent that's typed another way in an answer is a change of wording, though it looks the same.
 - A long answer wraps, but never holds a line break. Enter goes on even with Shift held, and a pasted line break becomes a space.
+- A blank is respelled, and gets any advice, when she moves on within the page. While she's in another tab or window it keeps just what she typed, and her place in it, unless she changes that answer there.
 - Undo and redo in a blank only bring back a text that it has held, and otherwise change nothing. They work while she types, but may not reach back past a respelling or another tab's change.
 - Only what can be seen of an answer counts. A control character reads as a space, and invisible ones are dropped, apart from the joiners and selectors that shape letters in scripts such as Persian.
 - A typed signature has to match the legal name, apart from capitals, extra spaces, invisible characters and the kind of apostrophe.

@@ -50,6 +50,12 @@ view TypedBlank(fact: Fact) {
       await Window.wait_for(["mouseup", "dragend", "change", "keydown"])
     }
 
+    // A field also hears a blur when she looks at another tab or window, but keeps the page's
+    // focus. She may come back to some other control, and then it hears no second one.
+    while Window.find("#{id_of(fact)}", "id").any(((_, has_focus)) => has_focus) {
+      await Window.wait_for(["focusin"])
+    }
+
     @is_typing = false
   }
 
