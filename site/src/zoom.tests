@@ -1,6 +1,7 @@
 // However small the page is, she can see what she's filling in, and read all that she signs.
 import test_tabs { BrowserTab, css }
-import ./rules/pack { signed_pack }
+import ./rules/pack { filled_pack, signed_pack }
+import ./rules/packet { all_handed_in }
 import ./steps { open_with, progress }
 
 with test_tabs
@@ -59,6 +60,53 @@ test "zoomed in, a review opens at its top, and she can read it all and sign" {
   expect progress(tab) == "5 of 8 signed, 3 to sign again"
 }
 
+// The note under the name field repeats her name, so a long one makes the form taller.
+test "on a page of any size, and whatever her name, she can read all of a review" {
+  set_time_limit(120s)
+  var pack = filled_pack()
+  pack.answer(:legal_name, "Maya{" Okafor".repeat(each(1, 60))}")
+  tab = open_with(pack, "offer")
+  for width in each([320], [600, 1280]) {
+    for height in [200, 300, 416, 417, 568, 800] {
+      tab.resize(width, height)
+      tab.press_in("Review and sign", "enter")
+      expect_to_read_it_all(tab, height)
+      tab.press("escape")
+    }
+  }
+}
+
+test "she can still read it all if she zooms in once the review is open" {
+  set_time_limit(120s)
+  tab = open_with(filled_pack(), "offer")
+  tab.click("Review and sign")
+  tab.resize(455, 227)
+  tab.scroll_by(css("dialog"), 0.0, -5000.0)
+  expect_to_read_it_all(tab, 227)
+}
+
+test "zoomed in, she sees why a name was refused" {
+  set_time_limit(120s)
+  tab = open_with(filled_pack(), "offer")
+  tab.resize(320, 200)
+  tab.press_in("Review and sign", "enter")
+  tab.type("Type your name to sign", "Maya")
+  tab.press("enter")
+  expect_to_see_in_review(tab, ".refusal")
+}
+
+test "on a desktop or an upright phone, the name field is in view and has the focus at once" {
+  set_time_limit(120s)
+  tab = open_with(filled_pack(), "offer")
+  for (width, height) in [(1366, 580), (390, 660), (320, 450)] {
+    tab.resize(width, height)
+    tab.press_in("Review and sign", "enter")
+    expect tab.is_focused(css("#signed-name"))
+    expect_to_see_in_review(tab, "dialog form")
+    tab.press("escape")
+  }
+}
+
 fn expect_focus_below_top_bar(tab: BrowserTab) {
   expect tab.bounding_box(css(":focus")).y >= max(bottom_of(tab, ".top-bar"), 0.0)
 }
@@ -76,4 +124,23 @@ test "zoomed in, no blank that she tabs to is under the top bar" {
   }
 
   expect tab.is_focused(css("#blank-manager"))
+}
+
+// A correction puts every recipient out of date, and the top bar is then at its tallest.
+test "nor on any page, going either way, in a document or under Answers" {
+  set_time_limit(120s)
+  var pack = all_handed_in()
+  pack.answer(:legal_name, "Ana Li")
+  tab = open_with(pack, each("emergency", "answers"))
+  (width, height) = each((320, 200), (320, 417), (700, 420), (390, 800))
+  tab.resize(width, height)
+  tab.focus(css("#blank-legal_name"))
+  for key in ["tab", "shift+tab"] {
+    for _ in 0..14 {
+      tab.press(key)
+      expect_focus_below_top_bar(tab)
+    }
+  }
+
+  expect tab.is_focused(css("#blank-legal_name"))
 }
