@@ -77,6 +77,7 @@ The compiler also checks that no code makes a request or loads an address, and t
 - **That a document says the same wherever it's drawn:** open, in miniature, in review, in the finished pack, with print styles and in the download, for all eight.
 - **Whole sessions.** A plain model of all 27 facts is compared with the rules on generated steps, and with the page in three tabs at once. That includes packets and handing in. The covers' details are compared with the rules alone. The brief's three rules are also checked after each step of random use.
 - **Typing:** that undo and redo never mix two texts in a blank, on drawn sessions of keys in Chromium, and that looking away changes nothing. The tests send the blur that a browser would, and a real switch of tabs was only tried by hand.
+- **Small pages,** down to 320 by 200: that a review opens at its top, that she can scroll to every line of it and sign, and that the top bar covers no blank that she tabs to.
 - **Doubts:** which answers raise one, where each is shown, and that none is printed or downloaded.
 - **That Print prints, and downloads nothing.** The test has a fake printer, and the real one is proved to ask the browser.
 - All else that's drawn, including the marked changes, the margin's quotes and the counts.
@@ -119,6 +120,7 @@ Just above its list of documents, a cover has a line each for "Start date", "Wor
 - A document applies until an answer rules it out. One that's set aside keeps its answers and signature, in case it's needed again.
 - Answers that are no longer needed, such as bank details once she chooses a paper check, stay saved until she erases the pack, so she's never asked twice.
 - An answer from *Make up the rest* or the signed sample is marked at its blank until she edits it, even to the same text, or presses *Keep* there. It keeps its mark while it isn't needed. Answers that were saved before there were marks count as hers.
+- On a page that's 416 pixels tall or less, as when she has zoomed in, the top bar scrolls away, and a review opens on its wording, with the name field at its end. On a taller one, both stay in view.
 - A review names its document's made-up answers, and she can still sign. While a document that applies asks for one, the cover says "Sample: contains made-up answers". The marks themselves are no part of any wording, and aren't printed.
 - Pay Authorization asks for the start date on a line under its first payday. That line is no part of the wording, so it isn't signed, printed or counted in the pack's total of blanks.
 - A start date so late in 9999 that a review date or payday can't be worked out is questioned, and counts as still to fill in wherever that leaves an empty line.

@@ -22,7 +22,12 @@
 html, body { background: var(--desk) }
 
 /* Whatever takes the focus is scrolled clear of a document's note, which may run along the bottom. */
-html { scroll-padding-bottom: 6rem }
+html { scroll-padding-block: 0.5rem 6rem }
+
+/* And clear of the top bar, wherever that stays in view. */
+@media (height > 26rem) {
+  html { scroll-padding-top: 8rem }
+}
 
 /* Evening out a paragraph's lines would move its blanks about while she types. */
 p { text-wrap: wrap }

@@ -17,7 +17,7 @@
   font: inherit;
   line-height: 1.5;
   vertical-align: baseline;
-  scroll-margin-block: 8rem 2rem;
+  scroll-margin-bottom: 2rem;
 }
 
 .blank:focus-visible { outline: 2px solid var(--ink); outline-offset: -1px }
@@ -66,7 +66,7 @@ option { background: var(--paper); color: var(--foreground); font-style: normal 
 .marked .blank { max-width: 100% }
 
 .mark { padding-inline: 0.4em; color: var(--muted-foreground); font: 0.6875rem / 1.6 var(--font-sans) }
-.mark button { font: inherit; scroll-margin-block: 8rem 2rem }
+.mark button { font: inherit; scroll-margin-bottom: 2rem }
 
 /* A float as wide as the paragraph goes under the blank's line, without breaking its sentence. */
 .advice {

@@ -89,6 +89,8 @@ view TypedBlank(fact: Fact) {
       on.focus={spotlight.move_to(fact)}
       on.input={take_edit(value, event.input_type is "historyUndo" | "historyRedo")}
       on.keydown.enter.prevent={go_on()}
+      // The browser only scrolls to the cursor's line, which may leave others under the top bar.
+      on.keyup={if event.key == "Tab" { Window.scroll_into_view(id_of(fact)) }}
       // This is Enter with Shift held, or from a phone's keyboard that doesn't name its keys.
       on.beforeinput={
         if event.input_type == "insertLineBreak" {

@@ -11,10 +11,7 @@
   font-size: 0.875rem;
 }
 
-/* The field stays in view, so focusing it doesn't scroll past the words that she has to read. */
 form {
-  position: sticky;
-  bottom: 0;
   display: flex;
   flex-flow: row wrap;
   align-items: end;
@@ -40,6 +37,15 @@ input {
 }
 
 button { height: 3.25rem; padding-inline: 1.25rem }
+
+/* The field stays in view, so focusing it doesn't scroll past the words that she has to read. On a
+   shorter page it would cover them. review.stet has this height too. */
+@media (height > 26rem) {
+  form { position: sticky; bottom: 0 }
+
+  /* The note has her name, which may be of any length. */
+  small { max-height: 20dvh; overflow-y: auto }
+}
 
 @media (width <= 34rem) {
   input { flex-basis: 100% }

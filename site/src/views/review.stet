@@ -13,8 +13,9 @@ pub view Review(document: Document, on.cancel, on.sign) {
   var name = ""
   var refusal: Refusal? = none
 
-  // There, focusing the field would raise a keyboard over the words that she has to read.
-  var is_touch_screen = Window.matches_media("(pointer: coarse)")
+  // Focusing the field would raise a touch screen's keyboard over the words that she has to read.
+  // On a short page, where review.css leaves the field at their end, it would scroll past them.
+  var starts_at_wording = Window.matches_media("(pointer: coarse), (height <= 26rem)")
 
   fn sign() {
     state.sign(document, @wording, @name) catch reason {
@@ -27,6 +28,7 @@ pub view Review(document: Document, on.cancel, on.sign) {
 
   fn show_refusal(reason: Refusal) {
     @refusal = reason
+    Window.scroll_into_view("signing-note")
     if reason == :reworded {
       @wording = document.wording(state.answers)
       @name = ""
@@ -34,7 +36,7 @@ pub view Review(document: Document, on.cancel, on.sign) {
   }
 
   <dialog.AlertDialog class="review" aria-label="Review {document.title}" on.close={on.cancel()}>
-    <Paper tabindex="-1" autofocus={@is_touch_screen}>
+    <Paper tabindex="-1" autofocus={@starts_at_wording}>
       <DocumentDoubts document={document}/>
       <MadeUpAnswers document={document}/>
       <Withdrawal document={document} wording={@wording}/>
@@ -45,7 +47,7 @@ pub view Review(document: Document, on.cancel, on.sign) {
       <input
         id="signed-name"
         class="handwriting"
-        autofocus={not @is_touch_screen}
+        autofocus={not @starts_at_wording}
         autocomplete="off"
         spellcheck="false"
         aria-describedby="signing-note"

@@ -50,6 +50,11 @@ i { flex: 1; height: 0.4rem; border-radius: 2px; background: var(--rule); transi
 i.is-signed { background: var(--signed) }
 i.is-withdrawn { background: var(--withdrawn) }
 
+/* A short page has no room to spare, so there it scrolls away. */
+@media (height <= 26rem) {
+  .top-bar { position: static }
+}
+
 @media (width <= 74rem) {
   .wordmark { display: none }
 }
