@@ -63,6 +63,37 @@ test "any kind of apostrophe stands for any other, but can't be left out" {
   expect pack.is_legal_name("Ka{each(kinds)}iulani Li") and not pack.is_legal_name("Kaiulani Li")
 }
 
+test "her own name signs in Turkish capitals, and with another keyboard's apostrophe or hyphen" {
+  (legal_name, typed) = each(
+    ("IŞIK YILMAZ", "Işık Yılmaz"),
+    ("Ayşe Yıldız", "AYŞE YILDIZ"),
+    ("İpek Kaya", "ipek kaya"),
+    ("Sean O'Brien", "Sean O´Brien"),
+    ("Sean O'Brien", "Sean O＇Brien"),
+    ("Mary\u{2011}Jane Li", "Mary-Jane Li"),
+    ("Anna Weiß", "ANNA WEISS"),
+  )
+  var pack = filled_pack()
+  pack.answer(:legal_name, legal_name)
+  sign_as(edit pack, :offer, typed)
+
+  // Each name is kept as she typed it.
+  signature = pack.signatures.get(:offer) else panic("it's signed")
+  expect signature.name == typed and signature.wording.sections[0].body.contains(legal_name)
+}
+
+test "it doesn't sign without its accents, its apostrophe or its hyphen" {
+  (legal_name, typed) = each(
+    ("IŞIK YILMAZ", "Isik Yilmaz"),
+    ("José Li", "Jose Li"),
+    ("Sean O'Brien", "Sean OBrien"),
+    ("Mary-Jane Li", "Mary Jane Li"),
+  )
+  var pack = filled_pack()
+  pack.answer(:legal_name, legal_name)
+  expect sign_as(edit pack, :offer, typed) fails Refusal.wrong_name
+}
+
 test "a name with a word added, dropped, moved or joined is someone else's" {
   var pack = filled_pack()
   name = each(
