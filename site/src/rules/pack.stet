@@ -150,14 +150,24 @@ pub fn Pack.status(self, document: Document) -> Status {
   if document.gaps(@answers).is_empty() { :ready } else { :unfinished }
 }
 
-// Whether two names differ only in capitals, the kind of apostrophe, how an accent was typed, or
-// characters that can't be seen.
+// Whether two names differ only in capitals, the dot of an i, the kind of apostrophe or hyphen, how
+// an accent was typed, or characters that can't be seen.
 pub spec fn are_alike(one: Str, other: Str) -> Bool { evened_out(one) == evened_out(other) }
 
 spec fn evened_out(name: Str) -> Text {
-  unicode.name_key(
-    visible(name).replace("‘", "'").replace("’", "'").replace("ʻ", "'").replace("ʼ", "'")
-  )
+  unicode.nfd(unicode.name_key(visible(name)))
+    .replace("ı", "i")
+    .replace("i\u{307}", "i")
+    .replace("‘", "'")
+    .replace("’", "'")
+    .replace("ʻ", "'")
+    .replace("ʼ", "'")
+    .replace("´", "'")
+    .replace("`", "'")
+    .replace("＇", "'")
+    .replace("\u{2010}", "-")
+    .replace("\u{2011}", "-")
+    .replace("\u{2013}", "-")
 }
 
 fn visible(name: Str) -> Text {

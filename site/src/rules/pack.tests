@@ -1,3 +1,4 @@
+import unicode
 import ./answers { invisible_characters }
 import ./sample
 
@@ -92,6 +93,42 @@ test "it doesn't sign without its accents, its apostrophe or its hyphen" {
   var pack = filled_pack()
   pack.answer(:legal_name, legal_name)
   expect sign_as(edit pack, :offer, typed) fails Refusal.wrong_name
+}
+
+// Within a name, each of these stands for the others in its group.
+const stand_ins: List<Text> = ["iıIİ", "'‘’ʻʼ´`＇", "-\u{2010}\u{2011}\u{2013}"]
+
+test "of all characters, just those in its group stand for an i, an apostrophe or a hyphen" {
+  group = each(stand_ins)
+  var pack = Pack()
+  pack.answer(:legal_name, "Al{group[..1]}na")
+  for code in 0..0x10000 {
+    c = Char.of(code) else continue
+    expect pack.is_legal_name("Al{c}na") == group.contains(unicode.nfc("{c}"))
+  }
+
+  for one in group.chars {
+    pack.answer(:legal_name, "Al{one}na")
+    for other in group.chars { expect pack.is_legal_name(unicode.nfd("Al{other}na")) }
+  }
+}
+
+test "any letter signs for its capital, and no accent but the dot of an i can be left off" {
+  var pack = Pack()
+  for code in 0..0x2000 {
+    letter = Char.of(code) else continue
+    if not unicode.is_lower(letter) { continue }
+    pack.answer(:legal_name, "Al{letter}")
+    expect pack.is_legal_name(unicode.upper("Al{letter}"))
+  }
+
+  for letter in "aiıIİ".chars {
+    for accent in "\u{300}\u{301}\u{302}\u{308}\u{328}".chars {
+      pack.answer(:legal_name, "Al{letter}{accent}")
+      expect not pack.is_legal_name("Al{letter}")
+      expect pack.is_legal_name(unicode.nfc("Ali{accent}")) == (letter != 'a')
+    }
+  }
 }
 
 test "a name with a word added, dropped, moved or joined is someone else's" {
