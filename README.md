@@ -42,7 +42,7 @@ The proofs cover the rules below. **These jobs around them are only tested,** so
 - **A correction withdraws just the signatures whose wording it changes.** It never touches a document that doesn't use the fact. *Only tested:* that giving a missing answer withdraws nothing.
 - **No document can be signed until it's filled in.** Each blank has an accepted answer, and nothing that the page works out, such as the first payday, is still an empty line. She has also given her name, and whatever decides that the document applies or chooses its clauses.
 - **Signing succeeds exactly when** the document applies, it's filled in, its wording is current, no signature already stands, and the name matches. It changes no answer, and no other signature. A refusal gives a true reason.
-- **Only her whole legal name matches.** Both names are first evened out in the same way, so that spacing, capitals, apostrophes, invisible characters and the way that accents were typed shouldn't matter. *Only tested:* that this evens out just those. It misses the Turkish capitals of i and ı, so "Işık" doesn't match "IŞIK".
+- **Only her whole legal name matches.** Both names are first evened out in the same way, so that spacing, capitals, the dot of an i, the kind of apostrophe or hyphen, invisible characters and the way that accents were typed shouldn't matter. *Only tested:* that this evens out just those.
 - **A document that applies and was never signed is ready exactly when it's filled in,** and she can then always sign it. Otherwise it lists something to fill in. *Only tested:* which answers it lists.
 
 #### The finished pack and the packets
@@ -116,7 +116,8 @@ Just above its list of documents, a cover has a line each for "Start date", "Wor
 - A blank is respelled, and gets any advice, when she moves on within the page. While she's in another tab or window it keeps just what she typed, and her place in it, unless she changes that answer there.
 - Undo and redo in a blank only bring back a text that it has held, and otherwise change nothing. They work while she types, but may not reach back past a respelling or another tab's change.
 - Only what can be seen of an answer counts. A control character reads as a space, and invisible ones are dropped, apart from the joiners and selectors that shape letters in scripts such as Persian.
-- A typed signature has to match the legal name, apart from capitals, extra spaces, invisible characters and the kind of apostrophe.
+- A typed signature has to match the legal name, apart from capitals, extra spaces, invisible characters and the kind of apostrophe or hyphen. The apostrophes are ', ‘, ’, ʻ, ʼ, ´, the backtick and the full-width ＇. The hyphens are the plain one, U+2010, U+2011 and the en dash. The documents and the signature keep each name as she typed it.
+- In a signature, i, ı, I and İ are one letter, so that Turkish capitals match. This also lets "Işik" sign for "Işık". Other accents still count.
 - A document applies until an answer rules it out. One that's set aside keeps its answers and signature, in case it's needed again.
 - Answers that are no longer needed, such as bank details once she chooses a paper check, stay saved until she erases the pack, so she's never asked twice.
 - An answer from *Make up the rest* or the signed sample is marked at its blank until she edits it, even to the same text, or presses *Keep* there. It keeps its mark while it isn't needed. Answers that were saved before there were marks count as hers.

@@ -155,9 +155,7 @@ pub fn Pack.status(self, document: Document) -> Status {
 pub spec fn are_alike(one: Str, other: Str) -> Bool { evened_out(one) == evened_out(other) }
 
 spec fn evened_out(name: Str) -> Text {
-  unicode.nfd(unicode.name_key(visible(name)))
-    .replace("ı", "i")
-    .replace("i\u{307}", "i")
+  without_dots_over_i(unicode.name_key(visible(name)).replace("ı", "i"))
     .replace("‘", "'")
     .replace("’", "'")
     .replace("ʻ", "'")
@@ -174,6 +172,17 @@ fn visible(name: Str) -> Text {
   unicode.split_where(name, unicode.is_default_ignorable).join("")
 }
 
+// The small letter of İ is an i with a separate dot, which may come after another accent.
+fn without_dots_over_i(name: Str) -> Text {
+  var kept = "", letter: Char = ' '
+  for c in unicode.nfd(name).chars {
+    if unicode.category(c) != :nonspacing_mark { letter = c }
+    if letter != 'i' or c != '\u{307}' { kept.push_char(c) }
+  }
+
+  kept
+}
+
 pub fn Pack.is_legal_name(self, typed: Str) -> Bool {
   // It has to be the whole name that the documents give, with nothing added.
   claim if @answers.has(:legal_name) {
@@ -183,11 +192,16 @@ pub fn Pack.is_legal_name(self, typed: Str) -> Bool {
   name_key(typed) == name_key(@answers.typed(:legal_name))
 }
 
-// Capitals and spacing don't matter in a name, and nor does a keyboard's choice of apostrophe, or a
-// joiner that she can't see to retype.
+// Capitals and spacing don't matter in a name, and nor does a keyboard's choice of apostrophe or
+// hyphen, or a joiner that she can't see to retype.
 fn name_key(name: Str) -> Text {
-  seen = visible(formats.tidied(name))
-  unicode.name_key(seen.replace("‘", "'").replace("’", "'").replace("ʻ", "'").replace("ʼ", "'"))
+  folded = unicode.name_key(visible(formats.tidied(name)))
+
+  // I is the capital of i in English, but of ı in Turkish.
+  one_i = without_dots_over_i(folded.replace("ı", "i"))
+  straight = one_i.replace("‘", "'").replace("’", "'").replace("ʻ", "'").replace("ʼ", "'")
+  one_apostrophe = straight.replace("´", "'").replace("`", "'").replace("＇", "'")
+  one_apostrophe.replace("\u{2010}", "-").replace("\u{2011}", "-").replace("\u{2013}", "-")
 }
 
 // The signature's wording is what the signer had in front of her, which another tab may have

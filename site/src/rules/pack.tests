@@ -122,6 +122,8 @@ test "any letter signs for its capital, and no accent but the dot of an i can be
     expect pack.is_legal_name(unicode.upper("Al{letter}"))
   }
 
+  pack.answer(:legal_name, "Iża")
+  expect not pack.is_legal_name("Iza")
   for letter in "aiıIİ".chars {
     for accent in "\u{300}\u{301}\u{302}\u{308}\u{328}".chars {
       pack.answer(:legal_name, "Al{letter}{accent}")
