@@ -3,10 +3,10 @@ import json
 import test_tabs { BrowserTab, css }
 import ./rules/documents { Document, Wording }
 import ./rules/facts { Fact }
-import ./rules/pack { Pack }
+import ./rules/pack { Pack, signed_pack }
 import ./rules/pack_file { read_sheets }
 import ./rules/texts { saved_pack }
-import ./steps { open_with, shown_in_blank, turn_to }
+import ./steps { open_with, shown_in_blank, sign_open_document, turn_to }
 
 with test_tabs
 
@@ -129,4 +129,34 @@ test "the line that asks for the start date isn't printed" {
   expect tab.is_visible(css("#blank-start_date"))
   tab.set_printing(true)
   expect tab.is_visible(css("#blank-email")) and not tab.is_visible(css(".source"))
+}
+
+test "an answer's full stop also ends its sentence, and stays in the middle of one" {
+  set_time_limit(120s)
+  tab = open_with(signed_pack(), "offer")
+  tab.type("Manager", "Tom Lind Jr.")
+  tab.type("Home address", "9 Elm St.")
+  turn_to(tab, :payroll)
+  tab.type("Pay method", "paper check")
+  for document in Document.all {
+    turn_to(tab, document)
+    if not tab.is_visible("Review and sign") { continue }
+    expect not open_text(tab).contains("..")
+    sign_open_document(tab)
+  }
+
+  tab.click("Finished pack")
+  tab.click("Download")
+  for text in [tab.screen(), tab.downloads()[0].text()] {
+    expect not text.contains("..")
+    for words in [
+      "of 9 Elm St., accept",
+      "report to Tom Lind Jr.",
+      "Mail each check to me at 9 Elm St.",
+      "Tom Lind Jr. will show me",
+      "Manager: Tom Lind Jr.",
+    ] {
+      expect text.contains(words)
+    }
+  }
 }
