@@ -10,7 +10,7 @@ import ./steps { open_with, shown_in_blank, sign_open_document, turn_to }
 
 with test_tabs
 
-type Filling = whole | paid_by_check | mistaken | empty
+type Filling = whole | paid_by_check | with_full_stops | mistaken | empty
 
 // Unlike the sample's, these answers aren't typed the way that the documents spell them.
 fn unsigned_pack(filling: Filling) -> Pack {
@@ -20,6 +20,9 @@ fn unsigned_pack(filling: Filling) -> Pack {
   for fact in Fact.all {
     pack.answer(fact, saved.answers.typed(fact))
     if filling == :mistaken and fact.kind != :choice { pack.answer(fact, " ?  ! ") }
+    if filling == :with_full_stops and fact.kind is :words | :code {
+      pack.answer(fact, "{saved.answers.typed(fact)}. ")
+    }
   }
 
   if filling == :paid_by_check { pack.answer(:pay_method, "paper_check") }
@@ -87,7 +90,8 @@ test "so does its miniature, and the table of answers has the same readings" {
 
 test "the words that she fills in are those that she reviews, signs, sees finished and downloads" {
   set_time_limit(120s)
-  tab = open_with(unsigned_pack(each(Filling.whole, :paid_by_check)), "offer")
+  pack = unsigned_pack(each(Filling.whole, :paid_by_check, :with_full_stops))
+  tab = open_with(pack, "offer")
   var reviewed = List<Text>()
   for document in Document.all {
     turn_to(tab, document)
@@ -95,7 +99,7 @@ test "the words that she fills in are those that she reviews, signs, sees finish
     tab.click("Review and sign")
     expect copy_lines(tab, "dialog").join(" ") == filled_in
     reviewed += copy_lines(tab, "dialog")
-    tab.type("Type your name to sign", "Zoë O'Neil")
+    tab.type("Type your name to sign", pack.answers.reading(:legal_name))
     tab.press("enter")
   }
 
@@ -159,4 +163,18 @@ test "an answer's full stop also ends its sentence, and stays in the middle of o
       expect text.contains(words)
     }
   }
+}
+
+test "nor does the page double one in its own sentences, or in the margin's quotes" {
+  tab = open_with(unsigned_pack(:with_full_stops), "desk")
+  expect tab.texts(css(".introduction"))[0].starts_with("My name is I'm the new")
+  tab.type("Legal name", "Al Li")
+  expect tab.texts(css(".introduction"))[0].starts_with("My name is . I'm the new")
+  tab.type("Legal name", "Al Li Jr.")
+
+  turn_to(tab, :remote)
+  tab.focus("Manager")
+  expect tab.has_text(css(".margin"), "report to") and not tab.has_text(css(".margin"), "..")
+  sign_open_document(tab, name: "Al Li")
+  expect tab.texts(css(".refusal")) == ["Type your whole legal name, Al Li Jr."]
 }

@@ -53,3 +53,21 @@ test "a document names its signer, asks what decides it, and asks nothing twice"
     expect document.gaps(sample.all_answers()).is_empty()
   }
 }
+
+// This goes by the finished text alone: it's what a plain answer gives, with one stop for two.
+test "whatever an answer ends in, it's there whole, and no sentence gains or loses a full stop" {
+  (fact, ending) = (each(Fact.all), each(".", ". ", ".\u{200b}", "...", ".)", "!", ","))
+  var plain = sample.all_answers()
+  plain.set(:pay_method, each("deposit", "paper_check"))
+  plain.set(fact, "Qx")
+  var answers = copy plain
+  answers.set(fact, "Qx{ending}")
+  reading = answers.reading(fact)
+  at_end = if reading.ends_with(".") { reading } else { "{reading}." }
+  for document in Document.all {
+    expect document.wording(answers).sections.map(section => section.body)
+      == document.wording(plain).sections.map(
+        section => section.body.replace("Qx.", "¶").replace("Qx", reading).replace("¶", at_end)
+      )
+  }
+}

@@ -1,7 +1,12 @@
 import ./sample
 
 test "every quote in the margin is in its document, letter for letter" {
-  answers = sample.all_answers()
+  var answers = sample.all_answers()
+  ending = each("", ".")
+  for fact in Fact.all {
+    if fact.kind != :choice { answers.set(fact, "{answers.typed(fact)}{ending}") }
+  }
+
   for document in Document.all {
     for fact in document.questions(answers) {
       excerpt = around(fact, document, answers) else panic("the document uses the fact")

@@ -54,6 +54,7 @@ pub fn replies(fact: Fact) -> List<Reply> {
     :filing_status => [good("single", "single"), good("head", "head of household")]
     :start_date => typed
       + ["January 16, 2027", "December 1, 9999", "December 31, 9999"].map(day => good(day, day))
+    :manager | :address | :prior_work | :shoe_size => typed + [good("Ana Li.", "Ana Li.")]
     else => typed
   }
 }
@@ -109,7 +110,14 @@ pub fn Model.questions(self, document: Document) -> List<Fact> {
 pub fn Model.mentions(self, document: Document) -> List<Text> {
   @questions(document).map(fact => {
     reads = @reply(fact).reads
-    if document == :payroll and fact == :start_date { "{payday_after(reads)}" } else { reads }
+    match (document, fact) {
+      (:payroll, :start_date) => "{payday_after(reads)}"
+      // These end a sentence, which has one full stop whether or not they bring their own.
+      (:offer, :manager) | (:tax | :payroll | :remote, :address) | (_, :prior_work | :shoe_size) => {
+        if reads.ends_with(".") { reads } else { "{reads}." }
+      }
+      else => reads
+    }
   })
 }
 

@@ -259,6 +259,12 @@ test "a saved signature over an empty payday stands until the payday is filled i
   expect pack.status(:payroll) == :withdrawn
 }
 
+test "a saved signature over a doubled full stop is asked for again, and no other is" {
+  // It signed "Lindqvist Jr.." in the offer, and had the name in mid-sentence elsewhere.
+  pack = json.decode<Pack>(json.encode(signed_pack()).replace("Lindqvist", "Lindqvist Jr."))
+  expect Document.all.filter(document => not pack.is_signed(document)) == [:offer]
+}
+
 test "a saved signature over a number that's now refused only stands if she typed it just so" {
   (typed, status) = each(("0412 345 678", Status.withdrawn), ("(041) 234-5678", Status.signed))
   saved = json.encode(signed_pack()).replace("(503) 555-0142", "(041) 234-5678")
