@@ -32,7 +32,7 @@ The proofs cover the rules below. **These jobs around them are only tested,** so
 
 #### Answers and documents
 
-- **A shared fact reads the same in every document.** The wording that she signs is exactly the document's title and clauses, in order, with that one reading in each blank. A clause is only left out if its condition isn't met. Answering one fact changes no other.
+- **A shared fact reads the same in every document.** The wording that she signs is exactly the document's title and clauses, in order, with that one reading in each blank. A clause is only left out if its condition isn't met, and a full stop just when it would follow an answer's own. Answering one fact changes no other.
 - **Only her role and workplace decide which documents apply.** Four always do, and the answers that rule out each of the others are proved too.
 - **The first payday is a 5th or a 20th after the start date.** That's proved of the date that's worked out. *Only tested:* that it's the right one of those, that Pay Authorization gives that date, and the review date and the pay.
 
@@ -111,6 +111,7 @@ Just above its list of documents, a cover has a line each for "Start date", "Wor
 
 - If the exact signed wording comes back, as when a slip is typed back, the signature stands again, with its old time. Only a document's latest signature is kept, so an earlier one never returns.
 - Each answer has one spelling. `5035550142` and `(503) 555-0142` give the same text, so swapping them withdraws nothing. Dates are read with the month first, no area code begins with 0 or 1, and an amount has at most two digits after its point. A number abroad is refused if it has a 0 in parentheses, since only some countries dial that.
+- An answer keeps its own full stop, and a sentence that ends there adds no second one. So "Tom Lind Jr" and "Tom Lind Jr." give the same wording at the end of a sentence. A signature that was saved over two stops is asked for again.
 - An accent that's typed another way in an answer is a change of wording, though it looks the same.
 - A long answer wraps, but never holds a line break. Enter goes on even with Shift held, and a pasted line break becomes a space.
 - A blank is respelled, and gets any advice, when she moves on within the page. While she's in another tab or window it keeps just what she typed, and her place in it, unless she changes that answer there.

@@ -80,11 +80,38 @@ pub fn Clause.is_included(self, answers: Answers) -> Bool {
   answers.meets(condition) == true
 }
 
+// Returns what ends a sentence after an answer, which may have a full stop of its own.
+pub fn full_stop_after(reading: Str) -> Str {
+  if reading.ends_with(".") { "" } else { "." }
+}
+
+// Returns the pieces as they're written beside these answers. Draw these, and not `pieces`.
+pub fn Clause.punctuated(self, answers: Answers) -> List<Piece> {
+  // All that's ever left out is a full stop of the clause's own, just when it would follow another.
+  claim result.size == @pieces.size
+  claim every at in 0..@pieces.size {
+    follows_stop = at > 0 and @pieces[at - 1].reading(answers).ends_with(".")
+    if follows_stop and @pieces[at] is :words(text) and text.strip_prefix(".") is some(rest) {
+      result[at] == :words(rest)
+    } else {
+      result[at] == @pieces[at]
+    }
+  }
+
+  List.filled_by(@pieces.size, at => {
+    if at > 0 and @pieces[at] is :words(text) and text.strip_prefix(".") is some(rest) {
+      return :words("{full_stop_after(@pieces[at - 1].reading(answers))}{rest}")
+    }
+
+    @pieces[at]
+  })
+}
+
 // Whether this is the clause, letter for letter, with the shared reading in each of its blanks.
 pub spec fn Section.says(self, clause: Clause, answers: Answers) -> Bool {
   opaque
   @heading == clause.heading
-    and @body == clause.pieces.map(piece => piece.reading(answers)).join("")
+    and @body == clause.punctuated(answers).map(piece => piece.reading(answers)).join("")
 }
 
 pub fn Clause.fill(self, answers: Answers) -> Section {
@@ -98,7 +125,10 @@ pub fn Clause.fill(self, answers: Answers) -> Section {
     if piece is :blank(fact) { result.body.contains(answers.reading(fact)) }
   }
 
-  Section { heading: @heading, body: @pieces.map(piece => piece.reading(answers)).join("") }
+  Section {
+    heading: @heading,
+    body: @punctuated(answers).map(piece => piece.reading(answers)).join(""),
+  }
 }
 
 pub fn Clause.blanks(self) -> List<Fact> {

@@ -11,7 +11,7 @@ pub data Excerpt { before: Text, answer: Text, after: Text }
 pub fn around(fact: Fact, document: Document, answers: Answers) -> Excerpt? {
   for clause in document.clauses(answers) {
     at = clause.pieces.find_where(piece => piece.depends_on(fact)) else continue
-    readings = clause.pieces.map(piece => piece.reading(answers))
+    readings = clause.punctuated(answers).map(piece => piece.reading(answers))
     return Excerpt {
       before: last_words(readings[..at].join("")),
       answer: readings[at],

@@ -1,6 +1,7 @@
 // The first screen: an introduction, and all eight documents laid out.
 import icons { Icon }
 import ../demo
+import ../rules/clauses { full_stop_after }
 import ../rules/company
 import ../rules/documents { Document }
 import ../rules/finished
@@ -22,7 +23,8 @@ pub view DeskScreen() {
         "Correct it later, and you only sign again where the wording changed."
       </p>
       <p class="introduction">
-        "My name is " <Blank fact={:legal_name}/> "." <br/>
+        "My name is " <Blank fact={:legal_name}/>
+        "{full_stop_after(state.answers.reading(:legal_name))}" <br/>
         "I'm the new " <Blank fact={:role}/> "," <br/>
         "working " <Blank fact={:workplace}/> "."
       </p>

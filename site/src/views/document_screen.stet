@@ -45,9 +45,11 @@ pub view DocumentScreen(document: Document) {
 
 // A line may break just after a field, so the punctuation that follows a blank is drawn with it.
 view OpenClause(clause: Clause, indirect_facts: [Fact]) {
+  live pieces = clause.punctuated(state.answers)
+
   <Paragraph heading={clause.heading}>
-    for index, piece in clause.pieces key index {
-      punctuation = clause.pieces.get(index + 1).map(next => leading_punctuation(next)) else ""
+    for index, piece in @pieces key index {
+      punctuation = @pieces.get(index + 1).map(next => leading_punctuation(next)) else ""
       match piece {
         :words(text) => "{text[leading_punctuation(piece).size..]}"
         :blank(fact) => <span class="unbroken"><Blank fact={fact}/>{punctuation}</span>

@@ -1,5 +1,6 @@
 // The dialog in which she reads a document's exact wording, and signs it.
 import widgets/dialog
+import ../rules/clauses { full_stop_after }
 import ../rules/documents { Document, Wording }
 import ../rules/pack { Refusal }
 import ../state
@@ -82,7 +83,7 @@ view MadeUpAnswers(document: Document) {
 
 fn explain(reason: Refusal, legal_name: Str) -> Text {
   match reason {
-    :wrong_name => "Type your whole legal name, {legal_name}."
+    :wrong_name => "Type your whole legal name, {legal_name}{full_stop_after(legal_name)}"
     :reworded => "Another tab changed this wording. Please read it again before you sign."
     :already_signed => "You've already signed this in another tab."
     :has_gaps => "Another tab left a blank in this document. Cancel, and fill it in first."
