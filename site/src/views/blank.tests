@@ -212,3 +212,28 @@ test "a number that's written the foreign way is refused, and she's told what to
   tab.focus(css("#blank-legal_name"))
   expect tab.value(css("#blank-{fact.name}")) == typed and tab.has_text(css(".advice"), advice)
 }
+
+test "a day with th, and an amount with a space or no dollars, get the usual spelling" {
+  (fact, typed, spelled, signed) = each(
+    (Fact.start_date, "January 11th, 2027", "January 11, 2027", 8),
+    (Fact.extra_withholding, "$ 25", "$25.00", 8),
+    (Fact.start_date, "1st Feb 2027", "February 1, 2027", 4),
+    (Fact.extra_withholding, ".50", "$0.50", 7),
+  )
+  tab = open_with(signed_pack(), "answers")
+  tab.type(css("#blank-{fact.name}"), typed)
+  tab.focus(css("#blank-legal_name"))
+  expect tab.value(css("#blank-{fact.name}")) == spelled and tab.count(css(".advice")) == 0
+  expect progress(tab).starts_with("{signed} of 8 signed")
+}
+
+test "more than 99 dependents are refused, and she's told the limit" {
+  tab = open_with(filled_pack(), "tax")
+  tab.type("Dependents", "99")
+  tab.focus("Legal name")
+  expect tab.count(css(".advice")) == 0 and tab.is_visible("Review and sign")
+  tab.type("Dependents", each("100", "99999999999"))
+  tab.focus("Legal name")
+  expect tab.texts(css(".advice")) == ["Dependents: Type a whole number from 0 to 99."]
+  expect not tab.is_visible("Review and sign")
+}
