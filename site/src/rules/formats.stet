@@ -116,7 +116,14 @@ pub fn account_number(typed: Str) -> Text? {
   if 4 <= digits.size <= 17 { digits } else { none }
 }
 
-pub fn count(typed: Str) -> Text? { "{try tidied(typed).parse_digits(10)}" }
+pub fn count(typed: Str) -> Text? {
+  // No form is signed for more than 99 dependents.
+  claim if result is some(spelled) {
+    any number in 0..=99 { spelled == "{number}" }
+  }
+
+  "{try tidied(typed).parse_digits(10)}"
+}
 
 pub fn money(typed: Str) -> Text? {
   text = tidied(typed)

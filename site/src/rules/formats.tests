@@ -90,11 +90,16 @@ test "a tax or account number keeps its digits, and needs the right count" (digi
   }
 }
 
-test "money and a count keep their value" (whole: u32, dimes: Digit, pennies: Digit) {
+test "money keeps its value" (whole: u32, dimes: Digit, pennies: Digit) {
   typed = "{whole}.{dimes}{pennies}"
   spelled = money(typed) else ""
   expect spelled.replace(",", "") == "${typed}" and money(spelled) == spelled
-  expect count("0{whole}") == "{whole}"
+}
+
+test "a count keeps its value, and is refused just when it's over 99" (large: u32) {
+  for number in List.filled_by(200, small => small) + [Int(large)] {
+    expect count("0{number}") == if number <= 99 { some("{number}") } else { none }
+  }
 }
 
 test "each month is spelled and read by its own name" {
@@ -140,5 +145,33 @@ test "an amount is read just when its point has at most two digits after it, and
     expected = if are_cents { some("${dollars}.{(cents + "00")[..2]}") } else { none }
     expect money("{dollars}.{cents}") == expected
     expect money("{dollars}.{cents}000") is none
+  }
+}
+
+test "an amount reads the same with a dollar sign, a space after that, or no 0 before its point" {
+  sign = each("", "$", "$ ", " $\u{a0} ")
+  for cents in 0..100 {
+    spelled = "$0.{cents.zero_pad(2)}"
+    expect money("{sign}.{cents.zero_pad(2)}") == spelled and money(sign + spelled[1..]) == spelled
+  }
+
+  expect money("{sign}.5") == "$0.50" and money("{sign}1,500") == "$1,500.00"
+  for amount in ["", ".", ".505", "1.500", "-.50", ",.50", ". 50", "2 5", "-5", "$ $5"] {
+    expect money("{sign}{amount}") is none
+  }
+}
+
+test "st, nd, rd or th may follow any day, in any order of a date, but no month or year" {
+  ending = each("st", "nd", "rd", "th", "TH")
+  for day in 1..=31 {
+    for form in ["August #, 2027", "# Aug 2027", "8/#/2027", "2027-08-#"] {
+      expect date(form.replace("#", "{day}{ending}")) == "August {day}, 2027"
+    }
+  }
+
+  for form in [
+    "8#/1/2027", "8/1/2027#", "Aug # 2027", "Aug 1## 2027", "Aug 1 # 2027", "32# Aug 2027",
+  ] {
+    expect date(form.replace("#", ending)) is none
   }
 }

@@ -52,6 +52,9 @@ pub fn replies(fact: Fact) -> List<Reply> {
     :pay_method => [good("deposit", "direct deposit"), good("paper_check", "paper check")]
     :account_type => [good("checking", "checking"), good("savings", "savings")]
     :filing_status => [good("single", "single"), good("head", "head of household")]
+    :dependents => typed + [good("99", "99"), Reply { typed: "100", reads: "100", is_good: false }]
+    :extra_withholding => typed + [good("$ 25", "$25.00"), good(".50", "$0.50")]
+    :birth_date => typed + [good("11th Jan 2027", "January 11, 2027")]
     :start_date => typed
       + ["January 16, 2027", "December 1, 9999", "December 31, 9999"].map(day => good(day, day))
     :manager | :address | :prior_work | :shoe_size => typed + [good("Ana Li.", "Ana Li.")]
