@@ -34,6 +34,7 @@ The proofs cover the rules below. **These jobs around them are only tested,** so
 
 - **A shared fact reads the same in every document.** The wording that she signs is exactly the document's title and clauses, in order, with that one reading in each blank. A clause is only left out if its condition isn't met, and a full stop just when it would follow an answer's own. Answering one fact changes no other.
 - **Only her role and workplace decide which documents apply.** Four always do, and the answers that rule out each of the others are proved too.
+- **A count that's accepted is spelled as a number from 0 to 99.** *Only tested:* that it's the number she typed, that each of those is accepted, and that Dependents is read as a count.
 - **The first payday is a 5th or a 20th after the start date.** That's proved of the date that's worked out. *Only tested:* that it's the right one of those, that Pay Authorization gives that date, and the review date and the pay.
 
 #### Signing and correcting
@@ -111,6 +112,7 @@ Just above its list of documents, a cover has a line each for "Start date", "Wor
 
 - If the exact signed wording comes back, as when a slip is typed back, the signature stands again, with its old time. Only a document's latest signature is kept, so an earlier one never returns.
 - Each answer has one spelling. `5035550142` and `(503) 555-0142` give the same text, so swapping them withdraws nothing. Dates are read with the month first, no area code begins with 0 or 1, and an amount has at most two digits after its point. A number abroad is refused if it has a 0 in parentheses, since only some countries dial that.
+- A day may have st, nd, rd or th after it, whichever it is. An amount may begin at its point, or have a space after its dollar sign. More than 99 dependents is refused.
 - An answer keeps its own full stop, and a sentence that ends there adds no second one. So "Tom Lind Jr" and "Tom Lind Jr." give the same wording at the end of a sentence. A signature that was saved over two stops is asked for again.
 - An accent that's typed another way in an answer is a change of wording, though it looks the same.
 - A long answer wraps, but never holds a line break. Enter goes on even with Shift held, and a pasted line break becomes a space.
@@ -126,7 +128,7 @@ Just above its list of documents, a cover has a line each for "Start date", "Wor
 - A review names its document's made-up answers, and she can still sign. While a document that applies asks for one, the cover says "Sample: contains made-up answers". The marks themselves are no part of any wording, and aren't printed.
 - Pay Authorization asks for the start date on a line under its first payday. That line is no part of the wording, so it isn't signed, printed or counted in the pack's total of blanks.
 - A start date so late in 9999 that a review date or payday can't be worked out is questioned, and counts as still to fill in wherever that leaves an empty line.
-- A saved signature is judged only by its wording, so one over an empty payday stands until the payday is filled in. One over an answer that's now refused is withdrawn, unless she typed it just as it was spelled, as in `(041) 234-5678`. A cover never gives a refused answer as a detail.
+- A saved signature is judged only by its wording, so one over an empty payday stands until the payday is filled in. One over an answer that's now refused is withdrawn, unless she typed it just as it was spelled, as in `(041) 234-5678` or `100` dependents. A cover never gives a refused answer as a detail.
 - An answer that looks wrong beside another, such as a license that expires before the start date, is questioned but holds nothing up. The doubt shows beside its blank, in the review of each document that asks for that answer, and once on the Finished pack screen and under each recipient of such a document, where it leads to the blank in the first document that asks. It's never printed or downloaded.
 - Download and Print go by the newest saved pack. If that isn't complete, or the packet isn't ready, nothing goes out, and the screen shows what's left to sign. A tab whose own answers or signatures can't be saved gives the pack that it shows, which may be her only copy. The browser's own Print command prints whatever is on the screen, and records nothing. After a packet's Print, it prints that packet until she next presses something in the page.
 - The page can't tell whether printing was canceled, so it offers *I've handed this in* either way. That offer stays even if the recipient has since come to need nothing. The time that's shown is when she pressed it.

@@ -14,7 +14,7 @@ pub table Kind   | advice: Str {
   tax_number     | "Type all nine digits."
   routing_number | "Check the nine digits, since no bank has that number."
   account_number | "Type its 4 to 17 digits."
-  count          | "Type a whole number, or 0."
+  count          | "Type a whole number from 0 to 99."
   money          | "Type dollars, with at most two digits after the point, as in 0, 12.50 or 1,500."
 }
 

@@ -122,13 +122,15 @@ pub fn count(typed: Str) -> Text? {
     any number in 0..=99 { spelled == "{number}" }
   }
 
-  "{try tidied(typed).parse_digits(10)}"
+  number = try tidied(typed).parse_digits(10)
+  if number <= 99 { "{number}" } else { none }
 }
 
 pub fn money(typed: Str) -> Text? {
   text = tidied(typed)
-  (dollars, after_point) = (text.strip_prefix("$") else text).cut('.')
+  (before_point, after_point) = (text.strip_prefix("$") else text).trim().cut('.')
   cents = after_point else ""
+  dollars = if before_point.is_empty() and not cents.is_empty() { "0" } else { before_point }
 
   // Someone who types 1.500 may well mean $1,500.
   if cents.size > 2 or not cents.bytes.all(byte => byte.is_digit()) { return none }
@@ -146,12 +148,15 @@ pub fn date(typed: Str) -> Text? { long_date(try parse_date(typed)) }
 // This doesn't follow the browser's language, or changing that would reword a signed document.
 pub fn long_date(day: Date) -> Text { "{month_names[day.month - 1]} {day.day}, {day.year}" }
 
-// Reads 1/8/2027 with the month first, 2027-01-08, Jan 8, 2027 or 8 January 2027.
+// Reads 1/8/2027 with the month first, 2027-01-08, Jan 8th, 2027 or 8 January 2027.
 pub fn parse_date(typed: Str) -> Date? {
   text = tidied(typed)
   parts = unicode.split_where(text, c => c is ' ' | '/' | '-' | ',' | '.')
   [first, second, third] = parts.filter(part => not part.is_empty()) else return none
-  if first.size == 4 and first[0].is_digit() { return date_from(first, second, third) }
+  if first.size == 4 and first.parse_digits(10) is not none {
+    return date_from(first, second, third)
+  }
+
   if month_named(second) is not none { return date_from(third, second, first) }
   date_from(third, first, second)
 }
@@ -160,7 +165,13 @@ fn date_from(year: Str, month: Str, day: Str) -> Date? {
   year_number = try year.parse_digits(10)
   if year_number < 1900 { return none }
   month_number = month_named(month) else try month.parse_digits(10)
-  Date.of(year_number, month_number, try day.parse_digits(10))
+  Date.of(year_number, month_number, try day_number(day))
+}
+
+fn day_number(day: Str) -> Int? {
+  (digits, ending) = unicode.split_suffix_where(day, unicode.is_letter)
+  if ending.lower_ascii() is not "" | "st" | "nd" | "rd" | "th" { return none }
+  digits.parse_digits(10)
 }
 
 fn month_named(word: Str) -> Int? {

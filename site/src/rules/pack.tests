@@ -273,4 +273,11 @@ test "a saved signature over a number that's now refused only stands if she type
   expect pack.status(:emergency) == status
 }
 
+test "so one over 100 dependents stands, though the answer is refused" {
+  (typed, status) = each(("100", Status.signed), ("0100", Status.withdrawn))
+  var pack = json.decode<Pack>(json.encode(signed_pack()).replace("claim is 0.", "claim is 100."))
+  pack.answer(:dependents, typed)
+  expect pack.status(:tax) == status and pack.answers.is_mistaken(:dependents)
+}
+
 expect json.try_decode<Pack>(json.encode(signed_pack())) == signed_pack()
