@@ -15,10 +15,6 @@ To see a correction at once, press *Try a signed sample* and change the workplac
     stet test --thorough --scripts    # runs the tests, a few of which need Chromium
     stet release                      # writes the site to site/dist
 
-## Open question for the owner
-
-**Should the manager's cover give details that the manager's documents don't?** Every cover is meant to have four details, but a packet must show no answer besides her legal name and what its own documents say. The page keeps that rule. So if she works only at the roastery, the manager's cover has no start date or home address, and a packet that's only a cover has no details at all. Giving them would tell the manager where she lives, and could send out an answer that she hasn't signed.
-
 ## The rules
 
 ### What's proved, and where each proof stops
