@@ -120,7 +120,7 @@ Just above its list of documents, a cover has a line each for "Start date", "Wor
 - A document applies until an answer rules it out. One that's set aside keeps its answers and signature, in case it's needed again.
 - Answers that are no longer needed, such as bank details once she chooses a paper check, stay saved until she erases the pack, so she's never asked twice.
 - An answer from *Make up the rest* or the signed sample is marked at its blank until she edits it, even to the same text, or presses *Keep* there. It keeps its mark while it isn't needed. Answers that were saved before there were marks count as hers.
-- On a page that's 416 pixels tall or less, as when she has zoomed in, the top bar scrolls away, and a review opens on its wording, with the name field at its end. On a taller one, both stay in view.
+- On a page that's 416 pixels tall or less, as when she has zoomed in, the top bar scrolls away, and a review opens on its wording, with the name field at its end. On a taller one, both stay in view. A toast may lie over the foot of a review until it goes or is dismissed.
 - A review names its document's made-up answers, and she can still sign. While a document that applies asks for one, the cover says "Sample: contains made-up answers". The marks themselves are no part of any wording, and aren't printed.
 - Pay Authorization asks for the start date on a line under its first payday. That line is no part of the wording, so it isn't signed, printed or counted in the pack's total of blanks.
 - A start date so late in 9999 that a review date or payday can't be worked out is questioned, and counts as still to fill in wherever that leaves an empty line.

@@ -48,7 +48,9 @@ pub fn saved_answer(tab: BrowserTab, fact: Fact) -> Text {
 
 // Types at the cursor, where `type` would replace all that's in the field.
 pub fn press_keys(tab: BrowserTab, text: Str) {
-  for c in text.chars { tab.press(if c == ' ' { "space" } else { "{c}" }) }
+  for c in text.chars {
+    tab.press(if c == ' ' { "space" } else { "{c}" })
+  }
 }
 
 pub fn keep(tab: BrowserTab, fact: Fact) { tab.click("Keep made-up {fact.label} as my own") }

@@ -117,7 +117,7 @@ pub fn account_number(typed: Str) -> Text? {
 }
 
 pub fn count(typed: Str) -> Text? {
-  // No form is signed for more than 99 dependents.
+  // The only count is of dependents, and more than 99 is a slip.
   claim if result is some(spelled) {
     any number in 0..=99 { spelled == "{number}" }
   }

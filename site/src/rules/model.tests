@@ -116,7 +116,9 @@ pub fn Model.mentions(self, document: Document) -> List<Text> {
     match (document, fact) {
       (:payroll, :start_date) => "{payday_after(reads)}"
       // These end a sentence, which has one full stop whether or not they bring their own.
-      (:offer, :manager) | (:tax | :payroll | :remote, :address) | (_, :prior_work | :shoe_size) => {
+      (:offer, :manager)
+          | (:tax | :payroll | :remote, :address)
+          | (_, :prior_work | :shoe_size) => {
         if reads.ends_with(".") { reads } else { "{reads}." }
       }
       else => reads

@@ -18,7 +18,9 @@ pub view Miniature(document: Document) {
       <div class="small-print" aria-hidden="true">
         for clause in document.clauses(state.answers) {
           <p>
-            for index, piece in clause.punctuated(state.answers) key index { <SmallPiece piece={piece}/> }
+            for index, piece in clause.punctuated(state.answers) key index {
+              <SmallPiece piece={piece}/>
+            }
           </p>
         }
       </div>
