@@ -61,7 +61,8 @@ test "whatever she types reads back from the file as she signed it" (typed: Text
   pack.answer(:prior_work, "{typed} </p><!-- &amp; \"a\" {typed}")
   sign_as(edit pack, :secrets, "Maya Okafor")
   lines = read_sheets(contents(finished_from(pack)).text())[5]
-  expect lines[7].ends_with("is excluded: {pack.answers.reading(:prior_work)}.")
+  reading = pack.answers.reading(:prior_work)
+  expect lines[7].ends_with("is excluded: {reading.strip_suffix(".") else reading[..]}.")
 }
 
 test "so does whatever she types for a detail" (typed: Text) {
