@@ -1,4 +1,3 @@
-import json
 import test_tabs { BrowserTab, css, open_blank_tab, open_tab }
 import ./rules/documents { Document }
 import ./rules/facts { Fact }
@@ -9,12 +8,13 @@ import ./steps {
   keep, marked, open_with, out_of_date, progress, shown_in_blank, sign_open_document, standings,
   statuses,
 }
+import ./stored { store_text, stored_pack, stored_text }
 
 with test_tabs
 
 test "a pack that an earlier version saved opens with its signatures standing" {
   tab = open_tab("/")
-  tab.store(:unsent, "pack", saved_pack)
+  store_text(tab, saved_pack)
   tab.visit("/?open=finished")
   expect progress(tab) == "8 of 8 signed" and tab.texts(css(".cover h2")) == ["Zoë O'Neil"]
   expect tab.texts(css(".signature small")).last() == "Signed Jan 8, 2027, 9:07 AM"
@@ -63,11 +63,7 @@ fn facts_read_the_same(tab: BrowserTab, pack: Pack) -> Bool {
 }
 
 fn keeps_the_rules(tab: BrowserTab) -> Bool {
-  pack = match tab.stored(:unsent, "pack") {
-    some(text) => json.try_decode<Pack>(text) else return false
-    none => Pack()
-  }
-
+  pack = if stored_text(tab) is none { Pack() } else { stored_pack(tab) }
   needed = documents.that_apply(pack.answers)
   standing = needed.filter(
     document => pack.signatures.get(document)?.wording == document.wording(pack.answers)

@@ -10,6 +10,7 @@ import ./steps {
   download_packet, marks, open_with, out_of_date, press_handed_in, progress, sign_from_list,
   sign_open_document, standings,
 }
+import ./stored { store_text }
 
 with test_tabs
 
@@ -180,7 +181,7 @@ const handed_in_pack: Str = embed "rules/golden/handed_in_pack.json"
 
 test "a pack that was handed in before there were details is still complete and up to date" {
   tab = open_tab("/")
-  tab.store(:unsent, "pack", handed_in_pack)
+  store_text(tab, handed_in_pack)
   tab.visit("/?open=hand_in")
   expect progress(tab) == "8 of 8 signed" and out_of_date(tab) == ""
   expect standings(tab) == List.filled(3, "Up to date")

@@ -1,9 +1,11 @@
-import json
 import test_tabs { BrowserTab, css, open_tab }
 import ./rules/facts { Fact, Kind }
-import ./rules/pack { Pack, signed_pack }
+import ./rules/pack { signed_pack }
 import ./rules/texts { saved_pack }
 import ./steps { keep, marked, open_with, progress, statuses, turn_to }
+import ./stored {
+  all_stored, copies_of, save_unnoticed, store_text, store_text_unnoticed, stored_pack,
+}
 
 with test_tabs
 
@@ -83,8 +85,7 @@ test "whatever she answers after making up the rest, in either tab, outlasts Und
 
   expect typist != tab or tab.is_visible("Undo")
   if tab.is_visible("Undo") { tab.click("Undo") }
-  stored = json.decode<Pack>(tab.stored(:unsent, "pack") else "")
-  expect stored.answers.typed(fact) == sample.answer(fact)
+  expect stored_pack(tab).answers.typed(fact) == sample.answer(fact)
 }
 
 test "erasing asks first, and is kept after a reload" {
@@ -100,19 +101,17 @@ test "erasing asks first, and is kept after a reload" {
 
 test "a damaged pack is reported, and erasing leaves no copy of it" {
   tab = open_tab("/")
-  tab.store(:unsent, "pack", `{"answers": 000-12-3456`)
+  store_text(tab, `{"answers": 000-12-3456`)
   tab.reload()
   expect tab.is_visible("The pack that was saved here couldn't be read, so this is a new one.")
   tab.click("erase everything")
   tab.click("Erase")
-  for key in tab.stored_keys(:unsent) {
-    expect not (tab.stored(:unsent, key) else "").contains("3456")
-  }
+  expect copies_of(tab, "3456") == 0
 }
 
 test "nor does it leave a copy of a pack that a later version saved" {
   tab = open_tab("/")
-  tab.store(:unsent, "pack", saved_pack.replace(`"answers":`, `"added_later": 1, "answers":`))
+  store_text(tab, saved_pack.replace(`"answers":`, `"added_later": 1, "answers":`))
   tab.type("Legal name", "Jo")
   expect copies_of(tab, "000987654") == 2
   tab.click("erase everything")
@@ -120,31 +119,23 @@ test "nor does it leave a copy of a pack that a later version saved" {
   expect copies_of(tab, "000987654") == 0
 }
 
-fn copies_of(tab: BrowserTab, text: Str) -> Int {
-  tab.stored_keys(:unsent).count(key => (tab.stored(:unsent, key) else "").contains(text))
-}
-
 test "the signed sample asks before it replaces a pack that couldn't be read" {
   tab = open_tab("/")
-  tab.store(:unsent, "pack", saved_pack.replace(`"shoe_size"`, `"fact_added_later"`))
+  store_text(tab, saved_pack.replace(`"shoe_size"`, `"fact_added_later"`))
   tab.reload()
   tab.click("Try a signed sample")
   expect copies_of(tab, "000987654") == 1 and tab.is_visible("Replace your pack with the sample?")
 }
 
 // The ways in which a browser can have her work.
-type Held = saved | unsaved | unheard_of | damaged | set_aside(key: Text)
-
-fn all_stored(tab: BrowserTab) -> List<(Text, Text?)> {
-  tab.stored_keys(:unsent).map(key => (key, tab.stored(:unsent, key)))
-}
+type Held = saved | unsaved | unnoticed | damaged | set_aside(key: Text)
 
 test "however her work is held, she's asked before it goes, and a no leaves all of it" {
   tab = open_tab("/")
   held = each(
     Held.saved,
     :unsaved,
-    :unheard_of,
+    :unnoticed,
     :damaged,
     :set_aside("pack.unread"),
     :set_aside("pack.replaced"),
@@ -155,9 +146,9 @@ test "however her work is held, she's asked before it goes, and a no leaves all 
       tab.set_storage_full(true)
       tab.type("Legal name", "Jo")
     }
-    :unheard_of => tab.store(:unsent, "pack", saved_pack, is_heard: false)
-    :damaged => tab.store(:unsent, "pack", saved_pack.first_bytes(900))
-    :set_aside(key) => tab.store(:unsent, key, saved_pack)
+    :unnoticed => store_text_unnoticed(tab, saved_pack)
+    :damaged => store_text(tab, saved_pack.first_bytes(900))
+    :set_aside(key) => store_text(tab, saved_pack, key: key)
   }
 
   (stored, name) = (all_stored(tab), tab.value("Legal name"))
@@ -181,7 +172,7 @@ test "nor has it if an earlier version did the erasing" {
     `{"answers":{"entries":[]},"signatures":[]}`,
     `{"answers":{"entries":[]},"signatures":[],"made_up":[]}`,
   )
-  tab.store(:unsent, "pack", erased)
+  store_text(tab, erased)
   tab.click("Try a signed sample")
   expect progress(tab) == "8 of 8 signed"
 }
@@ -220,7 +211,7 @@ test "Undo empties all the made-up answers but those that she has edited or kept
   tab.type("Legal name", "Jo")
   keep(tab, :role)
   tab.click("Undo")
-  stored = json.decode<Pack>(tab.stored(:unsent, "pack") else "")
+  stored = stored_pack(tab)
   expect Fact.all.filter(fact => not stored.answers.is_empty(fact)) == [:legal_name, :role]
   expect stored.made_up.is_empty()
 }
@@ -228,9 +219,9 @@ test "Undo empties all the made-up answers but those that she has edited or kept
 test "it also leaves one that she kept in another tab, which this one didn't hear of" {
   tab = open_tab("/")
   tab.click("Make up the rest")
-  var pack = json.decode<Pack>(tab.stored(:unsent, "pack") else "")
+  var pack = stored_pack(tab)
   pack.keep(:legal_name)
-  tab.store(:unsent, "pack", json.encode(pack), is_heard: false)
+  save_unnoticed(tab, pack)
   tab.click("Undo")
   expect tab.value("Legal name") == "Maya Okafor" and tab.value("Role") == ""
 }

@@ -12,6 +12,9 @@ import ./steps {
   download_packet, has_packet, in_card, marks, offers_hand_in, open_with, out_of_date,
   press_handed_in, progress, sign_from_list, sign_open_document, standings, turn_to, waiting_for,
 }
+import ./stored {
+  all_stored, copies_of, is_saved_as, save_in_another_tab, save_unnoticed, store_text, stored_pack,
+}
 
 with test_tabs
 
@@ -40,10 +43,6 @@ fn correct(tab: BrowserTab, document: Document, fact: Fact, text: Str) {
 }
 
 fn differing(tab: BrowserTab) -> List<Text> { tab.texts(css(".differing")) }
-
-fn is_stored(tab: BrowserTab, text: Str) -> Bool {
-  tab.stored_keys(:unsent).any(key => (tab.stored(:unsent, key) else "").contains(text))
-}
 
 test "a packet is handed in once she says so, which every tab then knows" {
   tab = open_sample()
@@ -87,14 +86,14 @@ test "a new account number puts just Payroll out of date, until its new packet i
     "Pay Authorization: Replaces the copy signed March 1, 2027, at 09:00 UTC",
   ]
   expect file.contains("99887766") and not file.contains("00482913")
-  expect is_stored(tab, "99887766") and is_stored(tab, "00482913")
+  expect copies_of(tab, "99887766") == 1 and copies_of(tab, "00482913") == 1
   press_handed_in(tab, :payroll)
   expect standings(tab) == List.filled(3, "Up to date") and out_of_date(tab) == ""
 
   tab.click("Documents")
   tab.click("erase everything")
   tab.click("Erase")
-  expect not is_stored(tab, "99887766") and not is_stored(tab, "00482913")
+  expect copies_of(tab, "99887766") == 0 and copies_of(tab, "00482913") == 0
 }
 
 test "a cover alone takes back the manager's documents, which are new if they apply again" {
@@ -168,11 +167,11 @@ test "a held copy whose wording comes back is up to date, but makes no signature
 test "it records the last download of any tab, even one that this tab didn't hear of" {
   tab = open_sample()
   _ = download_packet(tab, :payroll)
-  var pack = json.decode<Pack>(tab.stored(:unsent, "pack") else "")
+  var pack = stored_pack(tab)
   pack.answer(:dependents, "2")
   sign_as(edit pack, :tax, "Maya Okafor")
   pack.set_record(:payroll, Record { taken_out: ready_packet(pack, :payroll).copies })
-  tab.store(:unsent, "pack", json.encode(pack), is_heard: false)
+  save_unnoticed(tab, pack)
   press_handed_in(tab, :payroll)
   expect standings(tab)[0] == "Up to date"
   tab.click("Undo")
@@ -184,9 +183,9 @@ test "neither the offer nor Undo brings her copies back into a pack that was era
   _ = download_packet(tab, :payroll)
   is_pressed_first = each(false, true)
   if is_pressed_first { press_handed_in(tab, :payroll) }
-  tab.store(:unsent, "pack", json.encode(Pack()), is_heard: false)
+  save_unnoticed(tab, Pack())
   if is_pressed_first { tab.click("Undo") } else { press_handed_in(tab, :payroll) }
-  expect tab.stored(:unsent, "pack") == json.encode(Pack()) and not tab.is_visible("Undo")
+  expect is_saved_as(tab, Pack()) and not tab.is_visible("Undo")
   expect standings(tab) == List.filled(3, "Not handed in")
 }
 
@@ -208,7 +207,7 @@ const unsaved_warning = "Your latest changes aren't saved"
 // Downloads HR's packet with no room to note that, and may hand it in too.
 fn open_with_unsaved_record(saved: Str, is_handed_in: Bool) -> BrowserTab {
   tab = open_tab("/?open=hand_in")
-  tab.store(:unsent, "pack", saved)
+  store_text(tab, saved)
   tab.set_storage_full(true)
   expect read_sheets(download_packet(tab, :hr)).size == 5
   if is_handed_in { press_handed_in(tab, :hr) }
@@ -225,7 +224,7 @@ test "a record that can't be saved doesn't stop a tab from going by the newest a
   tab = open_with_unsaved_record(saved, is_handed_in)
   var pack = json.decode<Pack>(saved)
   pack.answer(:account_number, "99887766")
-  tab.store(:unsent, "pack", json.encode(pack), is_heard: false)
+  save_unnoticed(tab, pack)
   if each(false, true) {
     tab.click("Finished pack")
     tab.click("Download")
@@ -249,18 +248,24 @@ test "it's saved with her next change, if there's room by then" {
   expect tab.has_text(css("body"), unsaved_warning) == not is_saved_later
   tab.reload()
   expect tab.browser_messages().is_empty() == is_saved_later
-  expect has_record(tab, is_handed_in) == is_saved_later and tab.stored_keys(:unsent) == ["pack"]
+  expect has_record(tab, is_handed_in) == is_saved_later
+  expect all_stored(tab).map(((key, _)) => key) == ["pack"]
 }
 
 test "it goes if another tab erases or replaces the pack, and is never saved into the new one" {
   tab = open_with_unsaved_record(json.encode(signed_pack()), each(false, true))
   tab.set_storage_full(false)
-  replacement = json.encode(each(Pack(), sample.signed(Moment.epoch() + 1h)))
-  tab.store(:unsent, "pack", replacement, is_heard: each(false, true))
+  replacement = each(Pack(), sample.signed(Moment.epoch() + 1h))
+  if each(false, true) {
+    save_in_another_tab(tab, replacement)
+  } else {
+    save_unnoticed(tab, replacement)
+  }
+
   if offers_hand_in(tab, :hr) { press_handed_in(tab, :hr) }
   if tab.is_visible("Undo") { tab.click("Undo") }
   expect not has_record(tab, false) and not has_record(tab, true)
-  expect tab.stored(:unsent, "pack") == replacement
+  expect is_saved_as(tab, replacement)
   expect not tab.has_text(css("body"), unsaved_warning)
 }
 
@@ -270,7 +275,7 @@ test "it gives way to a later download in another tab" {
   pack.answer(:prior_work, "a novel")
   sign_as(edit pack, :secrets, "Maya Okafor")
   pack.set_record(:hr, Record { taken_out: ready_packet(pack, :hr).copies })
-  tab.store(:unsent, "pack", json.encode(pack), is_heard: false)
+  save_unnoticed(tab, pack)
   press_handed_in(tab, :hr)
   expect standings(tab)[1] == "Up to date"
 }
@@ -281,10 +286,7 @@ test "a tab whose own correction can't be saved gives the packet that it shows" 
   tab.type("Account number", "99887766")
   sign_open_document(tab)
   tab.click("Hand in")
-  if each(false, true) {
-    tab.store(:unsent, "pack", json.encode(Pack()), is_heard: false)
-  }
-
+  if each(false, true) { save_unnoticed(tab, Pack()) }
   expect download_packet(tab, :payroll).contains("99887766")
   press_handed_in(tab, :payroll)
   expect standings(tab)[0] == "Up to date" and progress(tab) == "8 of 8 signed"

@@ -1,15 +1,15 @@
 // Steps and questions that the page tests share.
-import json
 import test_tabs { BrowserTab, css, open_tab }
 import ./rules/documents { Document }
 import ./rules/facts { Fact }
 import ./rules/pack { Pack }
 import ./rules/recipients { Recipient }
+import ./stored { save_in_another_tab, stored_pack }
 
 // Opens a screen in a browser that has this pack saved.
 pub fn open_with(saved: Pack, screen: Str) -> BrowserTab {
   tab = open_tab("/?open={screen}")
-  tab.store(:unsent, "pack", json.encode(saved))
+  save_in_another_tab(tab, saved)
   tab.reload()
   tab
 }
@@ -41,10 +41,7 @@ pub fn shown_in_blank(tab: BrowserTab, fact: Fact) -> Text {
   if fact.kind == :choice { tab.texts(css("#blank-{fact.name} option:checked"))[0] } else { value }
 }
 
-pub fn saved_answer(tab: BrowserTab, fact: Fact) -> Text {
-  saved = json.try_decode<Pack>(tab.stored(:unsent, "pack") else "") else panic("a pack is saved")
-  saved.answers.typed(fact)
-}
+pub fn saved_answer(tab: BrowserTab, fact: Fact) -> Text { stored_pack(tab).answers.typed(fact) }
 
 // Types at the cursor, where `type` would replace all that's in the field.
 pub fn press_keys(tab: BrowserTab, text: Str) {

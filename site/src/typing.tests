@@ -1,10 +1,10 @@
 // The page never saves a mix of what she typed and an earlier text, unless she made that edit.
-import json
 import random
 import test_tabs { BrowserTab, css }
 import ./rules/facts { Fact, Kind }
-import ./rules/pack { Pack, signed_pack }
+import ./rules/pack { signed_pack }
 import ./steps { open_with, press_keys, progress, saved_answer }
+import ./stored { save_in_another_tab, stored_pack }
 
 with test_tabs
 
@@ -64,9 +64,9 @@ fn Witness.press(edit self, key: Str) {
 }
 
 fn answer_in_another_tab(tab: BrowserTab, fact: Fact, text: Str) {
-  var pack = json.decode<Pack>(tab.stored(:unsent, "pack") else "")
+  var pack = stored_pack(tab)
   pack.answer(fact, text)
-  tab.store(:unsent, "pack", json.encode(pack))
+  save_in_another_tab(tab, pack)
 }
 
 test "whatever wrote in a blank, undo and redo only bring back a text that it has held" {

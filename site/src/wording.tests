@@ -7,6 +7,7 @@ import ./rules/pack { Pack, signed_pack }
 import ./rules/pack_file { read_sheets }
 import ./rules/texts { saved_pack }
 import ./steps { open_with, shown_in_blank, sign_open_document, turn_to }
+import ./stored { stored_pack }
 
 with test_tabs
 
@@ -103,7 +104,7 @@ test "the words that she fills in are those that she reviews, signs, sees finish
     tab.press("enter")
   }
 
-  stored = json.decode<Pack>(tab.stored(:unsent, "pack") else "")
+  stored = stored_pack(tab)
   expect stored.signatures.values().flat_map(signature => lines_of(signature.wording)) == reviewed
 
   tab.click("See the finished pack")

@@ -1,8 +1,8 @@
-import json
 import test_tabs { css, open_tab, role }
 import ../rules/documents { Document }
 import ../rules/pack { Pack, filled_pack, signed_pack }
-import ../steps { keep, marked, open_with, progress }
+import ../steps { keep, marked, open_with, progress, saved_answer }
+import ../stored { save_in_another_tab, save_unnoticed }
 
 with test_tabs
 
@@ -44,7 +44,7 @@ test "two tabs add to the same answers" {
 
 test "typing in a tab that missed some signatures doesn't lose them" {
   tab = open_with(filled_pack(), "tax")
-  tab.store(:unsent, "pack", json.encode(signed_pack()), is_heard: false)
+  save_unnoticed(tab, signed_pack())
   expect progress(tab) == "0 of 8 signed"
   tab.type("Dependents", "3")
   tab.reload()
@@ -77,7 +77,7 @@ test "Enter puts no line break into an answer, even with another key held" {
   tab = open_tab("/?open=offer")
   tab.type("Home address", "9 Elm St")
   tab.press(each("enter", "shift+enter", "ctrl+enter", "alt+enter"))
-  expect (tab.stored(:unsent, "pack") else "").contains(`"9 Elm St"`)
+  expect saved_answer(tab, :address) == "9 Elm St"
   expect tab.is_focused(css("#blank-role"))
 }
 
@@ -122,7 +122,7 @@ test "every typed blank on every screen grows to hold its whole answer" {
   short = tab.bounding_boxes(fields)
 
   long = pack_with_every_typed_answer("{word} ".repeat(8) + word.repeat(7))
-  tab.store(:unsent, "pack", json.encode(long))
+  save_in_another_tab(tab, long)
   for width in [360, 768, 1280] {
     tab.resize(width, 800)
     expect not tab.overflows_horizontally(fields) and not tab.overflows_horizontally(css("html"))
@@ -197,7 +197,7 @@ test "keeping an answer in a tab that missed its correction doesn't bring the ol
   var pack = signed_pack()
   tab = open_with(pack, "tax")
   pack.answer(:dependents, "3")
-  tab.store(:unsent, "pack", json.encode(pack), is_heard: false)
+  save_unnoticed(tab, pack)
   keep(tab, :dependents)
   expect tab.value("Dependents") == "3"
 }

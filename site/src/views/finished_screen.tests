@@ -1,10 +1,10 @@
-import json
 import test_tabs { BrowserTab, css, open_tab, wait }
 import ../printer { FakePrinter }
 import ../rules/facts { Fact }
 import ../rules/pack { Pack, filled_pack, sign_as, signed_pack }
 import ../rules/pack_file { read_sheets }
 import ../steps { keep, marked, open_with, progress, sign_from_list, sign_open_document, standings }
+import ../stored { is_saved_as, save_unnoticed }
 
 with test_tabs
 
@@ -130,7 +130,7 @@ test "it's her own copy, which records nothing and leads to Hand in" with Printe
   tab = open_with(signed_pack(), "finished")
   expect tab.has_text(css("hgroup"), "your own copy") and not tab.has_text(css("hgroup"), "manager")
   tab.click(each("Download", "Print"))
-  expect tab.stored(:unsent, "pack") == json.encode(signed_pack())
+  expect is_saved_as(tab, signed_pack())
   tab.click("go to Hand in")
   expect standings(tab) == List.filled(3, "Not handed in") and tab.count(css(".offer")) == 0
 }
@@ -145,7 +145,7 @@ test "a tab that missed a correction gives nothing out" with Printer = FakePrint
   var pack = signed_pack()
   tab = open_with(pack, "finished")
   pack.answer(:account_number, "99887766")
-  tab.store(:unsent, "pack", json.encode(pack), is_heard: false)
+  save_unnoticed(tab, pack)
   tab.click(each("Download", "Print"))
   expect tab.downloads().is_empty() and Printer.print.calls.is_empty()
   expect tab.texts(css("h1")) == ["1 signature to go"]
@@ -156,7 +156,7 @@ test "if the correction was signed too, the file has it" {
   tab = open_with(pack, "finished")
   pack.answer(:account_number, "99887766")
   sign_as(edit pack, :payroll, "Maya Okafor")
-  tab.store(:unsent, "pack", json.encode(pack), is_heard: false)
+  save_unnoticed(tab, pack)
   tab.click("Download")
   text = tab.downloads()[0].text()
   expect text.contains("99887766") and not text.contains("00482913")
@@ -185,7 +185,7 @@ test "whatever a tab has missed, it gives out just the saved pack" with Printer 
   set_time_limit(120s)
   (newest, button) = (sample_after(each(Missed.all)), each("Download", "Print"))
   tab = open_with(signed_pack(), "finished")
-  tab.store(:unsent, "pack", json.encode(newest), is_heard: false)
+  save_unnoticed(tab, newest)
 
   // Reading needs no room, so this mustn't raise a warning.
   tab.set_storage_full(true)
@@ -203,10 +203,7 @@ test "a tab whose own changes can't be saved gives what it shows" with Printer =
   tab.type("Account number", "99887766")
   sign_open_document(tab)
   tab.click("Finished pack")
-  if each(false, true) {
-    tab.store(:unsent, "pack", json.encode(Pack()), is_heard: false)
-  }
-
+  if each(false, true) { save_unnoticed(tab, Pack()) }
   tab.click("Download")
   tab.click("Print")
   expect tab.downloads()[0].text().contains("99887766") and Printer.print.calls.size == 1

@@ -1,8 +1,7 @@
-import json
 import test_tabs { BrowserTab, css, open_tab }
 import ../printer { FakePrinter }
 import ../rules/facts { Fact }
-import ../rules/pack { Pack, sign_as, signed_pack }
+import ../rules/pack { sign_as, signed_pack }
 import ../rules/pack_file { read_sheets }
 import ../rules/packet { all_handed_in }
 import ../rules/recipients { Recipient }
@@ -10,6 +9,7 @@ import ../steps {
   download_packet, has_packet, in_card, marks, offers_hand_in, open_with, press_handed_in, progress,
   sign_from_list, sign_open_document, standings, turn_to, waiting_for,
 }
+import ../stored { save_in_another_tab, save_unnoticed }
 
 with test_tabs
 
@@ -140,7 +140,7 @@ test "a tab that missed a correction gives no packet that it affects, and gives 
   var pack = signed_pack()
   tab = open_with(pack, "hand_in")
   pack.answer(:account_number, "99887766")
-  tab.store(:unsent, "pack", json.encode(pack), is_heard: false)
+  save_unnoticed(tab, pack)
   expect download_packet(tab, :payroll) == ""
   expect waiting_for(tab, :payroll) == ["Pay Authorization"] and not has_packet(tab, :payroll)
   expect tab.is_visible("Review and sign Pay Authorization")
@@ -153,7 +153,7 @@ test "if the correction was signed too, the packet has it" {
   tab = open_with(pack, "hand_in")
   pack.answer(:account_number, "99887766")
   sign_as(edit pack, :payroll, "Maya Okafor")
-  tab.store(:unsent, "pack", json.encode(pack), is_heard: false)
+  save_unnoticed(tab, pack)
   file = download_packet(tab, :payroll)
   expect file.contains("99887766") and not file.contains("00482913")
 }
@@ -212,7 +212,7 @@ test "it leaves the paper once she's back, or it's corrected" with Printer = Fak
     tab.click(css("h1"))
   } else {
     pack.answer(:dependents, "2")
-    tab.store(:unsent, "pack", json.encode(pack))
+    save_in_another_tab(tab, pack)
   }
 
   expect on_paper(tab).starts_with("Hand in") and not on_paper(tab).contains("00482913")
@@ -222,7 +222,7 @@ test "a tab that missed a correction doesn't print the packet" with Printer = Fa
   var pack = signed_pack()
   tab = open_with(pack, "hand_in")
   pack.answer(:account_number, "99887766")
-  tab.store(:unsent, "pack", json.encode(pack), is_heard: false)
+  save_unnoticed(tab, pack)
   tab.click("Print the packet for Payroll")
   expect Printer.print.calls.is_empty() and not offers_hand_in(tab, :payroll)
   expect waiting_for(tab, :payroll) == ["Pay Authorization"]

@@ -1,8 +1,8 @@
-import json
 import test_tabs { css, open_tab }
-import ../rules/pack { Pack, filled_pack, signed_pack }
+import ../rules/pack { filled_pack, signed_pack }
 import ../rules/sample
 import ../steps { keep, open_with, progress, sign_open_document, statuses }
+import ../stored { save_unnoticed, stored_pack }
 
 with test_tabs
 
@@ -84,12 +84,12 @@ test "a tab that missed a correction can't sign the old wording, or undo that co
   var pack = filled_pack()
   tab = open_with(pack, "tax")
   pack.answer(:dependents, "3")
-  tab.store(:unsent, "pack", json.encode(pack), is_heard: false)
+  save_unnoticed(tab, pack)
   expect tab.value("Dependents") == "0"
   sign_open_document(tab)
   expect tab.is_visible("Another tab changed this wording. Please read it again before you sign.")
   expect tab.has_text(css("dialog"), "dependents that I claim is 3.")
-  expect json.decode<Pack>(tab.stored(:unsent, "pack") else "") == pack
+  expect stored_pack(tab) == pack
 }
 
 test "a review says so if another tab empties a blank, or sets the document aside" {
@@ -136,7 +136,7 @@ test "a mark that turns text backward gets into neither the wording nor the sign
   tab = open_with(filled_pack(), "tax")
   tab.type("Home address", "9 Elm St\u{202e}")
   sign_open_document(tab, name: "Maya \u{202e}Okafor")
-  signature = json.decode<Pack>(tab.stored(:unsent, "pack") else "").signatures.get(:tax)
+  signature = stored_pack(tab).signatures.get(:tax)
   expect signature?.name == "Maya Okafor"
   expect signature?.wording.sections[0].body.contains("of 9 Elm St. I was born") == true
 }
