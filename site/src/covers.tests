@@ -7,14 +7,12 @@ import ./rules/pack { signed_pack }
 import ./rules/pack_file { read_sheets }
 import ./rules/recipients { Recipient }
 import ./steps {
-  download_packet, marks, open_with, out_of_date, press_handed_in, progress, sign_from_list,
-  sign_open_document, standings,
+  download_packet, marks, open_sample, open_with, out_of_date, press_handed_in, progress,
+  sample_line, sign_open_document, sign_what_is_left, standings,
 }
 import ./stored { store_text }
 
 with test_tabs
-
-const sample_line = "Sample: contains made-up answers"
 
 const sample_details: List<Text> = [
   "Start date: January 11, 2027",
@@ -34,18 +32,10 @@ fn downloaded_cover(tab: BrowserTab) -> List<Text> {
   read_sheets(file.text())[0][2..].list()
 }
 
-// Signs from Finished pack, once it's clear that nothing else asks to be signed.
+// Signs from Finished pack, and expects that nothing else asked to be signed.
 fn sign_again(tab: BrowserTab, withdrawn: [Document]) {
   tab.click("Finished pack")
-  expect tab.texts(css(".outstanding h2")) == withdrawn.map(document => "{document.title}")
-  for document in withdrawn { sign_from_list(tab, document.title) }
-}
-
-fn open_sample(link: Str) -> BrowserTab {
-  tab = open_tab("/")
-  tab.click("Try a signed sample")
-  tab.click(link)
-  tab
+  expect sign_what_is_left(tab) == withdrawn.map(document => "{document.title}")
 }
 
 test "the finished pack has the four details just above its list" with Printer = FakePrinter {} {

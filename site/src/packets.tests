@@ -9,8 +9,9 @@ import ./rules/record { Record }
 import ./rules/sample
 import ./rules/texts { saved_pack }
 import ./steps {
-  download_packet, has_packet, in_card, marks, offers_hand_in, open_with, out_of_date,
-  press_handed_in, progress, sign_from_list, sign_open_document, standings, turn_to, waiting_for,
+  download_and_hand_in, download_packet, has_packet, in_card, marks, offers_hand_in, open_sample,
+  open_with, out_of_date, press_handed_in, progress, sign_from_list, sign_open_document, standings,
+  turn_to, waiting_for,
 }
 import ./stored {
   all_stored, copies_of, is_saved_as, save_in_another_tab, save_unnoticed, store_text, stored_pack,
@@ -18,19 +19,9 @@ import ./stored {
 
 with test_tabs
 
-fn open_sample() -> BrowserTab {
-  tab = open_tab("/")
-  tab.click("Try a signed sample")
-  tab.click("Hand in")
-  tab
-}
-
 fn open_all_handed_in() -> BrowserTab {
-  tab = open_sample()
-  for recipient in Recipient.all {
-    _ = download_packet(tab, recipient)
-    press_handed_in(tab, recipient)
-  }
+  tab = open_sample("Hand in")
+  for recipient in Recipient.all { download_and_hand_in(tab, recipient) }
 
   expect standings(tab) == List.filled(3, "Up to date") and out_of_date(tab) == ""
   tab
@@ -45,7 +36,7 @@ fn correct(tab: BrowserTab, document: Document, fact: Fact, text: Str) {
 fn differing(tab: BrowserTab) -> List<Text> { tab.texts(css(".differing")) }
 
 test "a packet is handed in once she says so, which every tab then knows" {
-  tab = open_sample()
+  tab = open_sample("Hand in")
   expect not Recipient.all.any(recipient => offers_hand_in(tab, recipient))
   _ = download_packet(tab, :payroll)
   expect Recipient.all.filter(recipient => offers_hand_in(tab, recipient)) == [:payroll]
@@ -123,7 +114,7 @@ test "a cover alone takes back the manager's documents, which are new if they ap
 }
 
 test "it records the packet as it was downloaded, and Undo offers that again" {
-  tab = open_sample()
+  tab = open_sample("Hand in")
   _ = download_packet(tab, :payroll)
   correct(tab, :tax, :dependents, "2")
   sign_open_document(tab)
@@ -137,7 +128,7 @@ test "it records the packet as it was downloaded, and Undo offers that again" {
 }
 
 test "the offer stays even when the recipient has stopped needing anything" {
-  tab = open_sample()
+  tab = open_sample("Hand in")
   _ = download_packet(tab, :manager)
   correct(tab, :offer, :workplace, "at the downtown office")
   tab.click("Hand in")
@@ -165,7 +156,7 @@ test "a held copy whose wording comes back is up to date, but makes no signature
 }
 
 test "it records the last download of any tab, even one that this tab didn't hear of" {
-  tab = open_sample()
+  tab = open_sample("Hand in")
   _ = download_packet(tab, :payroll)
   var pack = stored_pack(tab)
   pack.answer(:dependents, "2")
@@ -179,7 +170,7 @@ test "it records the last download of any tab, even one that this tab didn't hea
 }
 
 test "neither the offer nor Undo brings her copies back into a pack that was erased unheard" {
-  tab = open_sample()
+  tab = open_sample("Hand in")
   _ = download_packet(tab, :payroll)
   is_pressed_first = each(false, true)
   if is_pressed_first { press_handed_in(tab, :payroll) }

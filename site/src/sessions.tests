@@ -7,7 +7,7 @@ import ./rules/model { Model, replies }
 import ./rules/recipients { Recipient }
 import ./steps {
   download_packet, has_packet, offers_hand_in, open_with, out_of_date, press_handed_in,
-  shown_in_blank, sign_open_document, standings, statuses, turn_to,
+  shown_in_blank, sign_open_document, sign_open_review, standings, statuses, turn_to,
 }
 
 with test_tabs
@@ -56,8 +56,7 @@ fn play(earlier: [Step], moves: [Move]) {
           signer.click("Review and sign")
           reviewed = expected.mentions(open)
           if meanwhile is some(correction) { correct(corrector, edit expected, open, correction) }
-          signer.type("Type your name to sign", expected.reply(:legal_name).reads)
-          signer.press("enter")
+          sign_open_review(signer, name: expected.reply(:legal_name).reads)
           if expected.mentions(open) != reviewed or not expected.sign(open) {
             signer.click("Cancel")
           }

@@ -6,11 +6,22 @@ import ./rules/pack { Pack }
 import ./rules/recipients { Recipient }
 import ./stored { save_in_another_tab, stored_pack }
 
+// This is written out, and not taken from the program, so that a slip there fails a test.
+pub const sample_line = "Sample: contains made-up answers"
+
 // Opens a screen in a browser that has this pack saved.
 pub fn open_with(saved: Pack, screen: Str) -> BrowserTab {
   tab = open_tab("/?open={screen}")
   save_in_another_tab(tab, saved)
   tab.reload()
+  tab
+}
+
+// Presses "Try a signed sample" in a new browser, and follows a link of the top bar.
+pub fn open_sample(link: Str) -> BrowserTab {
+  tab = open_tab("/")
+  tab.click("Try a signed sample")
+  tab.click(link)
   tab
 }
 
@@ -22,16 +33,41 @@ pub fn statuses(tab: BrowserTab) -> List<Text> { tab.texts(css("a[data-document]
 
 pub fn progress(tab: BrowserTab) -> Text { tab.texts(css("#progress")).join("") }
 
-pub fn sign_open_document(tab: BrowserTab, name: Str = "Maya Okafor") {
-  tab.click("Review and sign")
+pub fn sign_open_review(tab: BrowserTab, name: Str = "Maya Okafor") {
   tab.type("Type your name to sign", name)
   tab.press("enter")
 }
 
+pub fn sign_open_document(tab: BrowserTab, name: Str = "Maya Okafor") {
+  tab.click("Review and sign")
+  sign_open_review(tab, name: name)
+}
+
 pub fn sign_from_list(tab: BrowserTab, title: Str) {
   tab.click("Review and sign {title}")
-  tab.type("Type your name to sign", "Maya Okafor")
-  tab.press("enter")
+  sign_open_review(tab)
+}
+
+// Signs all that Finished pack lists, or that Hand in lists for a recipient. Returns their titles.
+pub fn sign_what_is_left(
+  tab: BrowserTab,
+  recipient: Recipient? = none,
+  name: Str = "Maya Okafor",
+) -> List<Text> {
+  (list, titles): (Text, List<Text>) = match recipient {
+    some(waiting) => ("#to-{waiting.name}", waiting_for(tab, waiting))
+    none => (".outstanding", tab.texts(css(".outstanding h2")))
+  }
+
+  for title in titles {
+    tab.click(css("{list} [aria-label='Review and sign {title}']"))
+    sign_open_review(tab, name: name)
+
+    // On Hand in, each signature brings her back to that recipient.
+    expect recipient is none or tab.is_focused(css(list))
+  }
+
+  titles
 }
 
 // What she sees in a fact's field, where an empty one stands for the wording's empty line.
@@ -89,6 +125,11 @@ pub fn offers_hand_in(tab: BrowserTab, recipient: Recipient) -> Bool {
 
 pub fn press_handed_in(tab: BrowserTab, recipient: Recipient) {
   tab.click("I've handed this in to {recipient.title}")
+}
+
+pub fn download_and_hand_in(tab: BrowserTab, recipient: Recipient) {
+  _ = download_packet(tab, recipient)
+  press_handed_in(tab, recipient)
 }
 
 pub fn out_of_date(tab: BrowserTab) -> Text { tab.texts(css("#out-of-date")).join("") }

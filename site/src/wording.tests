@@ -6,7 +6,7 @@ import ./rules/facts { Fact }
 import ./rules/pack { Pack, signed_pack }
 import ./rules/pack_file { read_sheets }
 import ./rules/texts { saved_pack }
-import ./steps { open_with, shown_in_blank, sign_open_document, turn_to }
+import ./steps { open_with, shown_in_blank, sign_open_document, sign_open_review, turn_to }
 import ./stored { stored_pack }
 
 with test_tabs
@@ -100,8 +100,7 @@ test "the words that she fills in are those that she reviews, signs, sees finish
     tab.click("Review and sign")
     expect copy_lines(tab, "dialog").join(" ") == filled_in
     reviewed += copy_lines(tab, "dialog")
-    tab.type("Type your name to sign", pack.answers.reading(:legal_name))
-    tab.press("enter")
+    sign_open_review(tab, name: pack.answers.reading(:legal_name))
   }
 
   stored = stored_pack(tab)

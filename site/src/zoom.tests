@@ -2,7 +2,7 @@
 import test_tabs { BrowserTab, css }
 import ./rules/pack { filled_pack, signed_pack }
 import ./rules/packet { all_handed_in }
-import ./steps { open_with, progress }
+import ./steps { open_with, progress, sign_open_review }
 
 with test_tabs
 
@@ -90,8 +90,7 @@ test "zoomed in, she sees why a name was refused" {
   tab = open_with(filled_pack(), "offer")
   tab.resize(320, 200)
   tab.press_in("Review and sign", "enter")
-  tab.type("Type your name to sign", "Maya")
-  tab.press("enter")
+  sign_open_review(tab, name: "Maya")
   expect_to_see_in_review(tab, ".refusal")
 }
 

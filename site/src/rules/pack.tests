@@ -1,5 +1,6 @@
 import unicode
 import ./answers { invisible_characters }
+import ./finished
 import ./sample
 
 pub fn filled_pack() -> Pack { Pack { answers: sample.all_answers() } }
@@ -7,6 +8,13 @@ pub fn filled_pack() -> Pack { Pack { answers: sample.all_answers() } }
 pub fn sign_as(edit pack: Pack, document: Document, name: Str) {
   wording = document.wording(pack.answers)
   pack.sign(document, Signature { name, signed_at: Moment.epoch(), wording })
+}
+
+// Signs, with her legal name, each document that the finished pack is waiting for.
+pub fn sign_outstanding(edit pack: Pack) {
+  for document in finished.outstanding(pack) {
+    sign_as(edit pack, document, pack.answers.typed(:legal_name))
+  }
 }
 
 pub fn signed_pack() -> Pack { sample.signed(Moment.epoch()) }

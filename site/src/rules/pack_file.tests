@@ -1,9 +1,8 @@
 import html
 import json
-import ./documents
 import ./facts { Fact }
 import ./finished { finish }
-import ./pack { Pack, filled_pack, sign_as, signed_pack }
+import ./pack { Pack, filled_pack, sign_as, sign_outstanding, signed_pack }
 import ./packet { all_handed_in, ready_packet }
 import ./recipients { Recipient }
 import ./sample
@@ -68,8 +67,7 @@ test "whatever she types reads back from the file as she signed it" (typed: Text
 test "so does whatever she types for a detail" (typed: Text) {
   var pack = signed_pack()
   pack.answer(:manager, "{typed} </p><!-- &amp; \"a\" {typed}")
-  for document in finished.outstanding(pack) { sign_as(edit pack, document, "Maya Okafor") }
-
+  sign_outstanding(edit pack)
   cover = read_sheets(contents(finished_from(pack)).text())[0]
   expect cover[5] == "Manager: {pack.answers.reading(:manager)}"
 }
@@ -94,8 +92,7 @@ test "any one made-up answer makes the file a sample, unless she edits it or has
     is_sample = not set_aside.has(fact) and fact is not :role | :workplace | :pay_method
   }
 
-  for document in documents.that_apply(pack.answers) { sign_as(edit pack, document, "Maya Okafor") }
-
+  sign_outstanding(edit pack)
   cover = read_sheets(contents(finished_from(pack)).text())[0]
   expect cover.has("Sample: contains made-up answers") == is_sample
 }
@@ -121,8 +118,7 @@ test "a packet's file has its own cover, and then its sheets of the whole pack, 
 test "its cover says what becomes of each copy that's held" {
   var pack = all_handed_in()
   pack.answer(:role, "roaster")
-  for document in finished.outstanding(pack) { sign_as(edit pack, document, "Maya Okafor") }
-
+  sign_outstanding(edit pack)
   expect packet_sheets(pack, :hr)[0][2..] == [
     "Sample: contains made-up answers",
     "To: HR",
@@ -144,13 +140,11 @@ test "changing an answer changes the files of just the recipients whose document
 
   // At the roastery, none of the manager's documents has her start date or address.
   before.make_up(:workplace, each("hybrid", "roastery"))
-  for document in finished.outstanding(before) { sign_as(edit before, document, "Maya Okafor") }
+  sign_outstanding(edit before)
 
   var after = copy before
   after.make_up(fact, other.answers.typed(fact))
-  for document in finished.outstanding(after) {
-    sign_as(edit after, document, after.answers.typed(:legal_name))
-  }
+  sign_outstanding(edit after)
 
   is_asked =
     recipient.documents(after.answers).any(document => document.questions(after.answers).has(fact))

@@ -1,7 +1,7 @@
 import test_tabs { css, open_tab, role }
 import ../rules/documents { Document }
 import ../rules/pack { Pack, filled_pack, signed_pack }
-import ../steps { keep, marked, open_with, progress, saved_answer }
+import ../steps { keep, marked, open_with, progress, saved_answer, sign_open_document }
 import ../stored { save_in_another_tab, save_unnoticed }
 
 with test_tabs
@@ -184,7 +184,7 @@ test "a mark outlasts signing and a reload, and goes from every tab if she edits
 
   tab.type("Earlier work", "a tasting app")
   expect tab.value("Earlier work") == "a tasting app" and tab.is_focused(css("#blank-prior_work"))
-  steps.sign_open_document(tab)
+  sign_open_document(tab)
   keep(tab, :role)
   expect tab.value("Role") == "account_manager" and tab.is_focused(css("#blank-role"))
 

@@ -2,7 +2,9 @@ import test_tabs { BrowserTab, css }
 import ../rules/documents { Document }
 import ../rules/facts { Fact }
 import ../rules/pack { filled_pack, signed_pack }
-import ../steps { open_with, sign_from_list, sign_open_document, turn_to }
+import ../steps {
+  open_with, sign_from_list, sign_open_document, sign_open_review, sign_what_is_left, turn_to,
+}
 
 with test_tabs
 
@@ -21,8 +23,7 @@ test "a doubt from a new start date follows her to the finished pack, but not in
 
   sign_from_list(tab, "Offer Acceptance")
   expect tab.is_focused("Review and sign Pay Authorization")
-  for title in tab.texts(css(".outstanding h2")) { sign_from_list(tab, title) }
-
+  _ = sign_what_is_left(tab)
   expect tab.texts(css("h1")) == ["All signed. Welcome aboard!"]
   expect tab.texts(css(".doubts li")) == ["License expiry: {about_license}"]
   tab.click("Download")
@@ -78,8 +79,7 @@ test "whatever is questioned at a blank is also in its review and with the pack,
     if not tab.is_visible("Review and sign") { continue }
     tab.click("Review and sign")
     expect tab.texts(css("dialog .doubts span")) == at_blanks
-    tab.type("Type your name to sign", "Maya Okafor")
-    tab.press("enter")
+    sign_open_review(tab)
   }
 
   tab.click("Finished pack")
@@ -100,8 +100,7 @@ test "no doubt is printed, from any screen or from a review" {
 
   tab.click("Review and sign Vehicle Use Agreement")
   expect_only_on_screen(tab, "dialog")
-  tab.type("Type your name to sign", "Maya Okafor")
-  tab.press("enter")
+  sign_open_review(tab)
   expect_only_on_screen(tab, "main.finished")
 }
 

@@ -1,9 +1,12 @@
 import test_tabs { BrowserTab, css, open_tab, wait }
 import ../printer { FakePrinter }
 import ../rules/facts { Fact }
-import ../rules/pack { Pack, filled_pack, sign_as, signed_pack }
+import ../rules/pack { Pack, filled_pack, sign_as, sign_outstanding, signed_pack }
 import ../rules/pack_file { read_sheets }
-import ../steps { keep, marked, open_with, progress, sign_from_list, sign_open_document, standings }
+import ../steps {
+  keep, marked, open_sample, open_with, progress, sample_line, sign_from_list, sign_open_document,
+  sign_what_is_left, standings,
+}
 import ../stored { is_saved_as, save_unnoticed }
 
 with test_tabs
@@ -79,13 +82,9 @@ test "the download has the same words as the screen, and no markup from an answe
   expect text.contains("MAYA OKAFOR</p>\n<small>Signed March 1, 2027, at 09:00 UTC")
 }
 
-const sample_line = "Sample: contains made-up answers"
-
 test "the signed sample's cover says that it's one, on screen, in the download and in print" {
   set_time_limit(120s)
-  tab = open_tab("/")
-  tab.click("Try a signed sample")
-  tab.click("Finished pack")
+  tab = open_sample("Finished pack")
   expect progress(tab) == "8 of 8 signed" and tab.has_text(css(".cover"), sample_line)
   tab.click("Download")
   expect read_sheets(tab.downloads()[0].text())[0].has(sample_line)
@@ -107,8 +106,7 @@ test "it says so for as long as a document that applies asks for a made-up answe
   tab.click("Documents")
   tab.type("Role", "Coffee Roaster")
   tab.click("Finished pack")
-  sign_from_list(tab, "Offer Acceptance")
-  sign_from_list(tab, "Confidentiality Agreement")
+  expect sign_what_is_left(tab) == ["Offer Acceptance", "Confidentiality Agreement"]
   tab.click("Download")
   expect not tab.is_visible(sample_line) and not tab.downloads()[0].text().contains(sample_line)
 
@@ -174,10 +172,7 @@ fn sample_after(missed: Missed) -> Pack {
     :erasure => return Pack()
   }
 
-  if missed != :correction {
-    for document in finished.outstanding(pack) { sign_as(edit pack, document, "Maya Okafor") }
-  }
-
+  if missed != :correction { sign_outstanding(edit pack) }
   pack
 }
 

@@ -6,14 +6,13 @@ import ../rules/pack_file { read_sheets }
 import ../rules/packet { all_handed_in }
 import ../rules/recipients { Recipient }
 import ../steps {
-  download_packet, has_packet, in_card, marks, offers_hand_in, open_with, press_handed_in, progress,
-  sign_from_list, sign_open_document, standings, turn_to, waiting_for,
+  download_packet, has_packet, in_card, marks, offers_hand_in, open_sample, open_with,
+  press_handed_in, sample_line, sign_open_document, sign_what_is_left, standings, turn_to,
+  waiting_for,
 }
 import ../stored { save_in_another_tab, save_unnoticed }
 
 with test_tabs
-
-const sample_line = "Sample: contains made-up answers"
 
 test "with nothing filled in, each recipient leads to its documents" {
   tab = open_tab("/")
@@ -26,9 +25,7 @@ test "with nothing filled in, each recipient leads to its documents" {
 }
 
 test "each of the signed sample's packets has its own documents, and no one else's answers" {
-  tab = open_tab("/")
-  tab.click("Try a signed sample")
-  tab.click("Hand in")
+  tab = open_sample("Hand in")
   [payroll, hr, manager] =
     Recipient.all.map(recipient => download_packet(tab, recipient)) else panic("there are three")
   expect tab.downloads().map(file => file.name) == [
@@ -83,7 +80,7 @@ test "Payroll's packet goes out before the pack is complete, and has no Sample l
   for (fact, text) in hers { tab.type(css("#blank-{fact.name}"), text) }
 
   tab.click("Hand in")
-  sign_what_is_left(tab, :payroll, "Ana Li")
+  _ = sign_what_is_left(tab, recipient: :payroll, name: "Ana Li")
   expect read_sheets(download_packet(tab, :payroll)).size == 4
   expect waiting_for(tab, :hr) == ["Emergency Contact Form", "Vehicle Use Agreement"]
   expect standings(tab) == ["Not handed in", "Not handed in", "Nothing to hand in"]
@@ -94,18 +91,9 @@ test "Payroll's packet goes out before the pack is complete, and has no Sample l
   tab.click("Documents")
   tab.click("Make up the rest")
   tab.click("Hand in")
-  sign_what_is_left(tab, :hr, "Ana Li")
+  _ = sign_what_is_left(tab, recipient: :hr, name: "Ana Li")
   expect download_packet(tab, :hr).contains(sample_line)
   expect has_packet(tab, :payroll) and not download_packet(tab, :payroll).contains(sample_line)
-}
-
-fn sign_what_is_left(tab: BrowserTab, recipient: Recipient, name: Str) {
-  for title in waiting_for(tab, recipient) {
-    tab.click(in_card(recipient, "[aria-label='Review and sign {title}']"))
-    tab.type("Type your name to sign", name)
-    tab.press("enter")
-    expect tab.is_focused(css("#to-{recipient.name}"))
-  }
 }
 
 test "a packet that's only a cover leads to her name, if that's missing" {
