@@ -1,8 +1,8 @@
 // The brief's three rules, checked on the screen after each step of a generated session.
 import random
 import test_tabs { BrowserTab, css, open_tab }
+import ./rules/agreement { Both, Step }
 import ./rules/documents { Document }
-import ./rules/finished { Both, Step }
 import ./rules/model { Model, replies }
 import ./rules/recipients { Recipient }
 import ./steps {
