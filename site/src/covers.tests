@@ -7,8 +7,8 @@ import ./rules/pack { signed_pack }
 import ./rules/pack_file { read_sheets }
 import ./rules/recipients { Recipient }
 import ./steps {
-  download_packet, marks, open_sample, open_with, out_of_date, press_handed_in, progress,
-  sample_line, sign_open_document, sign_what_is_left, standings,
+  download_packet, downloaded_cover, marks, open_sample, open_with, out_of_date, press_handed_in,
+  progress, sample_line, sign_open_document, sign_what_is_left, standings,
 }
 import ./stored { store_text }
 
@@ -24,12 +24,6 @@ const sample_details: List<Text> = [
 // Every line of the cover that's showing, from under her name down, apart from the list's notes.
 fn drawn_cover(tab: BrowserTab) -> List<Text> {
   tab.texts(css(".cover > :not(.letterhead, .title, ol), .cover li span"))
-}
-
-// Likewise, for the latest download.
-fn downloaded_cover(tab: BrowserTab) -> List<Text> {
-  file = tab.downloads().last() else panic("something was downloaded")
-  read_sheets(file.text())[0][2..].list()
 }
 
 // Signs from Finished pack, and expects that nothing else asked to be signed.

@@ -1,7 +1,5 @@
 import json
 import test_tabs { BrowserTab, css, open_tab, wait }
-import ./rules/documents { Document }
-import ./rules/facts { Fact }
 import ./rules/pack { Pack, sign_as, signed_pack }
 import ./rules/pack_file { read_sheets }
 import ./rules/packet { all_handed_in, ready_packet }
@@ -9,9 +7,9 @@ import ./rules/record { Record }
 import ./rules/sample
 import ./rules/texts { saved_pack }
 import ./steps {
-  download_and_hand_in, download_packet, has_packet, in_card, marks, offers_hand_in, open_sample,
-  open_with, out_of_date, press_handed_in, progress, sign_from_list, sign_open_document, standings,
-  turn_to, waiting_for,
+  correct, differing, download_and_hand_in, download_packet, has_packet, in_card, marks,
+  offers_hand_in, open_sample, open_with, out_of_date, press_handed_in, progress, sign_from_list,
+  sign_open_document, standings, waiting_for,
 }
 import ./stored {
   all_stored, copies_of, is_saved_as, save_in_another_tab, save_unnoticed, store_text, stored_pack,
@@ -26,14 +24,6 @@ fn open_all_handed_in() -> BrowserTab {
   expect standings(tab) == List.filled(3, "Up to date") and out_of_date(tab) == ""
   tab
 }
-
-fn correct(tab: BrowserTab, document: Document, fact: Fact, text: Str) {
-  tab.click("Documents")
-  turn_to(tab, document)
-  tab.type(css("#blank-{fact.name}"), text)
-}
-
-fn differing(tab: BrowserTab) -> List<Text> { tab.texts(css(".differing")) }
 
 test "a packet is handed in once she says so, which every tab then knows" {
   tab = open_sample("Hand in")

@@ -3,6 +3,7 @@ import test_tabs { BrowserTab, css, open_tab }
 import ./rules/documents { Document }
 import ./rules/facts { Fact }
 import ./rules/pack { Pack }
+import ./rules/pack_file { read_sheets }
 import ./rules/recipients { Recipient }
 import ./stored { save_in_another_tab, stored_pack }
 
@@ -27,6 +28,12 @@ pub fn open_sample(link: Str) -> BrowserTab {
 
 pub fn turn_to(tab: BrowserTab, document: Document) {
   tab.click(css("a[data-document={document.name}]"))
+}
+
+pub fn correct(tab: BrowserTab, document: Document, fact: Fact, text: Str) {
+  tab.click("Documents")
+  turn_to(tab, document)
+  tab.type(css("#blank-{fact.name}"), text)
 }
 
 pub fn statuses(tab: BrowserTab) -> List<Text> { tab.texts(css("a[data-document] .standing")) }
@@ -93,12 +100,20 @@ pub fn marked(tab: BrowserTab) -> List<Fact> {
   Fact.all.filter(fact => tab.texts(css("#blank-{fact.name} + .mark")) == ["Made up · Keep"])
 }
 
+// Every line of the latest download's cover, from under her name down.
+pub fn downloaded_cover(tab: BrowserTab) -> List<Text> {
+  file = tab.downloads().last() else panic("something was downloaded")
+  read_sheets(file.text())[0][2..].list()
+}
+
 // The rest are for the Hand in screen.
 pub fn in_card(recipient: Recipient, selector: Str) -> Text {
   css("#to-{recipient.name} {selector}")
 }
 
 pub fn standings(tab: BrowserTab) -> List<Text> { tab.texts(css(".verdict")) }
+
+pub fn differing(tab: BrowserTab) -> List<Text> { tab.texts(css(".differing")) }
 
 pub fn marks(tab: BrowserTab, recipient: Recipient) -> List<Text> {
   tab.texts(in_card(recipient, ".contents small"))
