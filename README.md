@@ -135,7 +135,7 @@ Just above its list of documents, a cover has a line each for "Start date", "Wor
 
 ## The code
 
-site/src/rules has the rules and their claims, with no vars or views. Start at pack.stet and finished.stet, and for handing in at packet.stet and standing.stet. A cover's details are in details.stet. The documents' wording is in texts.stet. site/src/state.stet holds the saved pack, and site/src/views draws it.
+site/src/rules has the rules and their claims, with no vars or views. Start at pack.stet and finished.stet, and for handing in at packet.stet and verdict.stet. A cover's details are in details.stet. The documents' wording is in texts.stet. site/src/state.stet holds the saved pack, and site/src/views draws it.
 
 The page uses Stet's look, icons, dialog, toasts, extra/diff_view and extra/data_table. It leaves these parts, which might have fit:
 

@@ -2,7 +2,7 @@ import site
 import widgets/dialog
 import widgets/toasts
 import ./demo
-import ./packets
+import ./handing_in
 import ./printer { BrowserPrinter, Printer }
 import ./screens
 import ./state
@@ -33,11 +33,11 @@ claim never uses Storage.set except [
 ]
 
 // No file is offered except by these, which need a finished pack or a packet.
-claim never uses Files.download except [finished_screen.download, packets.download]
+claim never uses Files.download except [finished_screen.download, handing_in.download]
 
 // Nothing goes out unless it was just made from the newest pack, and a file is what was made.
 claim before finished_screen.download(pack) { state.finish_newest returned some(pack) }
-claim before packets.download(packet) { state.take_out returned some(packet) }
+claim before handing_in.download(packet) { state.take_out returned some(packet) }
 
 claim before Window.print() {
   state.finish_newest returned some(_) or state.take_out returned some(_)

@@ -5,8 +5,8 @@ import ./rules/pack { Pack, filled_pack, signed_pack }
 import ./rules/packet { all_handed_in }
 import ./rules/texts { saved_pack }
 import ./steps {
-  keep, marked, open_with, out_of_date, progress, shown_in_blank, sign_open_document, standings,
-  statuses,
+  keep, marked, open_with, out_of_date, progress, shown_in_blank, sign_open_document, statuses,
+  verdicts,
 }
 import ./stored { store_text, stored_pack, stored_text }
 
@@ -22,7 +22,7 @@ test "a pack that an earlier version saved opens with its signatures standing" {
   tab.click("Answers")
   expect tab.count(css(".blank")) == 27 and marked(tab) == []
   tab.click("Hand in")
-  expect standings(tab) == List.filled(3, "Not handed in") and tab.count(css(".offer")) == 0
+  expect verdicts(tab) == List.filled(3, "Not handed in") and tab.count(css(".offer")) == 0
 }
 
 test "every screen fits a phone, even with a long answer" {

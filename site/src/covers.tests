@@ -8,7 +8,7 @@ import ./rules/pack_file { read_sheets }
 import ./rules/recipients { Recipient }
 import ./steps {
   download_packet, downloaded_cover, marks, open_sample, open_with, out_of_date, press_handed_in,
-  progress, sample_line, sign_open_document, sign_what_is_left, standings,
+  progress, sample_line, sign_open_document, sign_what_is_left, verdicts,
 }
 import ./stored { store_text }
 
@@ -168,7 +168,7 @@ test "a pack that was handed in before there were details is still complete and 
   store_text(tab, handed_in_pack)
   tab.visit("/?open=hand_in")
   expect progress(tab) == "8 of 8 signed" and out_of_date(tab) == ""
-  expect standings(tab) == List.filled(3, "Up to date")
+  expect verdicts(tab) == List.filled(3, "Up to date")
   expect marks(tab, :payroll) == List.filled(3, "Unchanged")
   _ = download_packet(tab, :payroll)
   expect downloaded_cover(tab)[2..]

@@ -200,8 +200,8 @@ test "no bank account or license is made up for someone who isn't asked for one"
   tab.type("Role", "Delivery Driver")
   turn_to(tab, :payroll)
   tab.type("Pay method", "direct deposit")
-  expect tab.texts(css("[data-document=payroll] .standing")) == ["4 to fill in"]
-  expect tab.texts(css("[data-document=vehicle] .standing")) == ["3 to fill in"]
+  expect tab.texts(css("[data-document=payroll] .document-status")) == ["4 to fill in"]
+  expect tab.texts(css("[data-document=vehicle] .document-status")) == ["3 to fill in"]
 }
 
 test "Undo empties all the made-up answers but those that she has edited or kept" {

@@ -7,7 +7,7 @@ import ./rules/model { Model, replies }
 import ./rules/recipients { Recipient }
 import ./steps {
   download_packet, has_packet, offers_hand_in, open_with, out_of_date, press_handed_in,
-  shown_in_blank, sign_open_document, sign_open_review, standings, statuses, turn_to,
+  shown_in_blank, sign_open_document, sign_open_review, statuses, turn_to, verdicts,
 }
 
 with test_tabs
@@ -120,8 +120,8 @@ test "they agree as a finished pack is corrected, corrected during a review, and
 }
 
 fn expect_hand_in_screen(tab: BrowserTab, expected: Model) {
-  labels = Recipient.all.map(recipient => expected.standing(recipient))
-  expect standings(tab) == labels
+  labels = Recipient.all.map(recipient => expected.verdict(recipient))
+  expect verdicts(tab) == labels
   expect (out_of_date(tab).first_bytes(1).to_int() else 0)
     == labels.count(label => label == "Out of date")
   for recipient in Recipient.all {

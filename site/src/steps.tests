@@ -36,7 +36,9 @@ pub fn correct(tab: BrowserTab, document: Document, fact: Fact, text: Str) {
   tab.type(css("#blank-{fact.name}"), text)
 }
 
-pub fn statuses(tab: BrowserTab) -> List<Text> { tab.texts(css("a[data-document] .standing")) }
+pub fn statuses(tab: BrowserTab) -> List<Text> {
+  tab.texts(css("a[data-document] .document-status"))
+}
 
 pub fn progress(tab: BrowserTab) -> Text { tab.texts(css("#progress")).join("") }
 
@@ -111,7 +113,7 @@ pub fn in_card(recipient: Recipient, selector: Str) -> Text {
   css("#to-{recipient.name} {selector}")
 }
 
-pub fn standings(tab: BrowserTab) -> List<Text> { tab.texts(css(".verdict")) }
+pub fn verdicts(tab: BrowserTab) -> List<Text> { tab.texts(css(".verdict")) }
 
 pub fn differing(tab: BrowserTab) -> List<Text> { tab.texts(css(".differing")) }
 

@@ -7,7 +7,7 @@ import ./rules/recipients { Recipient }
 import ./steps {
   correct, differing, download_and_hand_in, download_packet, downloaded_cover, in_card, keep,
   marked, marks, offers_hand_in, open_sample, out_of_date, press_handed_in, progress, sample_line,
-  sign_open_document, sign_what_is_left, standings, turn_to,
+  sign_open_document, sign_what_is_left, turn_to, verdicts,
 }
 
 with test_tabs
@@ -43,7 +43,7 @@ test "a full stop after the manager changes Payroll's cover, but none of its doc
   expect progress(tab) == "5 of 8 signed, 3 to sign again"
   expect out_of_date(tab) == "2 recipients out of date"
   tab.click("Hand in")
-  expect standings(tab) == ["Up to date", "Out of date", "Out of date"]
+  expect verdicts(tab) == ["Up to date", "Out of date", "Out of date"]
   expect differing(tab) == [
     "Differs from what you handed in: Vehicle Use Agreement.",
     "Differs from what you handed in: Roastery Safety Rules, Remote Work Agreement.",
@@ -81,14 +81,14 @@ test "Undo is for the latest handing in alone, and lasts ten seconds" {
   download_and_hand_in(tab, :hr)
   expect tab.count(css("button", text: "Undo")) == 1
   tab.click("Undo")
-  expect standings(tab)[..2] == ["Up to date", "Not handed in"]
+  expect verdicts(tab)[..2] == ["Up to date", "Not handed in"]
   expect offers_hand_in(tab, :hr) and not tab.is_visible("Undo")
 
   press_handed_in(tab, :hr)
   wait(9s)
   expect tab.is_visible("Undo")
   wait(2s)
-  expect not tab.is_visible("Undo") and standings(tab)[1] == "Up to date"
+  expect not tab.is_visible("Undo") and verdicts(tab)[1] == "Up to date"
 }
 
 test "a packet that's printed after a download is the one that's handed in"
@@ -100,7 +100,7 @@ test "a packet that's printed after a download is the one that's handed in"
   tab.click("Hand in")
   tab.click("Print the packet for Payroll")
   press_handed_in(tab, :payroll)
-  expect standings(tab)[0] == "Up to date" and marks(tab, :payroll) == List.filled(3, "Unchanged")
+  expect verdicts(tab)[0] == "Up to date" and marks(tab, :payroll) == List.filled(3, "Unchanged")
 }
 
 test "keeping the manager's answers takes the Sample line off that cover, and changes no copy" {
@@ -114,7 +114,7 @@ test "keeping the manager's answers takes the Sample line off that cover, and ch
   }
 
   tab.click("Hand in")
-  expect standings(tab)[2] == "Up to date"
+  expect verdicts(tab)[2] == "Up to date"
   expect not download_packet(tab, :manager).contains(sample_line)
   expect downloaded_cover(tab)[5..]
     == ["Roastery Safety Rules: Unchanged", "Remote Work Agreement: Unchanged"]

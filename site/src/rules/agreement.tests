@@ -8,7 +8,7 @@ import ./pack { Pack, sign_as }
 import ./packet
 import ./recipients { Recipient }
 import ./sample
-import ./standing
+import ./verdict
 
 // These facts do more than fill their own blanks, so they get steps of their own, and come up
 // often.
@@ -121,8 +121,8 @@ fn Both.expect_agreement(self) {
 }
 
 fn Both.expect_agreement_on(self, recipient: Recipient) {
-  expect standing.of(@pack, recipient).label == @model.standing(recipient)
-  expect standing.differences(@pack, recipient)
+  expect verdict.of(@pack, recipient).label == @model.verdict(recipient)
+  expect verdict.differences(@pack, recipient)
     == @model.cover(recipient).filter(line => line.1 != "Unchanged").map(line => line.0)
   expect (@pack.record(recipient).taken_out is not none) == @model.taken_out.has(recipient)
 

@@ -206,7 +206,7 @@ fn Model.due_to(self, recipient: Recipient) -> Copies {
 
 fn Model.held_by(self, recipient: Recipient) -> Copies { @held.get(recipient) else Map() }
 
-pub fn Model.standing(self, recipient: Recipient) -> Text {
+pub fn Model.verdict(self, recipient: Recipient) -> Text {
   if not @held_by(recipient).is_empty() {
     return if @held_by(recipient) == @due_to(recipient) { "Up to date" } else { "Out of date" }
   }
@@ -216,7 +216,7 @@ pub fn Model.standing(self, recipient: Recipient) -> Text {
 
 pub fn Model.has_packet(self, recipient: Recipient) -> Bool {
   @reply(:legal_name).is_good
-    and @standing(recipient) != "Nothing to hand in"
+    and @verdict(recipient) != "Nothing to hand in"
     and @needed_by(recipient).all(document => @status(document) == :signed)
 }
 

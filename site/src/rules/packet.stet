@@ -4,7 +4,7 @@ import ./documents { Document }
 import ./facts { Fact }
 import ./pack { Pack, SignedCopy }
 import ./recipients { Recipient }
-import ./standing
+import ./verdict
 
 // How a document compares with the copy that the recipient holds.
 pub type Mark = new | unchanged | replaces(signed_at: Moment) | no_longer_applies
@@ -31,8 +31,8 @@ pub fn Mark.describe(self, write_time: fn(Moment) -> Text) -> Text {
 
 // Returns none for a document that the recipient neither needs nor holds.
 pub fn mark(pack: Pack, recipient: Recipient, document: Document) -> Mark? {
-  // The cover and the recipient's standing agree on which documents differ.
-  claim (result is none or result == :unchanged) == standing.is_in_order(pack, recipient, document)
+  // The cover and the verdict on the recipient agree on which documents differ.
+  claim (result is none or result == :unchanged) == verdict.is_in_order(pack, recipient, document)
 
   spec held = pack.record(recipient).held(document)
   spec is_needed = recipient.needs(document, pack.answers)
@@ -81,7 +81,7 @@ pub fn make(pack: Pack, recipient: Recipient) -> Packet? {
   // It waits for her name and its own documents, and for nothing else.
   claim (result is not none)
     == (pack.answers.has(:legal_name)
-      and standing.of(pack, recipient) != :nothing_to_hand_in
+      and verdict.of(pack, recipient) != :nothing_to_hand_in
       and every document: Document {
         if recipient.needs(document, pack.answers) { pack.is_signed(document) }
       })
@@ -141,7 +141,7 @@ pub fn make(pack: Pack, recipient: Recipient) -> Packet? {
     return none
   }
 
-  if standing.of(pack, recipient) == :nothing_to_hand_in { return none }
+  if verdict.of(pack, recipient) == :nothing_to_hand_in { return none }
 
   needed = recipient.documents(pack.answers)
   copies = needed.map(document => {

@@ -5,7 +5,7 @@ import ../rules/pack { Pack, filled_pack, sign_as, sign_outstanding, signed_pack
 import ../rules/pack_file { read_sheets }
 import ../steps {
   keep, marked, open_sample, open_with, progress, sample_line, sign_from_list, sign_open_document,
-  sign_what_is_left, standings,
+  sign_what_is_left, verdicts,
 }
 import ../stored { is_saved_as, save_unnoticed }
 
@@ -130,7 +130,7 @@ test "it's her own copy, which records nothing and leads to Hand in" with Printe
   tab.click(each("Download", "Print"))
   expect is_saved_as(tab, signed_pack())
   tab.click("go to Hand in")
-  expect standings(tab) == List.filled(3, "Not handed in") and tab.count(css(".offer")) == 0
+  expect verdicts(tab) == List.filled(3, "Not handed in") and tab.count(css(".offer")) == 0
 }
 
 test "an unfinished pack leads to Hand in too" {

@@ -1,12 +1,12 @@
 // Each recipient's packet, what it's waiting for, and whether its copies are up to date.
 import icons { Icon }
 import locale
-import ../packets
+import ../handing_in
 import ../printer { Printer }
 import ../rules/documents { Document }
 import ../rules/packet { Mark, Packet }
 import ../rules/recipients { Recipient }
-import ../rules/standing
+import ../rules/verdict
 import ../screens
 import ../state
 import ./doubt_notes { RecipientDoubts }
@@ -79,7 +79,7 @@ view RecipientCard(recipient: Recipient, on.print) {
   var reviewing: Document? = none
 
   live id: HtmlName = "to-{recipient.name}"
-  live status = standing.of(state.current, recipient)
+  live verdict = verdict.of(state.current, recipient)
 
   fn finish_review() {
     @reviewing = none
@@ -89,10 +89,10 @@ view RecipientCard(recipient: Recipient, on.print) {
   <section id={@id} class="recipient" aria-label={recipient.title} tabindex="-1">
     <header>
       <h2>{recipient.title}</h2>
-      <strong class="verdict is-{@status.name}">{@status.label}</strong>
+      <strong class="verdict is-{@verdict.name}">{@verdict.label}</strong>
     </header>
     <Held recipient={recipient}/>
-    if @status == :nothing_to_hand_in {
+    if @verdict == :nothing_to_hand_in {
       <p class="muted">"None of its documents applies to you."</p>
     } else {
       <ul class="contents">
@@ -112,8 +112,7 @@ view RecipientCard(recipient: Recipient, on.print) {
 
 view Held(recipient: Recipient) {
   live record = state.current.record(recipient)
-  live differing =
-    standing.differences(state.current, recipient).map(document => "{document.title}")
+  live differing = verdict.differences(state.current, recipient).map(document => "{document.title}")
 
   if @record.holds_anything() and @record.delivery is some(delivery) {
     <p class="handed-in">"Handed in {locale.date_time(delivery.handed_in_at)}"</p>
@@ -148,7 +147,7 @@ view PacketButtons(recipient: Recipient, on.print) {
     <div class="row">
       <button
         aria-label="Download the packet for {recipient.title}"
-        on.click={packets.download_newest(recipient)}
+        on.click={handing_in.download_newest(recipient)}
       >
         <Icon name={icons.download}/>"Download"
       </button>
@@ -173,7 +172,7 @@ view Offer(recipient: Recipient) {
     <button
       class="primary"
       aria-label="I've handed this in to {recipient.title}"
-      on.click={packets.hand_in(recipient)}
+      on.click={handing_in.hand_in(recipient)}
     >
       <Icon name={icons.check}/>"I've handed this in"
     </button>

@@ -7,7 +7,7 @@ import ../rules/packet { all_handed_in }
 import ../rules/recipients { Recipient }
 import ../steps {
   download_packet, has_packet, in_card, marks, offers_hand_in, open_sample, open_with,
-  press_handed_in, sample_line, sign_open_document, sign_what_is_left, standings, turn_to,
+  press_handed_in, sample_line, sign_open_document, sign_what_is_left, turn_to, verdicts,
   waiting_for,
 }
 import ../stored { save_in_another_tab, save_unnoticed }
@@ -17,7 +17,7 @@ with test_tabs
 test "with nothing filled in, each recipient leads to its documents" {
   tab = open_tab("/")
   tab.click("Hand in")
-  expect standings(tab) == List.filled(3, "Not handed in")
+  expect verdicts(tab) == List.filled(3, "Not handed in")
   expect not Recipient.all.any(recipient => has_packet(tab, recipient))
   expect tab.texts(in_card(:hr, ".left")) == ["The packet is waiting for 4 signatures."]
   tab.click("Fill in Tax Withholding")
@@ -54,7 +54,7 @@ test "each of the signed sample's packets has its own documents, and no one else
     expect hr.contains(text) and not manager.contains(text)
   }
 
-  expect standings(tab) == List.filled(3, "Not handed in")
+  expect verdicts(tab) == List.filled(3, "Not handed in")
 }
 
 test "Payroll's packet goes out before the pack is complete, and has no Sample line of HR's" {
@@ -83,7 +83,7 @@ test "Payroll's packet goes out before the pack is complete, and has no Sample l
   _ = sign_what_is_left(tab, recipient: :payroll, name: "Ana Li")
   expect read_sheets(download_packet(tab, :payroll)).size == 4
   expect waiting_for(tab, :hr) == ["Emergency Contact Form", "Vehicle Use Agreement"]
-  expect standings(tab) == ["Not handed in", "Not handed in", "Nothing to hand in"]
+  expect verdicts(tab) == ["Not handed in", "Not handed in", "Nothing to hand in"]
   expect not has_packet(tab, :hr) and not has_packet(tab, :manager)
   tab.click("Finished pack")
   expect tab.texts(css("h1")) == ["2 signatures to go"]
@@ -168,7 +168,7 @@ test "a printed packet has its cover and copies, and nothing else" with Printer 
   tab.set_storage_full(true)
   tab.click("Print the packet for HR")
   expect Printer.print.calls.size == 2 and tab.downloads().is_empty()
-  expect offers_hand_in(tab, :hr) and standings(tab)[1] == "Out of date"
+  expect offers_hand_in(tab, :hr) and verdicts(tab)[1] == "Out of date"
   expect not tab.is_visible(css(".paper"))
 
   text = on_paper(tab)

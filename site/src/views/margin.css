@@ -13,7 +13,7 @@ li {
 }
 
 header { display: flex; flex-wrap: wrap; align-items: center; justify-content: space-between }
-header :global(.standing) { font-size: 0.75rem }
+header :global(.document-status) { font-size: 0.75rem }
 
 a { color: var(--muted-foreground); font-size: 0.75rem; font-weight: 600; text-decoration: none }
 a:hover { text-decoration: underline }

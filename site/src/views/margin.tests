@@ -8,14 +8,14 @@ test "the margin quotes an answer from the other documents as she types it" {
   tab = open_with(signed_pack(), "emergency")
   tab.focus("Mobile phone")
   expect tab.texts(css("aside a")) == ["Vehicle Use Agreement", "Remote Work Agreement"]
-  expect tab.texts(css("aside .standing")) == ["Signed", "Signed"]
+  expect tab.texts(css("aside .document-status")) == ["Signed", "Signed"]
   expect tab.is_visible("Also fills 2 other documents") and tab.count(css(".ticks .lit")) == 3
 
   tab.type("Mobile phone", "2065550100")
   expect tab.texts(css("aside mark")) == ["(206) 555-0100", "(206) 555-0100"]
   expect tab.texts(css("aside li p"))
     == ["…reach me at (206) 555-0100, and I will…", "…reach me at (206) 555-0100 from 10 a.m."]
-  expect tab.texts(css("aside .standing")) == ["Sign again", "Sign again"]
+  expect tab.texts(css("aside .document-status")) == ["Sign again", "Sign again"]
 }
 
 test "it leaves out documents that aren't needed, and facts that the open one doesn't ask" {

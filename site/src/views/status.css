@@ -1,4 +1,4 @@
-.standing {
+.document-status {
   display: inline-flex;
   align-items: center;
   gap: 0.3rem;
@@ -7,7 +7,7 @@
   white-space: nowrap;
 }
 
-.standing :global(svg) { width: 0.875rem; height: 0.875rem }
+.document-status :global(svg) { width: 0.875rem; height: 0.875rem }
 
 .is-ready { color: var(--ink); font-weight: 600 }
 .is-signed { color: var(--signed); font-weight: 600 }

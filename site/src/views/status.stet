@@ -7,7 +7,7 @@ import ../state
 pub view StatusLabel(document: Document) {
   live status = state.current.status(document)
 
-  <span class="standing is-{@status.name}">
+  <span class="document-status is-{@status.name}">
     <Symbol status={@status}/>{describe(@status, document.gaps(state.answers).size)}
   </span>
 }
@@ -16,7 +16,7 @@ pub view StatusIcon(document: Document) {
   live status = state.current.status(document)
 
   <span
-    class="standing is-{@status.name}"
+    class="document-status is-{@status.name}"
     role="img"
     aria-label={describe(@status, document.gaps(state.answers).size)}
   >

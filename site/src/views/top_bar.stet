@@ -1,7 +1,7 @@
 import icons { Icon }
 import ../rules/documents
 import ../rules/recipients { Recipient }
-import ../rules/standing
+import ../rules/verdict
 import ../screens { Screen }
 import ../state
 
@@ -30,7 +30,7 @@ view Progress() {
   live signed = @statuses.count(status => status == :signed)
   live withdrawn = @statuses.count(status => status == :withdrawn)
   live out_of_date =
-    Recipient.all.count(recipient => standing.of(state.current, recipient) == :out_of_date)
+    Recipient.all.count(recipient => verdict.of(state.current, recipient) == :out_of_date)
 
   <div class="tally">
     <span class="bars" aria-hidden="true">

@@ -3,7 +3,7 @@ import ./documents { Document }
 import ./pack { Pack }
 import ./recipients { Recipient }
 
-pub table Standing   | label: Str {
+pub table Verdict    | label: Str {
   nothing_to_hand_in | "Nothing to hand in"
   not_handed_in      | "Not handed in"
   up_to_date         | "Up to date"
@@ -34,7 +34,7 @@ fn differs(pack: Pack, recipient: Recipient, document: Document) -> Bool {
   held?.wording != document.wording(pack.answers)
 }
 
-pub fn of(pack: Pack, recipient: Recipient) -> Standing {
+pub fn of(pack: Pack, recipient: Recipient) -> Verdict {
   spec holds = any document: Document { pack.record(recipient).held(document) is not none }
   spec needs = any document: Document { recipient.needs(document, pack.answers) }
   spec matches = every document: Document { is_in_order(pack, recipient, document) }

@@ -9,7 +9,7 @@ import ./rules/texts { saved_pack }
 import ./steps {
   correct, differing, download_and_hand_in, download_packet, has_packet, in_card, marks,
   offers_hand_in, open_sample, open_with, out_of_date, press_handed_in, progress, sign_from_list,
-  sign_open_document, standings, waiting_for,
+  sign_open_document, verdicts, waiting_for,
 }
 import ./stored {
   all_stored, copies_of, is_saved_as, save_in_another_tab, save_unnoticed, store_text, stored_pack,
@@ -21,7 +21,7 @@ fn open_all_handed_in() -> BrowserTab {
   tab = open_sample("Hand in")
   for recipient in Recipient.all { download_and_hand_in(tab, recipient) }
 
-  expect standings(tab) == List.filled(3, "Up to date") and out_of_date(tab) == ""
+  expect verdicts(tab) == List.filled(3, "Up to date") and out_of_date(tab) == ""
   tab
 }
 
@@ -30,14 +30,14 @@ test "a packet is handed in once she says so, which every tab then knows" {
   expect not Recipient.all.any(recipient => offers_hand_in(tab, recipient))
   _ = download_packet(tab, :payroll)
   expect Recipient.all.filter(recipient => offers_hand_in(tab, recipient)) == [:payroll]
-  expect standings(tab)[0] == "Not handed in" and tab.count(css(".handed-in")) == 0
+  expect verdicts(tab)[0] == "Not handed in" and tab.count(css(".handed-in")) == 0
 
   wait(5m)
   press_handed_in(tab, :payroll)
   expect tab.is_focused(css("#to-payroll"))
   if each(false, true) { tab.reload() }
   for shown in [tab, open_tab("/?open=hand_in")] {
-    expect standings(shown) == ["Up to date", "Not handed in", "Not handed in"]
+    expect verdicts(shown) == ["Up to date", "Not handed in", "Not handed in"]
     expect shown.texts(css(".handed-in")) == ["Handed in Mar 1, 2027, 9:05 AM"]
     expect not offers_hand_in(shown, :payroll)
   }
@@ -52,7 +52,7 @@ test "a new account number puts just Payroll out of date, until its new packet i
   }
 
   tab.click("1 recipient out of date")
-  expect standings(tab) == ["Out of date", "Up to date", "Up to date"]
+  expect verdicts(tab) == ["Out of date", "Up to date", "Up to date"]
   expect differing(tab) == ["Differs from what you handed in: Pay Authorization."]
   expect not has_packet(tab, :payroll)
 
@@ -69,7 +69,7 @@ test "a new account number puts just Payroll out of date, until its new packet i
   expect file.contains("99887766") and not file.contains("00482913")
   expect copies_of(tab, "99887766") == 1 and copies_of(tab, "00482913") == 1
   press_handed_in(tab, :payroll)
-  expect standings(tab) == List.filled(3, "Up to date") and out_of_date(tab) == ""
+  expect verdicts(tab) == List.filled(3, "Up to date") and out_of_date(tab) == ""
 
   tab.click("Documents")
   tab.click("erase everything")
@@ -81,7 +81,7 @@ test "a cover alone takes back the manager's documents, which are new if they ap
   tab = open_all_handed_in()
   correct(tab, :offer, :workplace, "at the downtown office")
   tab.click("Hand in")
-  expect standings(tab) == List.filled(3, "Out of date")
+  expect verdicts(tab) == List.filled(3, "Out of date")
   expect differing(tab)[2]
     == "Differs from what you handed in: Roastery Safety Rules, Remote Work Agreement."
   for recipient in [Recipient.payroll, :hr] {
@@ -93,13 +93,13 @@ test "a cover alone takes back the manager's documents, which are new if they ap
     == ["Roastery Safety Rules: No longer applies", "Remote Work Agreement: No longer applies"]
   tab.reload()
   press_handed_in(tab, :manager)
-  expect standings(tab)[2] == "Nothing to hand in" and not has_packet(tab, :manager)
+  expect verdicts(tab)[2] == "Nothing to hand in" and not has_packet(tab, :manager)
   expect tab.count(in_card(:manager, ".handed-in")) == 0
   expect out_of_date(tab) == "2 recipients out of date"
 
   correct(tab, :offer, :workplace, "at the roastery and from home")
   tab.click("Hand in")
-  expect standings(tab) == ["Up to date", "Up to date", "Not handed in"]
+  expect verdicts(tab) == ["Up to date", "Up to date", "Not handed in"]
   expect marks(tab, :manager) == ["New", "New"]
 }
 
@@ -111,10 +111,10 @@ test "it records the packet as it was downloaded, and Undo offers that again" {
   tab.reload()
   tab.click("Hand in")
   press_handed_in(tab, :payroll)
-  expect standings(tab)[0] == "Out of date"
+  expect verdicts(tab)[0] == "Out of date"
   expect differing(tab) == ["Differs from what you handed in: Tax Withholding."]
   tab.click("Undo")
-  expect standings(tab)[0] == "Not handed in" and offers_hand_in(tab, :payroll)
+  expect verdicts(tab)[0] == "Not handed in" and offers_hand_in(tab, :payroll)
 }
 
 test "the offer stays even when the recipient has stopped needing anything" {
@@ -122,9 +122,9 @@ test "the offer stays even when the recipient has stopped needing anything" {
   _ = download_packet(tab, :manager)
   correct(tab, :offer, :workplace, "at the downtown office")
   tab.click("Hand in")
-  expect standings(tab)[2] == "Nothing to hand in"
+  expect verdicts(tab)[2] == "Nothing to hand in"
   press_handed_in(tab, :manager)
-  expect standings(tab)[2] == "Out of date"
+  expect verdicts(tab)[2] == "Out of date"
 }
 
 test "a held copy whose wording comes back is up to date, but makes no signature stand" {
@@ -133,13 +133,13 @@ test "a held copy whose wording comes back is up to date, but makes no signature
   sign_open_document(tab)
   tab.type("Dependents", "0")
   tab.click("Hand in")
-  expect standings(tab)[0] == "Up to date" and not has_packet(tab, :payroll)
-  expect tab.texts(css(".waiting .standing")) == ["Sign again"]
+  expect verdicts(tab)[0] == "Up to date" and not has_packet(tab, :payroll)
+  expect tab.texts(css(".waiting .document-status")) == ["Sign again"]
   expect progress(tab) == "7 of 8 signed, 1 to sign again"
 
   wait(1m)
   sign_from_list(tab, "Tax Withholding")
-  expect standings(tab)[0] == "Up to date"
+  expect verdicts(tab)[0] == "Up to date"
   expect read_sheets(download_packet(tab, :payroll))[0][8..]
       .map(line => line.ends_with("Unchanged"))
     == [true, true, true]
@@ -154,9 +154,9 @@ test "it records the last download of any tab, even one that this tab didn't hea
   pack.set_record(:payroll, Record { taken_out: ready_packet(pack, :payroll).copies })
   save_unnoticed(tab, pack)
   press_handed_in(tab, :payroll)
-  expect standings(tab)[0] == "Up to date"
+  expect verdicts(tab)[0] == "Up to date"
   tab.click("Undo")
-  expect standings(tab)[0] == "Not handed in"
+  expect verdicts(tab)[0] == "Not handed in"
 }
 
 test "neither the offer nor Undo brings her copies back into a pack that was erased unheard" {
@@ -167,7 +167,7 @@ test "neither the offer nor Undo brings her copies back into a pack that was era
   save_unnoticed(tab, Pack())
   if is_pressed_first { tab.click("Undo") } else { press_handed_in(tab, :payroll) }
   expect is_saved_as(tab, Pack()) and not tab.is_visible("Undo")
-  expect standings(tab) == List.filled(3, "Not handed in")
+  expect verdicts(tab) == List.filled(3, "Not handed in")
 }
 
 test "replacing the pack, in either tab, takes the record and Undo with it" {
@@ -179,7 +179,7 @@ test "replacing the pack, in either tab, takes the record and Undo with it" {
   replacer.click("Try a signed sample")
   replacer.click("Replace")
   tab.click("Hand in")
-  expect standings(tab) == List.filled(3, "Not handed in")
+  expect verdicts(tab) == List.filled(3, "Not handed in")
   expect not tab.is_visible("Undo") and not offers_hand_in(tab, :hr)
 }
 
@@ -197,7 +197,7 @@ fn open_with_unsaved_record(saved: Str, is_handed_in: Bool) -> BrowserTab {
 }
 
 fn has_record(tab: BrowserTab, is_handed_in: Bool) -> Bool {
-  if is_handed_in { standings(tab)[1] == "Up to date" } else { offers_hand_in(tab, :hr) }
+  if is_handed_in { verdicts(tab)[1] == "Up to date" } else { offers_hand_in(tab, :hr) }
 }
 
 test "a record that can't be saved doesn't stop a tab from going by the newest answers" {
@@ -258,7 +258,7 @@ test "it gives way to a later download in another tab" {
   pack.set_record(:hr, Record { taken_out: ready_packet(pack, :hr).copies })
   save_unnoticed(tab, pack)
   press_handed_in(tab, :hr)
-  expect standings(tab)[1] == "Up to date"
+  expect verdicts(tab)[1] == "Up to date"
 }
 
 test "a tab whose own correction can't be saved gives the packet that it shows" {
@@ -270,5 +270,5 @@ test "a tab whose own correction can't be saved gives the packet that it shows" 
   if each(false, true) { save_unnoticed(tab, Pack()) }
   expect download_packet(tab, :payroll).contains("99887766")
   press_handed_in(tab, :payroll)
-  expect standings(tab)[0] == "Up to date" and progress(tab) == "8 of 8 signed"
+  expect verdicts(tab)[0] == "Up to date" and progress(tab) == "8 of 8 signed"
 }
