@@ -5,7 +5,7 @@ import ./rules/pack { Pack, filled_pack, signed_pack }
 import ./rules/packet { all_handed_in }
 import ./rules/texts { saved_pack }
 import ./steps {
-  keep, marked, open_with, out_of_date, progress, shown_in_blank, sign_open_document, statuses,
+  flagged, keep, open_with, out_of_date, progress, shown_in_blank, sign_open_document, statuses,
   verdicts,
 }
 import ./stored { store_text, stored_pack, stored_text }
@@ -20,7 +20,7 @@ test "a pack that an earlier version saved opens with its signatures standing" {
   expect tab.texts(css(".signature small")).last() == "Signed Jan 8, 2027, 9:07 AM"
   expect not tab.has_text(css(".cover"), "Sample")
   tab.click("Answers")
-  expect tab.count(css(".blank")) == 27 and marked(tab) == []
+  expect tab.count(css(".blank")) == 27 and flagged(tab) == []
   tab.click("Hand in")
   expect verdicts(tab) == List.filled(3, "Not handed in") and tab.count(css(".offer")) == 0
 }

@@ -2,7 +2,7 @@ import test_tabs { BrowserTab, css, open_tab }
 import ./rules/facts { Fact, Kind }
 import ./rules/pack { signed_pack }
 import ./rules/texts { saved_pack }
-import ./steps { keep, marked, open_with, progress, statuses, turn_to }
+import ./steps { flagged, keep, open_with, progress, statuses, turn_to }
 import ./stored {
   all_stored, copies_of, save_unnoticed, store_text, store_text_unnoticed, stored_pack,
 }
@@ -192,7 +192,7 @@ test "no bank account or license is made up for someone who isn't asked for one"
   tab.click("Make up the rest")
   expect tab.is_visible("Made up 14 answers.")
   tab.click("Answers")
-  made_up = marked(tab)
+  made_up = flagged(tab)
   expect made_up.size == 14 and tab.count(css(".blank")) == 18
   expect not made_up.any(fact => fact is :legal_name | :role | :workplace | :pay_method)
 

@@ -97,9 +97,9 @@ pub fn press_keys(tab: BrowserTab, text: Str) {
 
 pub fn keep(tab: BrowserTab, fact: Fact) { tab.click("Keep made-up {fact.label} as my own") }
 
-// The facts whose blanks on this screen are marked as made up.
-pub fn marked(tab: BrowserTab) -> List<Fact> {
-  Fact.all.filter(fact => tab.texts(css("#blank-{fact.name} + .mark")) == ["Made up · Keep"])
+// The facts whose blanks on this screen are flagged as made up.
+pub fn flagged(tab: BrowserTab) -> List<Fact> {
+  Fact.all.filter(fact => tab.texts(css("#blank-{fact.name} + .flag")) == ["Made up · Keep"])
 }
 
 // Every line of the latest download's cover, from under her name down.

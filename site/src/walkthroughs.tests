@@ -5,8 +5,8 @@ import ./rules/documents { Document }
 import ./rules/pack_file { read_sheets }
 import ./rules/recipients { Recipient }
 import ./steps {
-  correct, differing, download_and_hand_in, download_packet, downloaded_cover, in_card, keep,
-  marked, marks, offers_hand_in, open_sample, out_of_date, press_handed_in, progress, sample_line,
+  correct, differing, download_and_hand_in, download_packet, downloaded_cover, flagged, in_card,
+  keep, marks, offers_hand_in, open_sample, out_of_date, press_handed_in, progress, sample_line,
   sign_open_document, sign_what_is_left, turn_to, verdicts,
 }
 
@@ -110,7 +110,7 @@ test "keeping the manager's answers takes the Sample line off that cover, and ch
   tab.click("Documents")
   for document in [Document.safety, :remote] {
     turn_to(tab, document)
-    for fact in marked(tab) { keep(tab, fact) }
+    for fact in flagged(tab) { keep(tab, fact) }
   }
 
   tab.click("Hand in")

@@ -56,7 +56,7 @@ fn open_text(tab: BrowserTab) -> Text {
     text = text.replace("First payday follows from your start date: {field}", "")
 
     // `screen` puts a space after every field, even before punctuation.
-    for mark in [",", "."] { text = text.replace("{field} {mark}", "{field}{mark}") }
+    for stop in [",", "."] { text = text.replace("{field} {stop}", "{field}{stop}") }
 
     text = text.replace(field, shown_in_blank(tab, fact))
   }

@@ -1,4 +1,4 @@
-// The answers and the signatures. Nothing here ever marks a signature as withdrawn. Each one keeps
+// The answers and the signatures. Nothing here ever stores a signature as withdrawn. Each one keeps
 // the wording that it was given for, and that's compared with the document whenever someone asks.
 import json { Json }
 import unicode

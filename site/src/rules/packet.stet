@@ -6,7 +6,7 @@ import ./pack { Pack, SignedCopy }
 import ./recipients { Recipient }
 import ./verdict
 
-// How a document compares with the copy that the recipient holds.
+// What a cover says of a document: how it compares with the copy that the recipient holds.
 pub type Mark = new | unchanged | replaces(signed_at: Moment) | no_longer_applies
 
 pub data CoverLine { key document: Document, mark: Mark }

@@ -61,7 +61,7 @@ pub fn fill_empty(edit pack: Pack) -> List<Fact> {
     }
   }
 
-  // None of its answers passes for hers, and none of hers is marked.
+  // None of its answers passes for hers, and none of hers is flagged.
   claim every fact: Fact {
     pack.made_up.has(fact)
       == ((old pack).made_up.has(fact)

@@ -54,19 +54,19 @@ option { background: var(--paper); color: var(--foreground); font-style: normal 
   color: var(--withdrawn);
 }
 
-.marked {
+.flagged {
   display: inline-flex;
   flex-direction: column;
   max-width: calc(100% - 0.5em);
-  /* These keep the field on the sentence's line, so that just its mark hangs below. */
+  /* These keep the field on the sentence's line, so that just its flag hangs below. */
   margin-top: calc((1lh - 1.5em) / 2);
   vertical-align: top;
 }
 
-.marked .blank { max-width: 100% }
+.flagged .blank { max-width: 100% }
 
-.mark { padding-inline: 0.4em; color: var(--muted-foreground); font: 0.6875rem / 1.6 var(--font-sans) }
-.mark button { font: inherit; scroll-margin-bottom: 2rem }
+.flag { padding-inline: 0.4em; color: var(--muted-foreground); font: 0.6875rem / 1.6 var(--font-sans) }
+.flag button { font: inherit; scroll-margin-bottom: 2rem }
 
 /* A float as wide as the paragraph goes under the blank's line, without breaking its sentence. */
 .advice {

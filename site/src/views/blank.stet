@@ -13,7 +13,7 @@ pub view Blank(fact: Fact) {
 pub fn id_of(fact: Fact) -> HtmlName { "blank-{fact.name}" }
 
 view ChoiceBlank(fact: Fact) {
-  <Marked fact={fact}>
+  <Flagged fact={fact}>
     <select
       id={id_of(fact)}
       class="blank"
@@ -26,7 +26,7 @@ view ChoiceBlank(fact: Fact) {
       <option value="" disabled>{fact.label}</option>
       for choice in fact.choices() { <option value={choice.name}>{choice.phrase}</option> }
     </select>
-  </Marked>
+  </Flagged>
 }
 
 // It shows just what's typed until she leaves it, and then the reading that every document has.
@@ -70,7 +70,7 @@ view TypedBlank(fact: Fact) {
   }
 
   // A textarea can wrap a long answer, which is still a single line of text.
-  <Marked fact={fact}>
+  <Flagged fact={fact}>
     <textarea
       id={id_of(fact)}
       class="blank"
@@ -106,7 +106,7 @@ view TypedBlank(fact: Fact) {
       }
       on.blur={leave()}
     ></textarea>
-  </Marked>
+  </Flagged>
   if @is_wrong {
     <small id={@advice_id} class="advice" role="alert">"{fact.label}: {fact.kind.advice}"</small>
   } else if @doubt is some(doubt) {
@@ -118,9 +118,9 @@ view TypedBlank(fact: Fact) {
 
 fn on_one_line(text: Str) -> Text { text.replace("\r\n", " ").replace("\n", " ") }
 
-// Puts a note under a field while its answer is made up. The field stays when the note goes, since
+// Puts a flag under a field while its answer is made up. The field stays when the flag goes, since
 // she may be typing in it.
-view Marked(fact: Fact, children: view()) {
+view Flagged(fact: Fact, children: view()) {
   live is_made_up = state.made_up.has(fact)
 
   fn keep() {
@@ -130,10 +130,10 @@ view Marked(fact: Fact, children: view()) {
     if not Window.matches_media("(pointer: coarse)") { Window.focus(id_of(fact)) }
   }
 
-  <span class.marked={@is_made_up}>
+  <span class.flagged={@is_made_up}>
     children()
     if @is_made_up {
-      <small class="mark screen-only">
+      <small class="flag screen-only">
         "Made up · "
         <button class="link" aria-label="Keep made-up {fact.label} as my own" on.click={keep()}>
           "Keep"

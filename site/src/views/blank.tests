@@ -1,7 +1,7 @@
 import test_tabs { css, open_tab, role }
 import ../rules/documents { Document }
 import ../rules/pack { Pack, filled_pack, signed_pack }
-import ../steps { keep, marked, open_with, progress, saved_answer, sign_open_document }
+import ../steps { flagged, keep, open_with, progress, saved_answer, sign_open_document }
 import ../stored { save_in_another_tab, save_unnoticed }
 
 with test_tabs
@@ -163,24 +163,24 @@ test "a blank that she leaves with nothing to see in it shows its question again
   expect tab.value("Manager") == "" and tab.count(css(".advice")) == 0
 }
 
-test "every blank of the signed sample is marked, and still fits a phone with its whole answer" {
+test "every blank of the signed sample is flagged, and still fits a phone with its whole answer" {
   set_time_limit(120s)
   tab = open_with(signed_pack(), "desk")
   tab.resize(360, 740)
   for screen in screens_with_blanks {
     tab.visit("/?open={screen}")
-    expect tab.texts(css(".blank + .mark"))
+    expect tab.texts(css(".blank + .flag"))
       == List.filled(tab.count(css(".blank")), "Made up · Keep")
     expect not tab.overflows_horizontally(css("textarea"))
       and not tab.overflows_horizontally(css("html"))
   }
 }
 
-test "a mark outlasts signing and a reload, and goes from every tab if she edits or keeps" {
+test "a flag outlasts signing and a reload, and goes from every tab if she edits or keeps" {
   tab = open_with(signed_pack(), "secrets")
   other = open_tab("/?open=secrets")
   tab.press_in(css("#blank-start_date"), "enter")
-  expect marked(tab) == [:legal_name, :role, :start_date, :prior_work]
+  expect flagged(tab) == [:legal_name, :role, :start_date, :prior_work]
 
   tab.type("Earlier work", "a tasting app")
   expect tab.value("Earlier work") == "a tasting app" and tab.is_focused(css("#blank-prior_work"))
@@ -189,7 +189,7 @@ test "a mark outlasts signing and a reload, and goes from every tab if she edits
   expect tab.value("Role") == "account_manager" and tab.is_focused(css("#blank-role"))
 
   tab.reload()
-  expect marked(tab) == [:legal_name, :start_date] and marked(other) == [:legal_name, :start_date]
+  expect flagged(tab) == [:legal_name, :start_date] and flagged(other) == [:legal_name, :start_date]
   expect progress(tab) == "8 of 8 signed"
 }
 

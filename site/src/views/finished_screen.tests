@@ -4,7 +4,7 @@ import ../rules/facts { Fact }
 import ../rules/pack { Pack, filled_pack, sign_as, sign_outstanding, signed_pack }
 import ../rules/pack_file { read_sheets }
 import ../steps {
-  keep, marked, open_sample, open_with, progress, sample_line, sign_from_list, sign_open_document,
+  flagged, keep, open_sample, open_with, progress, sample_line, sign_from_list, sign_open_document,
   sign_what_is_left, verdicts,
 }
 import ../stored { is_saved_as, save_unnoticed }
@@ -112,7 +112,7 @@ test "it says so for as long as a document that applies asks for a made-up answe
 
   tab.click("Answers")
   tab.type(css("#blank-role"), "Delivery Driver")
-  expect marked(tab) == license
+  expect flagged(tab) == license
 }
 
 test "Print only prints, and Download only downloads" with Printer = FakePrinter {} {

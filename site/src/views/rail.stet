@@ -22,7 +22,7 @@ pub view Rail(open: Document, lit: Fact) {
   </nav>
 }
 
-// A mark for each question, so that one answer can be seen to reach several documents.
+// A tick for each question, so that one answer can be seen to reach several documents.
 view Ticks(document: Document, lit: Fact) {
   <span class="ticks" aria-hidden="true">
     for fact in document.questions(state.answers) {
