@@ -10,7 +10,7 @@ pub action fill_with_sample() {
 
   state.fill_with_sample()
   if await toasts.show_with_button(
-    "Made up {state.undoable.size.with_noun("answer", "answers")}.",
+    "Made up {state.undoable_answers.size.with_noun("answer", "answers")}.",
     "Undo",
   ) {
     state.take_back_sample()
@@ -18,7 +18,7 @@ pub action fill_with_sample() {
 }
 
 task withdraw_undo {
-  run while state.undoable.is_empty()
+  run while state.undoable_answers.is_empty()
 
   fill_with_sample.stop()
 }

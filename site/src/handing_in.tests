@@ -12,7 +12,8 @@ import ./steps {
   sign_open_document, verdicts, waiting_for,
 }
 import ./stored {
-  all_stored, copies_of, is_saved_as, save_in_another_tab, save_unnoticed, store_text, stored_pack,
+  all_stored, copies_of, is_saved_as, save_in_another_tab, save_unnoticed, store_text,
+  store_text_unnoticed, stored_pack,
 }
 
 with test_tabs
@@ -168,6 +169,16 @@ test "neither the offer nor Undo brings her copies back into a pack that was era
   if is_pressed_first { tab.click("Undo") } else { press_handed_in(tab, :payroll) }
   expect is_saved_as(tab, Pack()) and not tab.is_visible("Undo")
   expect verdicts(tab) == List.filled(3, "Not handed in")
+}
+
+test "an offer for a packet that's no longer saved writes nothing" {
+  // An earlier version erased the pack, so any save would change this text.
+  erased = `{"answers":{"entries":[]},"signatures":[]}`
+  tab = open_sample("Hand in")
+  _ = download_packet(tab, :payroll)
+  store_text_unnoticed(tab, erased)
+  press_handed_in(tab, :payroll)
+  expect all_stored(tab) == [("pack", erased)] and not tab.is_visible("Undo")
 }
 
 test "replacing the pack, in either tab, takes the record and Undo with it" {

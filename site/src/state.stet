@@ -1,4 +1,5 @@
-// The one pack that every view reads. It's saved in the browser, and is the same in every tab.
+// The one pack that every view reads. It's saved in the browser, and every tab follows what's
+// saved. A tab only has more than that while storage has no room for its own changes.
 import json
 import storage
 import ./rules/documents { Document, Wording }
@@ -12,57 +13,46 @@ import ./rules/record { Receipt, Record }
 import ./rules/record_changes { RecordChanges }
 import ./rules/sample
 
-// A slot holds on to text that it couldn't fully read, under the last two, and that's hers as well.
-const keys: List<Text> = ["pack", "pack.unread", "pack.replaced"]
-
-// What erasing leaves in storage, and what it left in earlier versions.
-const empty_packs: List<Text> = [
-  json.encode(Pack()),
-  `{"answers":{"entries":[]},"signatures":[],"made_up":[]}`,
-  `{"answers":{"entries":[]},"signatures":[]}`,
-]
-
-// Filler is written here and removed, to find out whether storage has room.
-const room_key = "pack.room"
-
-// The answers that Undo may empty. Once another tab has changed the pack, it may be another pack.
-pub var undoable: List<Fact> = []
-
-// Likewise, the handing in that Undo may take back.
-pub var undoable_delivery: (Recipient, Receipt)? = none
-
-fn forget_undo() {
-  @undoable.clear()
-  @undoable_delivery = none
-}
+part state_records
 
 // The area :unsent survives a browser that's killed, so a signature isn't lost with it.
-live saved = storage.slot("pack", Pack(), area: :unsent, on.outside_change: forget_undo())
+live saved = storage.slot("pack", Pack(), area: :unsent, on.outside_change: forget_both_undos())
 
-// A slot whose save has failed stops following other tabs, and would give out old answers. So
-// records that storage has no room for wait here instead.
-var unsaved_records: RecordChanges? = none
-
-pub live current = match @unsaved_records {
-  some(changes) => changes.applied_to(@saved.value)
-  none => @saved.value
-}
-
+// Views also read the whole pack as `current`, which state_records.stet works out.
 pub live answers = @saved.value.answers
 pub live made_up = @saved.value.made_up
 pub live is_unreadable = @saved.is_unreadable
+pub live is_unsaved = @saved.has_failed or @has_unsaved_record
 
-pub live is_unsaved =
-  @saved.has_failed or (@unsaved_records is not none and @current != @saved.value)
+// One Undo may empty these made-up answers, and the other may take back this handing in.
+pub var undoable_answers: List<Fact> = []
+pub var undoable_delivery: (Recipient, Receipt)? = none
+
+// Once another tab has changed the pack, it may be another pack.
+fn forget_both_undos() {
+  @undoable_answers.clear()
+  @undoable_delivery = none
+}
+
+// Answering and signing
 
 pub fn answer(fact: Fact, text: Str) {
-  @undoable.retain(other => other != fact)
+  @undoable_answers.retain(other => other != fact)
   @saved.change(it => it.answer(fact, text))
 }
 
 pub fn keep(fact: Fact) {
-  @undoable.retain(other => other != fact)
+  @undoable_answers.retain(other => other != fact)
   @saved.change(it => it.keep(fact))
+}
+
+pub fn fill_with_sample() {
+  @undoable_answers = @saved.change(it => sample.fill_empty(edit it))
+}
+
+pub fn take_back_sample() {
+  filled = replace(edit @undoable_answers, [])
+  @saved.change(it => sample.take_back(edit it, filled))
 }
 
 // `wording` is what she was shown. It's checked against the newest saved answers, from any tab.
@@ -70,6 +60,8 @@ pub fn sign(document: Document, wording: Wording, name: Str) {
   signature = Signature { name: formats.tidied(name), signed_at: Clock.now(), wording }
   @saved.change(it => it.sign(document, signature))
 }
+
+// Giving out and handing in
 
 // A tab that was frozen may have missed another's change, so this reads the pack again, and the
 // screen follows. But a tab whose own answers or signatures aren't saved may have her only copy of
@@ -87,18 +79,15 @@ pub fn finish_newest() -> FinishedPack? {
 pub fn take_out(recipient: Recipient) -> Packet? {
   catch_up()
   newest = try packet.make(@current, recipient)
-  var changed = @current.record(recipient)
-  changed.take_out(newest.copies)
-  save_record(recipient, changed)
+  change_record(recipient, it => it.take_out(newest.copies))
   newest
 }
 
-// Records the packet that was last taken out, in any tab. Returns false if none was waiting.
+// Records the packet that was last taken out, in any tab. Returns false if there's none.
 pub fn hand_in(recipient: Recipient) -> Bool {
   catch_up()
-  var changed = @current.record(recipient)
-  receipt = changed.hand_in(Clock.now()) else return false
-  save_record(recipient, changed)
+  if @current.record(recipient).taken_out is none { return false }
+  receipt = change_record(recipient, it => it.hand_in(Clock.now())) else panic("one is taken out")
   @undoable_delivery = (recipient, receipt)
   true
 }
@@ -106,47 +95,20 @@ pub fn hand_in(recipient: Recipient) -> Bool {
 pub fn take_back_delivery() {
   catch_up()
   (recipient, receipt) = @undoable_delivery.take() else return
-  var changed = @current.record(recipient)
-  changed.take_back(receipt)
-  save_record(recipient, changed)
+  change_record(recipient, it => it.take_back(receipt))
 }
 
-fn save_record(recipient: Recipient, changed: Record) {
-  var wanted = copy @current
-  wanted.set_record(recipient, changed)
-  save_records(wanted)
-}
+// Erasing and replacing
 
-fn save_records(wanted: Pack) {
-  changes = RecordChanges { before: @saved.value, after: wanted }
-  @unsaved_records = none
-  if wanted == @saved.value { return }
-  if has_room_for(wanted) {
-    @saved.change(it => it = changes.applied_to(it))
-  } else {
-    @unsaved_records = changes
-  }
-}
+// A slot holds on to text that it couldn't fully read, under the last two, and that's hers as well.
+const keys: List<Text> = ["pack", "pack.unread", "pack.replaced"]
 
-fn has_room_for(pack: Pack) -> Bool {
-  growth = json.encode(pack).size - (Storage.get(:unsent, "pack")?.size else 0)
-  has_room = Storage.set(:unsent, room_key, " ".repeat(max(growth, 0)))
-  _ = Storage.set(:unsent, room_key, none)
-  has_room
-}
-
-task save_waiting_records {
-  restart on @saved.value
-
-  if @unsaved_records is not none { save_records(@current) }
-}
-
-pub fn fill_with_sample() { @undoable = @saved.change(it => sample.fill_empty(edit it)) }
-
-pub fn take_back_sample() {
-  filled = replace(edit @undoable, [])
-  @saved.change(it => sample.take_back(edit it, filled))
-}
+// What erasing leaves in storage, and what it left in earlier versions.
+const empty_packs: List<Text> = [
+  json.encode(Pack()),
+  `{"answers":{"entries":[]},"signatures":[],"made_up":[]}`,
+  `{"answers":{"entries":[]},"signatures":[]}`,
+]
 
 // Whether `replace_with` would lose nothing. Storage may have more than this tab could read.
 pub fn is_empty() -> Bool {
@@ -159,6 +121,6 @@ pub fn replace_with(pack: Pack) {
 
   @saved.read_again()
   @saved.set(pack)
-  @unsaved_records = none
-  forget_undo()
+  drop_waiting_records()
+  forget_both_undos()
 }
