@@ -1,9 +1,10 @@
 // The field for a fact, which sits inside a sentence.
-import browser
 import ../rules/doubts
 import ../rules/facts { Fact, Kind }
 import ../spotlight
 import ../state
+import ../typing { typed_answer }
+import ./one_line_field { OneLineField }
 
 pub view Blank(fact: Fact) {
   if fact.kind == :choice { <ChoiceBlank fact={fact}/> } else { <TypedBlank fact={fact}/> }
@@ -29,94 +30,47 @@ view ChoiceBlank(fact: Fact) {
   </Flagged>
 }
 
-// It shows just what's typed until she leaves it, and then the reading that every document has.
 view TypedBlank(fact: Fact) {
-  var is_typing = false
-  var held_texts = Set<Text>()
+  live answer = typed_answer(fact, id_of(fact))
 
-  live is_empty = state.answers.is_empty(fact)
-  live reading = if @is_empty { "" } else { state.answers.reading(fact) }
-  live shown = if @is_typing { state.answers.typed(fact) } else { @reading }
-  live is_wrong = state.answers.is_mistaken(fact) and not @is_typing
-  live doubt = if @is_typing { none } else { doubts.about(fact, state.answers) }
-  live advice_id: HtmlName = "advice-{fact.name}"
+  // Advice waits until she has left the blank.
+  live is_wrong = state.answers.is_mistaken(fact) and not @answer.is_typing
+  live doubt = if @answer.is_typing { none } else { doubts.about(fact, state.answers) }
 
-  // Respelling and advice move what follows. If she left by pressing something, they wait for that
-  // press to end, or the thing would slide out from under her pointer.
-  action leave() {
-    restart if running
-
-    if not Window.find(":active", "id").is_empty() {
-      await Window.wait_for(["mouseup", "dragend", "change", "keydown"])
-    }
-
-    // A field also hears a blur when she looks at another tab or window, but keeps the page's
-    // focus. She may come back to some other control, and then it hears no second one.
-    while Window.find("#{id_of(fact)}", "id").any(((_, has_focus)) => has_focus) {
-      await Window.wait_for(["focusin"])
-    }
-
-    @is_typing = false
-  }
-
-  // Once the page has written in a field, the browser's undo steps no longer fit its text, and can
-  // splice an old answer into a new one. A step that's refused is drawn over.
-  fn take_edit(text: Str, is_undo_or_redo: Bool) {
-    @held_texts.add(@shown)
-    if is_undo_or_redo and (text == @shown or not @held_texts.has(text)) { return }
-    leave.stop()
-    @is_typing = true
-    state.answer(fact, on_one_line(text))
-  }
-
-  // A textarea can wrap a long answer, which is still a single line of text.
   <Flagged fact={fact}>
-    <textarea
+    <OneLineField
       id={id_of(fact)}
       class="blank"
-      class.unanswered={@is_empty}
+      class.unanswered={@answer.is_empty}
       aria-label={fact.label}
       aria-invalid={@is_wrong}
-      aria-describedby={if @is_wrong or @doubt is not none { @advice_id }}
+      aria-describedby={if @is_wrong or @doubt is not none { advice_id(fact) }}
       placeholder={fact.label}
-      rows="1"
-      cols={max(@shown.char_count(), fact.label.size)}
+      cols={max(@answer.shown.char_count(), fact.label.size)}
       inputmode={keyboard_for(fact.kind)}
-      enterkeyhint="next"
-      autocomplete="off"
-      spellcheck="false"
-      value={@shown}
+      value={@answer.shown}
       on.focus={spotlight.move_to(fact)}
-      on.input={take_edit(value, event.input_type is "historyUndo" | "historyRedo")}
-      on.keydown.enter.prevent={go_on()}
-      // The browser only scrolls to the cursor's line, which may leave others under the top bar.
-      on.keyup={if event.key == "Tab" { Window.scroll_into_view(id_of(fact)) }}
-      // This is Enter with Shift held, or from a phone's keyboard that doesn't name its keys.
-      on.beforeinput={
-        if event.input_type == "insertLineBreak" {
-          event.prevent_default()
-          go_on()
-        }
-      }
-      // If it's the browser that puts several lines in as one, it can also undo that.
-      on.paste={
-        if event.text.has('\n') and document.exec_command(:insert_text, on_one_line(event.text)) {
-          event.prevent_default()
-        }
-      }
-      on.blur={leave()}
-    ></textarea>
+      on.input={@answer.take_edit(value, event.input_type is "historyUndo" | "historyRedo")}
+      on.enter={go_on()}
+      on.blur={@answer.leave()}
+    />
   </Flagged>
-  if @is_wrong {
-    <small id={@advice_id} class="advice" role="alert">"{fact.label}: {fact.kind.advice}"</small>
-  } else if @doubt is some(doubt) {
-    <small id={@advice_id} class="advice doubt screen-only" role="alert">
-      "{doubt} Is that right?"
+  <Advice fact={fact} is_wrong={@is_wrong} doubt={@doubt}/>
+}
+
+fn advice_id(fact: Fact) -> HtmlName { "advice-{fact.name}" }
+
+view Advice(fact: Fact, is_wrong: Bool, doubt: Text?) {
+  if is_wrong {
+    <small id={advice_id(fact)} class="advice" role="alert">
+      "{fact.label}: {fact.kind.advice}"
+    </small>
+  } else if doubt is some(text) {
+    <small id={advice_id(fact)} class="advice doubt screen-only" role="alert">
+      "{text} Is that right?"
     </small>
   }
 }
-
-fn on_one_line(text: Str) -> Text { text.replace("\r\n", " ").replace("\n", " ") }
 
 // Puts a flag under a field while its answer is made up. The field stays when the flag goes, since
 // she may be typing in it.
