@@ -24,8 +24,15 @@ html, body { background: var(--desk) }
 /* Whatever takes the focus is scrolled clear of a document's note, which may run along the bottom. */
 html { scroll-padding-block: 0.5rem 6rem }
 
-/* And clear of the top bar, wherever that stays in view. */
+/* The top bar and a review's form are pinned in view, except on a short page, which has no room to
+   spare. Other style sheets go by these variables. The only other place that has this height is
+   `short_page` in src/views/review.stet, since a script can't share a media query with CSS. */
+:root { --pinned-position: static; --pinned-text-height: none; --pinned-text-overflow: visible }
+
 @media (height > 26rem) {
+  :root { --pinned-position: sticky; --pinned-text-height: 20dvh; --pinned-text-overflow: auto }
+
+  /* Whatever takes the focus is scrolled clear of the top bar too. */
   html { scroll-padding-top: 8rem }
 }
 

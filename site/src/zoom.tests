@@ -106,6 +106,19 @@ test "on a desktop or an upright phone, the name field is in view and has the fo
   }
 }
 
+// The height is written in style.css and in review.stet.
+test "the top bar, the form and the focus all take a page for short at the same height" {
+  set_time_limit(120s)
+  (height, is_short) = each((416, true), (417, false))
+  tab = open_with(filled_pack(), "offer")
+  tab.resize(600, height)
+  tab.focus("Review and sign")
+  expect (bottom_of(tab, ".top-bar") < 0.0) == is_short
+  tab.press("enter")
+  expect tab.is_focused(css("dialog .paper")) == is_short
+  expect (tab.bounding_box(css("dialog form")).y > bottom_of(tab, "dialog")) == is_short
+}
+
 fn expect_focus_below_top_bar(tab: BrowserTab) {
   expect tab.bounding_box(css(":focus")).y >= max(bottom_of(tab, ".top-bar"), 0.0)
 }

@@ -11,7 +11,11 @@
   font-size: 0.875rem;
 }
 
+/* The field is pinned in view, so focusing it doesn't scroll past the words that she has to read.
+   On a short page it would cover them, so style.css leaves it at their end. */
 form {
+  position: var(--pinned-position);
+  bottom: 0;
   display: flex;
   flex-flow: row wrap;
   align-items: end;
@@ -24,7 +28,15 @@ form {
 }
 
 label, small { width: 100% }
-small { color: var(--muted-foreground); overflow-wrap: anywhere }
+
+/* The note has her name, which may be of any length. */
+small {
+  max-height: var(--pinned-text-height);
+  overflow-y: var(--pinned-text-overflow);
+  color: var(--muted-foreground);
+  overflow-wrap: anywhere;
+}
+
 .refusal { color: var(--withdrawn); font-weight: 600 }
 
 input {
@@ -37,15 +49,6 @@ input {
 }
 
 button { height: 3.25rem; padding-inline: 1.25rem }
-
-/* The field stays in view, so focusing it doesn't scroll past the words that she has to read. On a
-   shorter page it would cover them. review.stet has this height too. */
-@media (height > 26rem) {
-  form { position: sticky; bottom: 0 }
-
-  /* The note has her name, which may be of any length. */
-  small { max-height: 20dvh; overflow-y: auto }
-}
 
 @media (width <= 34rem) {
   input { flex-basis: 100% }

@@ -8,6 +8,9 @@ import ./changes { Withdrawal }
 import ./doubt_notes { DocumentDoubts }
 import ./paper { CleanCopy, Paper }
 
+// Where style.css stops pinning the form in view. That has this height too.
+const short_page = "(height <= 26rem)"
+
 // The wording is held still while she reads, even if another tab changes an answer.
 pub view Review(document: Document, on.cancel, on.sign) {
   var wording = document.wording(state.answers)
@@ -15,8 +18,8 @@ pub view Review(document: Document, on.cancel, on.sign) {
   var refusal: Refusal? = none
 
   // Focusing the field would raise a touch screen's keyboard over the words that she has to read.
-  // On a short page, where review.css leaves the field at their end, it would scroll past them.
-  var starts_at_wording = Window.matches_media("(pointer: coarse), (height <= 26rem)")
+  // On a short page, where the field is at their end, it would scroll past them.
+  var starts_at_wording = Window.matches_media("(pointer: coarse), {short_page}")
 
   fn sign() {
     state.sign(document, @wording, @name) catch reason {

@@ -1,5 +1,5 @@
 .top-bar {
-  position: sticky;
+  position: var(--pinned-position);
   top: 0;
   z-index: 2;
   display: flex;
@@ -49,11 +49,6 @@ a[aria-current] { background: var(--ink-wash); color: var(--ink) }
 i { flex: 1; height: 0.4rem; border-radius: 2px; background: var(--rule); transition: background 0.3s }
 i.is-signed { background: var(--signed) }
 i.is-withdrawn { background: var(--withdrawn) }
-
-/* A short page has no room to spare, so there it scrolls away. */
-@media (height <= 26rem) {
-  .top-bar { position: static }
-}
 
 @media (width <= 74rem) {
   .wordmark { display: none }
