@@ -6,12 +6,13 @@ import ./rules/documents { Document, Wording }
 import ./rules/facts { Fact }
 import ./rules/finished { FinishedPack, finish }
 import ./rules/formats
-import ./rules/pack { Pack, Signature }
+import ./rules/pack { Pack }
 import ./rules/packet { Packet }
 import ./rules/recipients { Recipient }
 import ./rules/record { Receipt, Record }
 import ./rules/record_changes { RecordChanges }
 import ./rules/sample
+import ./rules/signatures { Signature }
 
 part state_records
 

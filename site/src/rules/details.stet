@@ -2,7 +2,7 @@
 import ./answers { Answers }
 import ./documents
 import ./facts { Fact }
-import ./pack { SignedCopy }
+import ./signatures { SignedCopy }
 
 pub data Detail { key fact: Fact, reading: Text }
 

@@ -2,7 +2,8 @@
 import ./details { Detail }
 import ./documents { Document }
 import ./facts { Fact }
-import ./pack { Pack, SignedCopy }
+import ./pack { Pack }
+import ./signatures { SignedCopy }
 
 pub const sample_line = "Sample: contains made-up answers"
 

@@ -3,14 +3,12 @@
 import json { Json }
 import unicode
 import ./answers { Answers }
-import ./documents { Document, Wording }
+import ./documents { Document }
 import ./facts { Fact }
 import ./formats
 import ./recipients { Recipient }
 import ./record { Record }
-
-pub data Signature { name: Text, signed_at: Moment, wording: Wording }
-pub data SignedCopy { key document: Document, signature: Signature }
+import ./signatures { Signature }
 
 pub type Pack {
   pub readonly answers: Answers = Answers(),

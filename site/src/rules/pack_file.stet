@@ -5,8 +5,8 @@ import ./clauses { Section }
 import ./company
 import ./details { Detail }
 import ./finished { FinishedPack }
-import ./pack { Signature, SignedCopy }
 import ./packet { CoverLine, Packet }
+import ./signatures { Signature, SignedCopy }
 
 const head: Html = embed "pack_file.html"
 

@@ -2,8 +2,9 @@
 import ./details { Detail }
 import ./documents { Document }
 import ./facts { Fact }
-import ./pack { Pack, SignedCopy }
+import ./pack { Pack }
 import ./recipients { Recipient }
+import ./signatures { SignedCopy }
 import ./verdict
 
 // What a cover says of a document: how it compares with the copy that the recipient holds.

@@ -1,5 +1,6 @@
-import ./pack { Signature, filled_pack, sign_as, signed_pack }
+import ./pack { filled_pack, sign_as, signed_pack }
 import ./record { Record }
+import ./signatures { Signature }
 
 pub fn ready_packet(pack: Pack, recipient: Recipient) -> Packet {
   make(pack, recipient) else panic("the packet is ready")

@@ -1,7 +1,7 @@
 // What is known of one recipient's copies. Each is kept whole, since she may sign it again.
 import json { Json }
 import ./documents { Document }
-import ./pack { Signature, SignedCopy }
+import ./signatures { Signature, SignedCopy }
 
 pub data Delivery { copies: List<SignedCopy>, handed_in_at: Moment }
 

@@ -2,7 +2,8 @@
 import ./answers { Answers }
 import ./documents { Document }
 import ./facts { Fact }
-import ./pack { Pack, Signature }
+import ./pack { Pack }
+import ./signatures { Signature }
 
 pub table answer(fact: Fact) -> Str {
   :legal_name           => "Maya Okafor"

@@ -1,5 +1,6 @@
-import ./pack { SignedCopy, signed_pack }
+import ./pack { signed_pack }
 import ./record { Delivery, Record }
+import ./signatures { SignedCopy }
 
 fn with_manager_holding(held: [Document]) -> Pack {
   var pack = signed_pack()

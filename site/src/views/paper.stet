@@ -3,7 +3,7 @@ import icons { Icon }
 import locale
 import ../rules/company
 import ../rules/documents { Wording }
-import ../rules/pack { Signature }
+import ../rules/signatures { Signature }
 
 pub view Paper(children: view(), ...article) {
   <article class="paper" ...>

@@ -2,8 +2,8 @@
 import icons { Icon }
 import ../rules/details { Detail }
 import ../rules/finished
-import ../rules/pack { SignedCopy }
 import ../rules/recipients { Recipient }
+import ../rules/signatures { SignedCopy }
 import ./paper { CleanCopy, Paper, SignatureLine }
 
 // The children are CoverEntry rows. Only the whole pack has no recipient, and it has the seal.
