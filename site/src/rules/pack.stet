@@ -1,11 +1,11 @@
 // The answers and the signatures. Nothing here ever stores a signature as withdrawn. Each one keeps
 // the wording that it was given for, and that's compared with the document whenever someone asks.
 import json { Json }
-import unicode
 import ./answers { Answers }
 import ./documents { Document }
 import ./facts { Fact }
 import ./formats
+import ./names
 import ./recipients { Recipient }
 import ./record { Record }
 import ./signatures { Signature }
@@ -148,60 +148,6 @@ pub fn Pack.status(self, document: Document) -> Status {
   if document.gaps(@answers).is_empty() { :ready } else { :unfinished }
 }
 
-// Whether two names differ only in capitals, the dot of an i, the kind of apostrophe or hyphen, how
-// an accent was typed, or characters that can't be seen.
-pub spec fn are_alike(one: Str, other: Str) -> Bool { evened_out(one) == evened_out(other) }
-
-spec fn evened_out(name: Str) -> Text {
-  without_dots_over_i(unicode.name_key(visible(name)).replace("ı", "i"))
-    .replace("‘", "'")
-    .replace("’", "'")
-    .replace("ʻ", "'")
-    .replace("ʼ", "'")
-    .replace("´", "'")
-    .replace("`", "'")
-    .replace("＇", "'")
-    .replace("\u{2010}", "-")
-    .replace("\u{2011}", "-")
-    .replace("\u{2013}", "-")
-}
-
-fn visible(name: Str) -> Text {
-  unicode.split_where(name, unicode.is_default_ignorable).join("")
-}
-
-// The small letter of İ is an i with a separate dot, which may come after another accent.
-fn without_dots_over_i(name: Str) -> Text {
-  var kept = "", letter: Char = ' '
-  for c in unicode.nfd(name).chars {
-    if unicode.category(c) != :nonspacing_mark { letter = c }
-    if letter != 'i' or c != '\u{307}' { kept.push_char(c) }
-  }
-
-  kept
-}
-
-pub fn Pack.is_legal_name(self, typed: Str) -> Bool {
-  // It has to be the whole name that the documents give, with nothing added.
-  claim if @answers.has(:legal_name) {
-    result == are_alike(formats.tidied(typed), @answers.reading(:legal_name))
-  }
-
-  name_key(typed) == name_key(@answers.typed(:legal_name))
-}
-
-// Capitals and spacing don't matter in a name, and nor does a keyboard's choice of apostrophe or
-// hyphen, or a joiner that she can't see to retype.
-fn name_key(name: Str) -> Text {
-  folded = unicode.name_key(visible(formats.tidied(name)))
-
-  // I is the capital of i in English, but of ı in Turkish.
-  one_i = without_dots_over_i(folded.replace("ı", "i"))
-  straight = one_i.replace("‘", "'").replace("’", "'").replace("ʻ", "'").replace("ʼ", "'")
-  one_apostrophe = straight.replace("´", "'").replace("`", "'").replace("＇", "'")
-  one_apostrophe.replace("\u{2010}", "-").replace("\u{2011}", "-").replace("\u{2013}", "-")
-}
-
 // The signature's wording is what the signer had in front of her, which another tab may have
 // changed since.
 pub fn Pack.sign(edit self, document: Document, take signature: Signature) {
@@ -246,6 +192,15 @@ pub fn Pack.sign(edit self, document: Document, take signature: Signature) {
   if not @is_legal_name(signature.name) { fail Refusal.wrong_name }
   proof documents.filling_in_settles(document, @answers)
   @signatures[document] = signature
+}
+
+pub fn Pack.is_legal_name(self, typed: Str) -> Bool {
+  // It has to be the whole name that the documents give, with nothing added.
+  claim if @answers.has(:legal_name) {
+    result == names.are_alike(formats.tidied(typed), @answers.reading(:legal_name))
+  }
+
+  names.comparable(typed) == names.comparable(@answers.typed(:legal_name))
 }
 
 // She's never told that a document is ready, and then refused when she signs it with her own name.
