@@ -6,6 +6,8 @@ import ./company { Role, Workplace }
 import ./facts { Fact }
 import ./texts
 
+part document_lemmas
+
 pub table Document | title: Str                  | short_title: Str  | only_if: Condition? {
   offer            | "Offer Acceptance"          | "Offer"           | none
   emergency        | "Emergency Contact Form"    | "Emergency"       | none
@@ -53,6 +55,13 @@ pub fn Document.applies(self, answers: Answers) -> Bool {
 
   condition = @only_if else return true
   answers.meets(condition) != false
+}
+
+// No other answer has a say in which documents apply.
+pub proof fn role_and_workplace_decide(document: Document, one: Answers, other: Answers) {
+  require one.typed(:role) == other.typed(:role)
+  require one.typed(:workplace) == other.typed(:workplace)
+  claim document.applies(one) == document.applies(other)
 }
 
 pub fn Document.clauses(self, answers: Answers) -> List<Clause> {
@@ -107,13 +116,6 @@ pub fn Document.blanks(self, answers: Answers) -> List<Fact> {
   @clauses(answers).flat_map(clause => clause.blanks())
 }
 
-pub proof fn says_each_blank(wording: Wording, document: Document, fact: Fact, answers: Answers) {
-  require answers.reading(fact) returns _
-  claim if wording.has_each_answer(document, answers) and document.has_blank_for(fact, answers) {
-    any section in wording.sections { section.body.contains(answers.reading(fact)) }
-  }
-}
-
 // Returns the facts that it has no blank for, but works out a figure from.
 pub fn Document.indirect_facts(self, answers: Answers) -> List<Fact> {
   (blanks, pieces) = (@blanks(answers), @pieces(answers))
@@ -130,10 +132,6 @@ pub spec fn Document.uses(self, fact: Fact, answers: Answers) -> Bool {
 
 // Returns all the facts that the document asks for.
 pub fn Document.questions(self, answers: Answers) -> List<Fact> {
-  claim every fact: Fact {
-    if @pieces(answers).any(piece => piece.depends_on(fact)) { result.has(fact) }
-  }
-
   claim every fact: Fact { result.has(fact) == @uses(fact, answers) }
 
   @blanks(answers) + @indirect_facts(answers)
@@ -144,6 +142,15 @@ pub spec fn Document.is_filled_in(self, answers: Answers) -> Bool {
   every clause in @clauses(answers) {
     every piece in clause.pieces { piece.is_filled_in(answers) }
   }
+}
+
+// Whether it's settled who signs, whether the document applies, and which clauses it has.
+pub spec fn Document.is_settled(self, answers: Answers) -> Bool {
+  answers.has(:legal_name)
+    and (if @only_if is some(condition) { answers.meets(condition) is not none })
+    and every clause in @all_clauses() {
+      if clause.only_if is some(chooser) { answers.meets(chooser) is not none }
+    }
 }
 
 // Returns the facts that some part of the wording is still waiting for.
@@ -188,95 +195,4 @@ pub fn is_asked(fact: Fact, answers: Answers) -> Bool {
 // Returns the documents in this employee's pack that ask for the fact.
 pub fn that_ask(fact: Fact, answers: Answers) -> List<Document> {
   that_apply(answers).filter(document => document.questions(answers).has(fact))
-}
-
-fn Document.always_asks(self, fact: Fact) -> Bool {
-  @all_clauses().any(clause => clause.only_if is none and clause.pieces.has(:blank(fact)))
-}
-
-fn Document.asks_the_essentials(self) -> Bool {
-  @always_asks(:legal_name)
-    and (@only_if is not some(condition) or @always_asks(condition.fact))
-    and @all_clauses()
-      .all(clause => clause.only_if is not some(chooser) or @always_asks(chooser.fact))
-}
-
-// A proof can't read the texts, so the build works this out for it.
-const asking_the_essentials = Document.all.filter(document => document.asks_the_essentials())
-
-// Whether it's settled who signs, whether the document applies, and which clauses it has.
-pub spec fn Document.is_settled(self, answers: Answers) -> Bool {
-  answers.has(:legal_name)
-    and (if @only_if is some(condition) { answers.meets(condition) is not none })
-    and every clause in @all_clauses() {
-      if clause.only_if is some(chooser) { answers.meets(chooser) is not none }
-    }
-}
-
-pub proof fn filling_in_settles(document: Document, answers: Answers) {
-  require document.is_filled_in(answers)
-  claim document.is_settled(answers)
-
-  prove asking_the_essentials.has(document)
-  prove document.asks_the_essentials()
-  prove every fact: Fact {
-    if document.always_asks(fact) { Piece.blank(fact).is_filled_in(answers) }
-  }
-
-  prove every fact: Fact {
-    if document.always_asks(fact) { answers.has(fact) }
-  }
-}
-
-pub proof fn role_and_workplace_decide(document: Document, one: Answers, other: Answers) {
-  require one.typed(:role) == other.typed(:role)
-  require one.typed(:workplace) == other.typed(:workplace)
-  claim document.applies(one) == document.applies(other)
-}
-
-// The build works these out for the proof below.
-const asked_by_offer = Fact.all.filter(fact => Document.offer.always_asks(fact))
-const asked_by_payroll = Fact.all.filter(fact => Document.payroll.always_asks(fact))
-
-pub proof fn choices_are_asked(answers: Answers) {
-  claim is_used(:role, answers) and is_used(:workplace, answers)
-  claim is_used(:pay_method, answers)
-
-  prove asked_by_offer.has(:role) and asked_by_offer.has(:workplace)
-  prove asked_by_payroll.has(:pay_method)
-
-  // Each has a blank in a document that always applies.
-  asks_everyone(:offer, :workplace, answers)
-  asks_everyone(:offer, :role, answers)
-  asks_everyone(:payroll, :pay_method, answers)
-}
-
-proof fn asks_everyone(document: Document, fact: Fact, answers: Answers) {
-  require document.always_asks(fact) and document.applies(answers)
-  claim is_used(fact, answers)
-
-  prove document.clauses(answers).any(clause => clause.pieces.has(:blank(fact)))
-  prove document.uses(fact, answers)
-}
-
-pub proof fn choices_decide_questions(one: Answers, other: Answers) {
-  require every condition: Condition { one.typed(condition.fact) == other.typed(condition.fact) }
-  claim every fact: Fact { is_used(fact, one) == is_used(fact, other) }
-
-  prove every condition: Condition { one.meets(condition) == other.meets(condition) }
-  prove every document: Document { document.applies(one) == document.applies(other) }
-  prove every document: Document { document.clauses(one) == document.clauses(other) }
-}
-
-pub proof fn ignores_other_facts(document: Document, fact: Fact, one: Answers, other: Answers) {
-  require one.agrees_except(other, fact) and not document.depends_on(fact)
-  claim document.wording(one) == document.wording(other)
-
-  prove every clause in document.all_clauses() {
-    clause.is_included(one) == clause.is_included(other) and clause.fill(one) == clause.fill(other)
-  } by {
-    clauses.ignores_other_facts(clause, fact, one, other)
-  }
-
-  prove document.clauses(one) == document.clauses(other)
 }
