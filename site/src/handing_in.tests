@@ -152,7 +152,7 @@ test "it records the last download of any tab, even one that this tab didn't hea
   var pack = stored_pack(tab)
   pack.answer(:dependents, "2")
   sign_as(edit pack, :tax, "Maya Okafor")
-  pack.set_record(:payroll, Record { taken_out: ready_packet(pack, :payroll).copies })
+  pack.set_record(:payroll, Record { taken_out: ready_packet(pack, :payroll).bundle.copies })
   save_unnoticed(tab, pack)
   press_handed_in(tab, :payroll)
   expect verdicts(tab)[0] == "Up to date"
@@ -266,7 +266,7 @@ test "it gives way to a later download in another tab" {
   var pack = signed_pack()
   pack.answer(:prior_work, "a novel")
   sign_as(edit pack, :secrets, "Maya Okafor")
-  pack.set_record(:hr, Record { taken_out: ready_packet(pack, :hr).copies })
+  pack.set_record(:hr, Record { taken_out: ready_packet(pack, :hr).bundle.copies })
   save_unnoticed(tab, pack)
   press_handed_in(tab, :hr)
   expect verdicts(tab)[1] == "Up to date"

@@ -80,7 +80,7 @@ pub fn finish_newest() -> FinishedPack? {
 pub fn take_out(recipient: Recipient) -> Packet? {
   catch_up()
   newest = try packet.make(@current, recipient)
-  change_record(recipient, it => it.take_out(newest.copies))
+  change_record(recipient, it => it.take_out(newest.bundle.copies))
   newest
 }
 

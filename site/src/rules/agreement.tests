@@ -74,7 +74,7 @@ pub fn Both.apply(edit self, step: Step) {
     }
     :take_out(recipient) => {
       var record = @pack.record(recipient)
-      if packet.make(@pack, recipient) is some(made) { record.take_out(made.copies) }
+      if packet.make(@pack, recipient) is some(made) { record.take_out(made.bundle.copies) }
       @pack.set_record(recipient, record)
       @model.take_out(recipient)
     }
@@ -112,9 +112,9 @@ fn Both.expect_agreement(self) {
   match finish(@pack) {
     some(done) => {
       expect @model.unsigned().is_empty()
-      expect done.copies.map(signed => signed.document) == @model.needed()
-      expect done.details.map(detail => detail.line()) == @model.details(@model.needed())
-      expect done.is_sample == @model.is_sample()
+      expect done.bundle.copies.map(signed => signed.document) == @model.needed()
+      expect done.bundle.details.map(detail => detail.line()) == @model.details(@model.needed())
+      expect done.bundle.is_sample == @model.is_sample()
     }
     none => expect not @model.unsigned().is_empty()
   }
@@ -129,9 +129,10 @@ fn Both.expect_agreement_on(self, recipient: Recipient) {
   found = packet.make(@pack, recipient)
   expect (found is not none) == @model.has_packet(recipient)
   made = found else return
-  expect made.copies.map(signed => signed.document) == @model.needed_by(recipient)
-  expect made.details.map(detail => detail.line()) == @model.details(@model.needed_by(recipient))
-  expect made.is_sample == @model.is_sample_for(recipient)
+  expect made.bundle.copies.map(signed => signed.document) == @model.needed_by(recipient)
+  expect made.bundle.details.map(detail => detail.line())
+    == @model.details(@model.needed_by(recipient))
+  expect made.bundle.is_sample == @model.is_sample_for(recipient)
   expect made.lines.map(line => (line.document, line.mark.describe(_ => "")))
     == @model.cover(recipient)
 }

@@ -1,18 +1,11 @@
 // The finished pack. Only `finish` can make one, so nothing can show, print or save it early.
-import ./details { Detail }
+import ./bundle { Bundle }
+import ./details
 import ./documents { Document }
 import ./facts { Fact }
 import ./pack { Pack }
-import ./signatures { SignedCopy }
 
-pub const sample_line = "Sample: contains made-up answers"
-
-pub type FinishedPack {
-  pub readonly employee: Text,
-  pub readonly details: List<Detail>,
-  pub readonly copies: List<SignedCopy>,
-  pub readonly is_sample: Bool,
-}
+pub type FinishedPack { pub readonly bundle: Bundle }
 
 // Returns the documents that apply and have no standing signature.
 pub fn outstanding(pack: Pack) -> List<Document> {
@@ -43,13 +36,14 @@ pub fn finish(pack: Pack) -> FinishedPack? {
   // It has every document that applies, and no other.
   claim if result is some(finished) {
     every document: Document {
-      document.applies(pack.answers) == finished.copies.any(signed => signed.document == document)
+      document.applies(pack.answers)
+        == finished.bundle.copies.any(signed => signed.document == document)
     }
   }
 
   // Her name is never put to words that she didn't sign, or to words that are out of date.
   claim if result is some(finished) {
-    every signed in finished.copies {
+    every signed in finished.bundle.copies {
       pack.signatures.get(signed.document) == signed.signature
         and signed.signature.wording == signed.document.wording(pack.answers)
     }
@@ -57,51 +51,37 @@ pub fn finish(pack: Pack) -> FinishedPack? {
 
   // She never hands in a copy that lacks her latest answer to one of its blanks.
   claim if result is some(finished) {
-    every signed in finished.copies {
+    every signed in finished.bundle.copies {
       signed.signature.wording.has_each_answer(signed.document, pack.answers)
     }
   }
 
   // It's a sample just when a made-up answer went into one of its documents.
   claim if result is some(finished) {
-    finished.is_sample == any fact: Fact {
+    finished.bundle.is_sample == any fact: Fact {
       pack.made_up.has(fact) and documents.is_used(fact, pack.answers)
     }
   }
 
   claim if result is some(finished) {
-    details.are_due(finished.details, finished.copies, pack.answers)
+    details.are_due(finished.bundle.details, finished.bundle.copies, pack.answers)
   }
 
   // The cover never says something that she didn't sign.
   claim if result is some(finished) {
-    every detail in finished.details { details.are_signed(detail.reading, finished.copies) }
+    every detail in finished.bundle.details {
+      details.are_signed(detail.reading, finished.bundle.copies)
+    }
   }
 
-  claim if result is some(finished) { finished.employee == pack.answers.reading(:legal_name) }
+  claim if result is some(finished) {
+    finished.bundle.employee == pack.answers.reading(:legal_name)
+  }
+
   claim never panics
 
   if not outstanding(pack).is_empty() { return none }
-  copies = documents.that_apply(pack.answers).map(document => {
-    signature = pack.signatures.get(document) else panic("nothing is outstanding")
-    SignedCopy { document, signature }
-  })
-
-  prove every document: Document {
-    document.applies(pack.answers) == copies.any(signed => signed.document == document)
-  }
-
-  prove every signed in copies {
-    signed.signature.wording == signed.document.wording(pack.answers)
-      and signed.document.wording(pack.answers).has_each_answer(signed.document, pack.answers)
-  }
-
   is_sample =
     Fact.all.any(fact => pack.made_up.has(fact) and documents.is_asked(fact, pack.answers))
-  FinishedPack {
-    employee: pack.answers.reading(:legal_name),
-    details: details.on_cover_of(copies, pack.answers),
-    copies,
-    is_sample,
-  }
+  FinishedPack { bundle: bundle.gather(pack, documents.that_apply(pack.answers), is_sample) }
 }

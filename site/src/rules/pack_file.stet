@@ -1,19 +1,20 @@
 // The finished pack, or a packet, as one HTML file, which opens anywhere without this page.
 import markup
 import zone
+import ./bundle { Bundle, sample_line }
 import ./clauses { Section }
 import ./company
 import ./details { Detail }
 import ./finished { FinishedPack }
 import ./packet { CoverLine, Packet }
-import ./signatures { Signature, SignedCopy }
+import ./signatures { Signature }
 
 const head: Html = embed "pack_file.html"
 
-pub fn name(pack: FinishedPack) -> Text { "New hire pack - {pack.employee}.html" }
+pub fn name(pack: FinishedPack) -> Text { "New hire pack - {pack.bundle.employee}.html" }
 
 pub fn packet_name(packet: Packet) -> Text {
-  "New hire pack - {packet.employee} - {packet.recipient.title}.html"
+  "New hire pack - {packet.bundle.employee} - {packet.recipient.title}.html"
 }
 
 // Html escapes any text by itself. This names that, so that the claims here can follow it.
@@ -41,52 +42,54 @@ spec fn written_out(signature: Signature) -> [u8] {
 
 pub fn contents(pack: FinishedPack) -> Html {
   // The file has the whole of every signed copy.
-  claim every signed in pack.copies { result.text().bytes.contains(written_out(signed.signature)) }
-
-  // It has each of the cover's details whole, in order, and as plain text.
-  claim result.text().bytes.contains(pack.details.flat_map(written_detail))
-
-  // A sample never leaves the page without saying that it's one.
-  claim if pack.is_sample {
-    result.text().bytes.contains(escaped(finished.sample_line).text().bytes)
-  }
-
-  entries = pack.copies.map(signed => entry(signed.signature))
-  file(pack.employee, pack.is_sample, "{detail_lines(pack.details)}<ol>{entries}</ol>", pack.copies)
-}
-
-pub fn packet_contents(packet: Packet) -> Html {
-  claim every signed in packet.copies {
+  claim every signed in pack.bundle.copies {
     result.text().bytes.contains(written_out(signed.signature))
   }
 
-  claim result.text().bytes.contains(packet.details.flat_map(written_detail))
-  claim if packet.is_sample {
-    result.text().bytes.contains(escaped(finished.sample_line).text().bytes)
+  // It has each of the cover's details whole, in order, and as plain text.
+  claim result.text().bytes.contains(pack.bundle.details.flat_map(written_detail))
+
+  // A sample never leaves the page without saying that it's one.
+  claim if pack.bundle.is_sample {
+    result.text().bytes.contains(escaped(sample_line).text().bytes)
+  }
+
+  entries = pack.bundle.copies.map(signed => entry(signed.signature))
+  file(pack.bundle, "{detail_lines(pack.bundle.details)}<ol>{entries}</ol>")
+}
+
+pub fn packet_contents(packet: Packet) -> Html {
+  claim every signed in packet.bundle.copies {
+    result.text().bytes.contains(written_out(signed.signature))
+  }
+
+  claim result.text().bytes.contains(packet.bundle.details.flat_map(written_detail))
+  claim if packet.bundle.is_sample {
+    result.text().bytes.contains(escaped(sample_line).text().bytes)
   }
 
   entries = packet.lines.map(line => marked_entry(line))
   addressee: Html = "<p class=\"recipient\">To: {packet.recipient.title}</p>"
-  listing: Html = "{addressee}{detail_lines(packet.details)}<ol>{entries}</ol>"
-  file(packet.employee, packet.is_sample, listing, packet.copies)
+  file(packet.bundle, "{addressee}{detail_lines(packet.bundle.details)}<ol>{entries}</ol>")
 }
 
 // `listing` is the part of the cover that says what's in the file.
-fn file(employee: Str, is_sample: Bool, listing: Html, copies: [SignedCopy]) -> Html {
-  claim every signed in copies { result.text().bytes.contains(written_out(signed.signature)) }
+fn file(bundle: Bundle, listing: Html) -> Html {
+  claim every signed in bundle.copies {
+    result.text().bytes.contains(written_out(signed.signature))
+  }
+
   claim result.text().bytes.contains(listing.text().bytes)
-  claim if is_sample {
-    result.text().bytes.contains(escaped(finished.sample_line).text().bytes)
+  claim if bundle.is_sample {
+    result.text().bytes.contains(escaped(sample_line).text().bytes)
   }
 
   var notice: Html = ""
-  if is_sample {
-    notice = "<p class=\"sample\">{escaped(finished.sample_line)}</p>"
-  }
+  if bundle.is_sample { notice = "<p class=\"sample\">{escaped(sample_line)}</p>" }
 
   var sheets: Html = ""
-  for at, signed in copies {
-    invariant every done in copies[..at] {
+  for at, signed in bundle.copies {
+    invariant every done in bundle.copies[..at] {
       sheets.text().bytes.contains(written_out(done.signature))
     }
 
@@ -96,11 +99,11 @@ fn file(employee: Str, is_sample: Bool, listing: Html, copies: [SignedCopy]) -> 
   """
     <!doctype html>
     <html lang="en">
-    <head>{head}<title>New hire paperwork for {employee}</title></head>
+    <head>{head}<title>New hire paperwork for {bundle.employee}</title></head>
     <body>
     <article>
     <header>{company.name}</header>
-    <h1>New hire paperwork for {employee}</h1>
+    <h1>New hire paperwork for {bundle.employee}</h1>
     {notice}
     {listing}
     </article>

@@ -43,10 +43,11 @@ test "the file has a cover, and then each signed copy word for word, and nothing
   sheets = read_sheets(contents(done).text())
   expect sheets.size == 9
   expect sheets[0][..2] == ["Larkspur Coffee Roasters", "New hire paperwork for Zoë O'Neil"]
-  expect sheets[0][2..] == saved_details + done.copies.map(signed => signed.signature.wording.title)
+  expect sheets[0][2..]
+    == saved_details + done.bundle.copies.map(signed => signed.signature.wording.title)
 
   // She signed one each minute.
-  for minute, signed in done.copies {
+  for minute, signed in done.bundle.copies {
     var lines: List<Text> = ["Larkspur Coffee Roasters", signed.document.title]
     for section in signed.signature.wording.sections { lines += [section.heading, section.body] }
 

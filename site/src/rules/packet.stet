@@ -1,10 +1,10 @@
 // What one recipient is given. Only `make` can make one, and nothing that shows it sees the pack.
-import ./details { Detail }
+import ./bundle { Bundle }
+import ./details
 import ./documents { Document }
 import ./facts { Fact }
 import ./pack { Pack }
 import ./recipients { Recipient }
-import ./signatures { SignedCopy }
 import ./verdict
 
 // What a cover says of a document: how it compares with the copy that the recipient holds.
@@ -14,11 +14,8 @@ pub data CoverLine { key document: Document, mark: Mark }
 
 pub type Packet {
   pub readonly recipient: Recipient,
-  pub readonly employee: Text,
-  pub readonly details: List<Detail>,
   pub readonly lines: List<CoverLine>,
-  pub readonly copies: List<SignedCopy>,
-  pub readonly is_sample: Bool,
+  pub readonly bundle: Bundle,
 }
 
 pub fn Mark.describe(self, write_time: fn(Moment) -> Text) -> Text {
@@ -91,13 +88,13 @@ pub fn make(pack: Pack, recipient: Recipient) -> Packet? {
   claim if result is some(packet) {
     every document: Document {
       recipient.needs(document, pack.answers)
-        == packet.copies.any(signed => signed.document == document)
+        == packet.bundle.copies.any(signed => signed.document == document)
     }
   }
 
   // Each copy is what its document now says, under a standing signature.
   claim if result is some(packet) {
-    every signed in packet.copies {
+    every signed in packet.bundle.copies {
       pack.signatures.get(signed.document) == signed.signature
         and signed.signature.wording == signed.document.wording(pack.answers)
     }
@@ -105,7 +102,7 @@ pub fn make(pack: Pack, recipient: Recipient) -> Packet? {
 
   // Nobody but Payroll is given the forms with her Social Security and bank numbers.
   claim if result is some(packet) and recipient != :payroll {
-    every signed in packet.copies { signed.document is not :tax | :payroll }
+    every signed in packet.bundle.copies { signed.document is not :tax | :payroll }
   }
 
   // The cover has a line for just the documents that have a mark.
@@ -119,21 +116,25 @@ pub fn make(pack: Pack, recipient: Recipient) -> Packet? {
     }
   }
 
-  claim if result is some(packet) { details.are_due(packet.details, packet.copies, pack.answers) }
+  claim if result is some(packet) {
+    details.are_due(packet.bundle.details, packet.bundle.copies, pack.answers)
+  }
 
   // No detail tells the recipient something that its own signed copies don't.
   claim if result is some(packet) {
-    every detail in packet.details { details.are_signed(detail.reading, packet.copies) }
+    every detail in packet.bundle.details {
+      details.are_signed(detail.reading, packet.bundle.copies)
+    }
   }
 
   // A made-up detail never passes for hers.
-  claim if result is some(packet) and not packet.is_sample {
-    every detail in packet.details { not pack.made_up.has(detail.fact) }
+  claim if result is some(packet) and not packet.bundle.is_sample {
+    every detail in packet.bundle.details { not pack.made_up.has(detail.fact) }
   }
 
-  claim if result is some(packet) { packet.is_sample == uses_made_up(pack, recipient) }
+  claim if result is some(packet) { packet.bundle.is_sample == uses_made_up(pack, recipient) }
   claim if result is some(packet) {
-    packet.recipient == recipient and packet.employee == pack.answers.reading(:legal_name)
+    packet.recipient == recipient and packet.bundle.employee == pack.answers.reading(:legal_name)
   }
 
   claim never panics
@@ -144,22 +145,9 @@ pub fn make(pack: Pack, recipient: Recipient) -> Packet? {
 
   if verdict.of(pack, recipient) == :nothing_to_hand_in { return none }
 
-  needed = recipient.documents(pack.answers)
-  copies = needed.map(document => {
-    signature = pack.signatures.get(document) else panic("nothing is outstanding")
-    SignedCopy { document, signature }
-  })
-
   lines = Document.all.filter_map(
     document => mark(pack, recipient, document).map(found => CoverLine { document, mark: found })
   )
-  is_sample = uses_made_up(pack, recipient)
-  Packet {
-    recipient,
-    employee: pack.answers.reading(:legal_name),
-    details: details.on_cover_of(copies, pack.answers),
-    lines,
-    copies,
-    is_sample,
-  }
+  needed = recipient.documents(pack.answers)
+  Packet { recipient, lines, bundle: bundle.gather(pack, needed, uses_made_up(pack, recipient)) }
 }

@@ -10,7 +10,7 @@ pub fn ready_packet(pack: Pack, recipient: Recipient) -> Packet {
 pub fn all_handed_in() -> Pack {
   var pack = signed_pack()
   for recipient in Recipient.all {
-    var record = Record { taken_out: ready_packet(pack, recipient).copies }
+    var record = Record { taken_out: ready_packet(pack, recipient).bundle.copies }
     _ = record.hand_in(Moment.epoch())
     pack.set_record(recipient, record)
   }
@@ -27,7 +27,8 @@ test "a packet waits for its own documents, and not for the rest of the pack" {
   sign_as(edit pack, :safety, "Maya Okafor")
   expect make(pack, :manager) is none and outstanding(pack, :manager) == [:remote]
   sign_as(edit pack, :remote, "Maya Okafor")
-  expect ready_packet(pack, :manager).copies.map(signed => signed.document) == [:safety, :remote]
+  expect ready_packet(pack, :manager).bundle.copies.map(signed => signed.document)
+    == [:safety, :remote]
   expect marks(ready_packet(pack, :manager)) == [(:safety, :new), (:remote, :new)]
   expect make(pack, each(Recipient.payroll, :hr)) is none
 }
@@ -52,9 +53,10 @@ test "the cover compares each document with the copy that's held" {
 test "a packet that's only a cover needs her name, and is a sample just if that's made up" {
   var pack = all_handed_in()
   pack.answer(:workplace, "office")
-  expect ready_packet(pack, :manager).copies == [] and ready_packet(pack, :manager).is_sample
+  expect ready_packet(pack, :manager).bundle.copies == []
+    and ready_packet(pack, :manager).bundle.is_sample
   pack.keep(:legal_name)
-  expect not ready_packet(pack, :manager).is_sample
+  expect not ready_packet(pack, :manager).bundle.is_sample
   pack.answer(:legal_name, each("", "?"))
   expect make(pack, :manager) is none
 }

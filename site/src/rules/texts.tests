@@ -16,7 +16,7 @@ test "each document still reads as it did when a saved pack was signed" {
   expect pack.signatures.get(document)?.wording == document.wording(pack.answers)
 }
 
-expect finish(json.decode<Pack>(saved_pack))?.copies.size == 8
+expect finish(json.decode<Pack>(saved_pack))?.bundle.copies.size == 8
 
 test "the one clause that the saved pack lacks is unchanged too" {
   var pack = json.decode<Pack>(saved_pack)

@@ -36,20 +36,15 @@ view SignedPack(pack: FinishedPack) {
       </div>
     </header>
     <PackDoubts/>
-    <Cover
-      employee={pack.employee}
-      recipient={none}
-      is_sample={pack.is_sample}
-      details={pack.details}
-    >
-      for signed in pack.copies {
+    <Cover bundle={pack.bundle} recipient={none}>
+      for signed in pack.bundle.copies {
         <CoverEntry
           title={signed.signature.wording.title}
           note={locale.date_time(signed.signature.signed_at)}
         />
       }
     </Cover>
-    <SignedCopies copies={pack.copies}/>
+    <SignedCopies copies={pack.bundle.copies}/>
   </main>
 }
 

@@ -59,17 +59,12 @@ pub view HandInScreen() {
 
 view PrintedPacket(shown: Packet) {
   <div class="printed-packet">
-    <Cover
-      employee={shown.employee}
-      recipient={shown.recipient}
-      is_sample={shown.is_sample}
-      details={shown.details}
-    >
+    <Cover bundle={shown.bundle} recipient={shown.recipient}>
       for line in shown.lines {
         <CoverEntry title={line.document.title} note={describe(line.mark)}/>
       }
     </Cover>
-    <SignedCopies copies={shown.copies}/>
+    <SignedCopies copies={shown.bundle.copies}/>
   </div>
 }
 

@@ -1,24 +1,17 @@
 // The sheets that go out, in the finished pack or in a packet: a cover, and then the signed copies.
 import icons { Icon }
-import ../rules/details { Detail }
-import ../rules/finished
+import ../rules/bundle { Bundle, sample_line }
 import ../rules/recipients { Recipient }
 import ../rules/signatures { SignedCopy }
 import ./paper { CleanCopy, Paper, SignatureLine }
 
 // The children are CoverEntry rows. Only the whole pack has no recipient, and it has the seal.
-pub view Cover(
-  employee: Str,
-  recipient: Recipient?,
-  is_sample: Bool,
-  details: [Detail],
-  children: view(),
-) {
+pub view Cover(bundle: Bundle, recipient: Recipient?, children: view()) {
   <Paper class="cover">
     <div class="title">
       <div>
         <p>"New hire paperwork for"</p>
-        <h2>{employee}</h2>
+        <h2>{bundle.employee}</h2>
       </div>
       if recipient is some(addressee) {
         <strong class="addressee">"To: {addressee.title}"</strong>
@@ -26,8 +19,8 @@ pub view Cover(
         <span class="seal"><Icon name={icons.check}/>"Complete"</span>
       }
     </div>
-    if is_sample { <p class="sample">{finished.sample_line}</p> }
-    for detail in details { <p class="detail">{detail.line()}</p> }
+    if bundle.is_sample { <p class="sample">{sample_line}</p> }
+    for detail in bundle.details { <p class="detail">{detail.line()}</p> }
     <ol>children()</ol>
   </Paper>
 }
