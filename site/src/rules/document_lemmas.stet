@@ -1,7 +1,7 @@
 // Facts about the documents that other files' proofs need. The page never runs any of this.
 part of documents
 
-// For the claim of `Pack.answer` that a correction leaves alone the documents that don't use it.
+// For the claim of `Pack.answer` that a correction spares the documents that don't use the fact.
 pub proof fn ignores_other_facts(document: Document, fact: Fact, one: Answers, other: Answers) {
   require one.agrees_except(other, fact) and not document.depends_on(fact)
   claim document.wording(one) == document.wording(other)
